@@ -1,0 +1,21 @@
+# Notes
+
+## Open questions
+- **Should `$1.00` to `$100` count as substantive?** The two differ only in punctuation, so by the
+  spec it never does, and the section keeps its old age. The tool follows the spec, and warns of
+  each such change to a number.
+- **How old is a section that was never substantively amended?** The spec doesn't say. Its
+  enactment counts as its first substantive amendment. If the history has neither, the section is
+  shown as undated, and no age is guessed.
+- **Who classes an amendment?** The history's author does, as `amend` or `correct`, since no
+  program can tell a typo from a one-letter change in the law. The tool only ever overrules `amend`.
+
+## Rules that must always hold
+1. Only a substantive amendment changes a section's age. A typo correction never does.
+2. An amendment that changes only whitespace, letter case or punctuation is never substantive,
+   however it was classed.
+3. A renumbered section keeps its own history, and no number inherits another section's dates.
+4. A section's age is the whole years since its most recent substantive amendment: never fewer,
+   and never more.
+5. The map has one cell for each section, in code order, and an older section never looks fresher.
+6. No section that a chapter's list leaves out is older than one that it shows.
