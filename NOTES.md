@@ -19,3 +19,6 @@
    and never more.
 5. The map has one cell for each section, in code order, and an older section never looks fresher.
 6. No section that a chapter's list leaves out is older than one that it shows.
+
+## Other rules
+- An amendment of February 29 has its anniversary on March 1 in a common year.
