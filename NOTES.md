@@ -22,3 +22,5 @@
 
 ## Other rules
 - An amendment of February 29 has its anniversary on March 1 in a common year.
+- Punctuation is what Unicode calls so, with `` ` `` and `´`, and without `%` and `‰`. Invisible
+  characters count as whitespace. Accents and symbols such as `$` and `<` are part of the wording.

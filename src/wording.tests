@@ -1,0 +1,51 @@
+test "whitespace, letter case and punctuation aren't wording" {
+  expect is_same_wording("No dogs allowed.", "No  dogs\r\n\tallowed.")
+  expect is_same_wording("right of way", "Right-of-Way")
+  expect is_same_wording("side walk", "sidewalk")
+  expect is_same_wording("the \"owner's\" lot - (a)", "the “owner’s” lot — [a];")
+  expect is_same_wording("``vehicle''", "\"vehicle\"")
+  expect is_same_wording("side\u{ad}walk\u{a0}café", "SIDEWALK CAFE\u{301}")
+  expect is_same_wording("Straße", "STRASSE")
+  expect is_same_wording("", " ... ")
+}
+
+test "words, digits, accents and symbols are wording" {
+  expect not is_same_wording("shall", "may")
+  expect not is_same_wording("shall park", "shall not park")
+  expect not is_same_wording("owner or tenant", "tenant or owner")
+  expect not is_same_wording("a fine of $50", "a fine of $500")
+  expect not is_same_wording("a fee of $5", "a fee of 5")
+  expect not is_same_wording("a fee of 5%", "a fee of 5")
+  expect not is_same_wording("< 30 feet", "> 30 feet")
+  expect not is_same_wording("10² feet", "102 feet")
+  expect not is_same_wording("Pena Street", "Peña Street")
+  expect not is_same_wording("", "Parking is free.")
+}
+
+test "no character differs from its capital or its small letter" {
+  for code in 0..0x20000 {
+    char = Char.of(u32(code)) else continue
+    if unicode.upper_char(char) == char and unicode.lower_char(char) == char { continue }
+    expect is_same_wording("{char}", unicode.upper("{char}"))
+    expect is_same_wording("{char}", unicode.lower("{char}"))
+  }
+}
+
+const fillers = " \t\r\n\u{a0}\u{2003}\u{200b}.,;:!?'\"()[]-/_*§¶–—…‘’“”«»"
+
+test "no text is reworded by adding filler and changing case" (letters: List<(Char, u8?, Bool)>) {
+  choices = fillers.char_list()
+  var plain = "", restyled = ""
+  for (letter, filler, is_capital) in letters {
+    plain.push_char(letter)
+    restyled.add(if is_capital { unicode.upper("{letter}") } else { unicode.lower("{letter}") })
+    if filler is some(choice) { restyled.push_char(choices[Int(choice) % choices.size]) }
+  }
+
+  expect is_same_wording(plain, restyled)
+}
+
+test "one more letter or digit always rewords a text" (before: Text, after: Text) {
+  added = each("a", "Z", "0", "é")
+  expect not is_same_wording("{before}{after}", "{before}{added}{after}")
+}
