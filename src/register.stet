@@ -1,0 +1,144 @@
+// The sections in force at one point in the code's history. A section's history is kept under an
+// id that never changes, and its number only points to that id.
+import idmap { Id, IdMap }
+import time { Date }
+
+// A substantive amendment or an enactment. `number` is the one that the section had at the time.
+pub data Amendment { date: Date, ordinance: Text, number: Text }
+
+pub data Move { from: Text, to: Text }
+
+pub type Conflict = vacant(number: Text) | taken(number: Text)
+
+type History { last_amendment: Amendment? }
+
+pub type Register {
+  histories: IdMap<History> = IdMap.new(),
+  holders: Map<Text, Id<History>> = Map(),
+}
+  // Every number has a history, and no two numbers share one.
+  claim every _, id in @holders { @histories.has(id) }
+  claim every number, id in @holders {
+    every other, other_id in @holders { number == other or id != other_id }
+  }
+
+pub fn Register.new() -> Register {
+  claim every number: Text { not result.has(number) }
+
+  Register {}
+}
+
+pub fn Register.has(self, number: Str) -> Bool { @holders.has(number) }
+
+// Returns none if no section has this number, or if it has had no substantive amendment.
+pub fn Register.last_amendment(self, number: Str) -> Amendment? {
+  id = try @holders.get(number)
+  @histories.at(id).last_amendment
+}
+
+spec fn is_unchanged(before: Register, after: Register, number: Text) -> Bool {
+  after.has(number) == before.has(number)
+    and after.last_amendment(number) == before.last_amendment(number)
+}
+
+// Starts a new section, with no dates from any section that had its number before.
+pub fn Register.add(edit self, number: Text) {
+  claim fails == (old self).has(number)
+  claim if succeeds { @has(number) and @last_amendment(number) is none }
+  claim every other: Text { other == number or is_unchanged(old self, self, other) }
+
+  if @has(number) { fail Conflict.taken(number) }
+  @holders[number] = @histories.add(History { last_amendment: none })
+}
+
+// Amendments have to be recorded in the order that they took effect.
+pub fn Register.amend(edit self, amendment: Amendment) {
+  claim succeeds == (old self).has(amendment.number)
+  claim if succeeds { @last_amendment(amendment.number) == amendment }
+  claim every other: Text {
+    other == amendment.number or is_unchanged(old self, self, other)
+  }
+
+  id = @holders.get(amendment.number) else fail Conflict.vacant(amendment.number)
+  @histories.at(id).last_amendment = amendment
+}
+
+pub fn Register.repeal(edit self, number: Text) {
+  claim succeeds == (old self).has(number)
+  claim not @has(number)
+  claim every other: Text { other == number or is_unchanged(old self, self, other) }
+
+  id = @holders.swap_remove(number) else fail Conflict.vacant(number)
+  _ = @histories.remove(id)
+}
+
+spec fn leaves(moves: [Move], number: Text) -> Bool {
+  any move in moves { move.from == number }
+}
+
+spec fn arrives(moves: [Move], number: Text) -> Bool {
+  any move in moves { move.to == number }
+}
+
+// Each move takes a different section to a different number, which is free or is being given up.
+spec fn can_renumber(register: Register, moves: [Move]) -> Bool {
+  every i, move in moves {
+    register.has(move.from)
+      and (not register.has(move.to) or leaves(moves, move.to))
+      and every j in 0..i { move.from != moves[j].from and move.to != moves[j].to }
+  }
+}
+
+// Makes all the moves at once, so that sections can swap numbers or shift along by one. After a
+// failure, some of the sections may have no number.
+pub fn Register.renumber(edit self, moves: [Move]) {
+  // Each section takes its own history to its new number.
+  claim if succeeds {
+    every move in moves {
+      @has(move.to) and @last_amendment(move.to) == (old self).last_amendment(move.from)
+    }
+  }
+
+  // No other section is touched, and a number that's given up keeps nothing.
+  claim if succeeds {
+    every number: Text {
+      if not arrives(moves, number) {
+        if leaves(moves, number) { not @has(number) } else { is_unchanged(old self, self, number) }
+      }
+    }
+  }
+
+  claim succeeds == can_renumber(old self, moves)
+
+  spec before = @holders
+  var moving = List<Id<History>>()
+  for at, move in moves {
+    invariant moving.size == at
+    invariant every i in 0..at { before.get(moves[i].from) == moving[i] }
+    invariant every i in 0..at {
+      every j in 0..i { moves[i].from != moves[j].from }
+    }
+
+    invariant every number: Text {
+      @holders.get(number) == if leaves(moves[..at], number) { none } else { before.get(number) }
+    }
+
+    moving.push(@holders.swap_remove(move.from) else fail Conflict.vacant(move.from))
+  }
+
+  spec staying = @holders
+  for at, move in moves {
+    invariant every i in 0..at { @holders.get(moves[i].to) == moving[i] }
+    invariant every i in 0..at { not staying.has(moves[i].to) }
+    invariant every i in 0..at {
+      every j in 0..i { moves[i].to != moves[j].to }
+    }
+
+    invariant every number: Text {
+      arrives(moves[..at], number) or @holders.get(number) == staying.get(number)
+    }
+
+    if @holders.has(move.to) { fail Conflict.taken(move.to) }
+    @holders[move.to] = moving[at]
+  }
+}

@@ -1,0 +1,54 @@
+import ./helpers { date }
+
+// Each section is amended by an ordinance that's named after the section's first number.
+fn register_of(numbers: [Text]) -> Register {
+  var register = Register.new()
+  for number in numbers {
+    register.add(number)
+    register.amend(Amendment { date: date("1970-01-01"), ordinance: "of {number}", number })
+  }
+
+  register
+}
+
+fn Register.ordinance_at(self, number: Str) -> Text? { @last_amendment(number)?.ordinance }
+
+fn move(from: Text, to: Text) -> Move { Move { from, to } }
+
+test "a section takes its history to its new number, and leaves none behind" {
+  var register = register_of(["1"])
+  register.renumber([move("1", "2")])
+  expect register.ordinance_at("2") == "of 1"
+  expect not register.has("1")
+
+  register.add("1")
+  expect register.last_amendment("1") is none
+}
+
+test "sections can swap numbers, or shift along by one" {
+  var register = register_of(["1", "2", "3", "4"])
+  register.renumber([move("1", "2"), move("2", "1"), move("3", "4"), move("4", "5")])
+  expect register.ordinance_at("1") == "of 2"
+  expect register.ordinance_at("2") == "of 1"
+  expect not register.has("3")
+  expect register.ordinance_at("4") == "of 3"
+  expect register.ordinance_at("5") == "of 4"
+}
+
+test "a repealed section's dates go with it" {
+  var register = register_of(["1"])
+  register.add("2")
+  register.repeal("1")
+  register.renumber([move("2", "1")])
+  expect register.has("1") and register.last_amendment("1") is none
+}
+
+test "two sections can't have one number, nor one section two" {
+  var register = register_of(["1", "2"])
+  match each(0..4) {
+    0 => expect register.add("2") fails :taken("2")
+    1 => expect register.renumber([move("1", "2")]) fails :taken("2")
+    2 => expect register.renumber([move("1", "3"), move("2", "3")]) fails :taken("3")
+    else => expect register.renumber([move("1", "3"), move("1", "4")]) fails :vacant("1")
+  }
+}
