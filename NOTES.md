@@ -24,3 +24,5 @@
 - An amendment of February 29 has its anniversary on March 1 in a common year.
 - Punctuation is what Unicode calls so, with `` ` `` and `´`, and without `%` and `‰`. Invisible
   characters count as whitespace. Accents and symbols such as `$` and `<` are part of the wording.
+- Section numbers and chapter names are compared exactly, apart from whitespace at either end.
+- A list of sections is refused if it's empty, repeats a number, or splits a chapter in two.

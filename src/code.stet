@@ -1,0 +1,35 @@
+// The code as it stands today: its chapters and their sections, in code order.
+import csv
+import ./sheet { Mistake }
+
+pub data Section { number: Text, heading: Text }
+pub data Chapter { name: Text, sections: List<Section> }
+
+data Row { chapter: Text, section: Text, heading: Text = "" }
+Row is csv.Csv
+
+pub fn parse(text: Str) -> List<Chapter> {
+  var chapters = List<Chapter>(), names = Set<Text>(), lines_by_number = Map<Text, Int>()
+  sheet.each_row<Row>(text, ["heading"], (row, line) => {
+    name = sheet.required(row.chapter, "chapter", line)
+    number = sheet.required(row.section, "section", line)
+    if lines_by_number.get(number) is some(first) {
+      fail Mistake { line, message: "section {number} is already on line {first}" }
+    }
+
+    lines_by_number[number] = line
+    if chapters.last()?.name != name {
+      // It may be another title's chapter of the same name, so the two can't just be merged.
+      if not names.add(name) {
+        fail Mistake { line, message: "chapter {name} starts again after another chapter" }
+      }
+
+      chapters.push(Chapter { name, sections: [] })
+    }
+
+    chapters[chapters.size - 1].sections.push(Section { number, heading: row.heading })
+  })
+
+  if chapters.is_empty() { fail Mistake { line: 1, message: "there are no sections" } }
+  chapters
+}

@@ -1,0 +1,33 @@
+fn section(number: Text, heading: Text = "") -> Section { Section { number, heading } }
+
+fn mistake_in(text: Str) -> Text {
+  _ = parse(text) catch e { return "{e.line}: {e.message}" }
+  "none"
+}
+
+test "sections are grouped by chapter, in the file's order" {
+  expect parse("chapter,section,heading\nZoning,9,Uses\nZoning,10,\nAnimals,1,\"Dogs, cats\"\n")
+    == [
+      Chapter { name: "Zoning", sections: [section("9", "Uses"), section("10")] },
+      Chapter { name: "Animals", sections: [section("1", "Dogs, cats")] },
+    ]
+}
+
+test "a spreadsheet's export is read as it was meant" {
+  expect parse("\u{feff}Section, Chapter ,Remarks\r\n 1.10\u{a0},A,check\r\n,,\r\n\r\n1.1,A,\r\n")
+    == [Chapter { name: "A", sections: [section("1.10"), section("1.1")] }]
+}
+
+test "a mistake is reported with its line" {
+  expect mistake_in("") == "1: there are no sections"
+  expect mistake_in("chapter,section\n") == "1: there are no sections"
+  expect mistake_in("chapter,section\nA, \n") == "2: section is blank"
+  expect mistake_in("chapter,section\n,1\n") == "2: chapter is blank"
+  expect mistake_in("chapter,section\nA,1\n\nB,1\n") == "4: section 1 is already on line 2"
+  expect mistake_in("chapter,section\nA,1\nB,2\nA,3\n")
+    == "4: chapter A starts again after another chapter"
+  expect mistake_in("chapter,number\nA,1\n")
+    == "2: section: there's no column with this name (no field matches 'number')"
+  expect mistake_in("chapter,section\nA,1,x\n")
+    == "2: a row has a different number of cells than the header"
+}

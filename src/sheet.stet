@@ -1,0 +1,41 @@
+// Reads the CSV files that people keep in a spreadsheet.
+import csv
+import unicode
+
+// A mistake in an input file, at the line where its row starts.
+pub data Mistake { line: Int, message: Text }
+
+// Passes on each row and its line. Rows with nothing in them are skipped.
+pub fn each_row<T: csv.Csv + Owned>(
+  text: Str,
+  optional_columns: [Str],
+  visit: fn(T, Int) fails Mistake,
+) fails Mistake {
+  options = csv.RecordOptions { allow_missing: optional_columns, trim_cells: true }
+  {
+    var reader = csv.named_reader(text, ',')
+    reader.rename_columns(name => unicode.trim(name).lower_ascii().replace(" ", "_"))
+    while reader.next() {
+      if reader.row.all(cell => unicode.trim(cell).is_empty()) { continue }
+      visit(reader.decode<T>(options), reader.line)
+    }
+  } catch failure {
+    fail match failure {
+      csv.ParseError(e) => Mistake { line: e.line, message: "{e.kind.message()}" }
+      csv.RecordError(e) => Mistake { line: e.line, message: describe(e) }
+      Mistake(mistake) => mistake
+    }
+  }
+}
+
+fn describe(e: csv.RecordError) -> Text {
+  hint = if e.hint.is_empty() { "" } else { " ({e.hint})" }
+  "{e.column}: {e.message}{hint}"
+}
+
+// Returns a cell that has to be filled in, without the whitespace around it.
+pub fn required(cell: Str, column: Str, line: Int) -> Text {
+  value = unicode.trim(cell)
+  if value.is_empty() { fail Mistake { line, message: "{column} is blank" } }
+  value
+}
