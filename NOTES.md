@@ -26,3 +26,7 @@
   characters count as whitespace. Accents and symbols such as `$` and `<` are part of the wording.
 - Section numbers and chapter names are compared exactly, apart from whitespace at either end.
 - A list of sections is refused if it's empty, repeats a number, or splits a chapter in two.
+- A history row is refused if its date isn't a whole one, if it's an `amend` with neither text, or
+  if it has a `new_section` and isn't a `renumber`. An `amend` with one text adds or strikes it.
+- A history row that's dated after the as-of date is refused, and not skipped, since the list of
+  sections may already use the numbers that it gives.

@@ -1,0 +1,93 @@
+// The history file: a row for each thing that an ordinance did to a section.
+import csv
+import time { Date }
+import unicode
+import ./sheet { Mistake }
+import ./wording
+
+pub type Action =
+  | enact
+  | amend(old_text: Text, new_text: Text)
+  | correct
+  | renumber(to: Text)
+  | repeal
+
+// `number` is the section's number before the ordinance, unless the ordinance enacts it.
+pub data Entry { line: Int, date: Date, ordinance: Text, number: Text, action: Action }
+
+// Whether the action starts a section's age again.
+pub fn Action.is_substantive(self) -> Bool {
+  claim if self is :correct | :renumber(_) { not result }
+  claim if self is :amend(old_text, new_text) {
+    result == not wording.is_same_wording(old_text, new_text)
+  }
+
+  match self {
+    :enact => true
+    :amend(old_text, new_text) => not wording.is_same_wording(old_text, new_text)
+    :correct | :renumber(_) | :repeal => false
+  }
+}
+
+// The texts' columns can't be left out, or a misspelled old_text would make everything substantive.
+data Row {
+  date: Text,
+  ordinance: Text,
+  section: Text,
+  action: Text,
+  new_section: Text = "",
+  old_text: Text,
+  new_text: Text,
+}
+
+Row is csv.Csv
+
+pub fn parse(text: Str, as_of: Date) -> List<Entry> {
+  var entries = List<Entry>()
+  sheet.each_row<Row>(text, ["new_section"], (row, line) => {
+    entries.push(Entry {
+      line,
+      date: parse_date(row.date, as_of, line),
+      ordinance: sheet.required(row.ordinance, "ordinance", line),
+      number: sheet.required(row.section, "section", line),
+      action: parse_action(row, line),
+    })
+  })
+
+  entries
+}
+
+// A later row is refused and not skipped, since the list of sections may use its new numbers.
+fn parse_date(cell: Str, as_of: Date, line: Int) -> Date {
+  date = Date.parse(unicode.trim(cell))
+    else fail Mistake { line, message: "\"{cell}\" isn't a whole date, such as 1987-06-15" }
+  if date > as_of {
+    fail Mistake { line, message: "{date} is after the as-of date, {as_of}" }
+  }
+
+  date
+}
+
+fn parse_action(row: Row, line: Int) -> Action {
+  action: Action = match unicode.trim(row.action).lower_ascii() {
+    "enact" => :enact
+    "amend" => :amend(row.old_text, row.new_text)
+    "correct" => :correct
+    "renumber" => :renumber(sheet.required(row.new_section, "new_section", line))
+    "repeal" => :repeal
+    else => fail Mistake {
+      line,
+      message: "the action \"{row.action}\" isn't enact, amend, correct, renumber or repeal",
+    }
+  }
+
+  if action is :amend("", "") {
+    fail Mistake { line, message: "an amendment needs its old_text and new_text" }
+  }
+
+  if action is not :renumber(_) and not unicode.trim(row.new_section).is_empty() {
+    fail Mistake { line, message: "only a renumber row can have a new_section" }
+  }
+
+  action
+}
