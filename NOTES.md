@@ -30,3 +30,7 @@
   if it has a `new_section` and isn't a `renumber`. An `amend` with one text adds or strikes it.
 - A history row that's dated after the as-of date is refused, and not skipped, since the list of
   sections may already use the numbers that it gives.
+- Ordinances of one day take effect in the order of the numbers in their names.
+- A number that first appears in any row but `enact` is taken for a section older than the history.
+- A section that's repealed and enacted again is a new one, whatever its text.
+- A history is refused if it gives two sections one number, or changes a number that's been given up.

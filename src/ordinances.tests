@@ -1,0 +1,136 @@
+import random
+import ./helpers { date, history_file }
+import ./history
+
+fn replay_rows(rows: [Str]) -> Register {
+  replay(history.parse(history_file(rows), date("9999-12-31")))
+}
+
+// The year of the last substantive amendment, for each of the numbers 1 to 3.
+fn years_after(rows: [Str]) -> List<Int?> {
+  sections = replay_rows(rows)
+  ["1", "2", "3"].map(number => sections.last_amendment(number)?.date.year)
+}
+
+fn mistake_in(rows: [Str]) -> Text {
+  _ = replay_rows(rows) catch e { return "{e.line}: {e.message}" }
+  "none"
+}
+
+test "only the latest substantive amendment counts, wherever its row is" {
+  expect years_after([
+    "2020-01-01,5,1,correct,,teh,the",
+    "1980-01-01,3,1,amend,,$5,$10",
+    "2010-01-01,4,1,amend,,city clerk,City Clerk.",
+    "1960-01-01,2,1,amend,,$1,$5",
+    "1950-01-01,1,1,enact,,,",
+    "1950-01-01,1,2,enact,,,",
+    "2020-01-01,5,3,correct,,teh,the",
+  ]) == [1980, 1950, none]
+}
+
+test "an ordinance can amend and move a section, and give its number to a new one" {
+  expect years_after([
+    "1950-01-01,1,1,enact,,,",
+    "1960-01-01,2,2,enact,,,",
+    "1990-01-01,3,1,enact,,,",
+    "1990-01-01,3,1,renumber,2,,",
+    "1990-01-01,3,2,renumber,3,,",
+    "1990-01-01,3,2,amend,,may,shall",
+  ]) == [1990, 1950, 1990]
+}
+
+test "a section that's older than the history inherits nothing from its new number" {
+  expect years_after([
+    "2000-01-01,1,2,amend,,may,shall",
+    "2010-01-01,2,1,renumber,2,,",
+    "2010-01-01,2,2,repeal,,,",
+  ]) == [none, none, none]
+}
+
+test "ordinances of one day take effect in the order of their numbers" {
+  (first, second) = each(("87-9", "87-10"), ("009", "Ord. 10"), ("12", "12-A"), ("A", "B"))
+  expect years_after([
+    "1950-01-01,1,1,enact,,,",
+    "1987-01-01,{second},2,renumber,3,,",
+    "1987-01-01,{first},1,renumber,2,,",
+  ]) == [none, none, 1950]
+}
+
+test "a history that contradicts itself is refused" {
+  expect mistake_in(["1950-01-01,7,1,enact,,,", "1960-01-01,8,1,enact,,,"])
+    == "3: ordinance 8 assigns the number 1, which is still in use"
+  expect mistake_in(["1960-01-01,8,1,renumber,2,,", "1950-01-01,7,2,enact,,,"])
+    == "2: ordinance 8 assigns the number 2, which is still in use"
+  expect mistake_in(["1950-01-01,7,1,renumber,2,,", "1950-01-01,7,2,amend,,may,shall"])
+    == "2: ordinance 7 assigns the number 2, which is still in use"
+  expect mistake_in(["1950-01-01,7,1,renumber,2,,", "1960-01-01,8,1,amend,,may,shall"])
+    == "3: ordinance 8 changes section 1, which has already been repealed or renumbered"
+  expect mistake_in(["1950-01-01,7,1,renumber,2,,", "1950-01-01,7,1,renumber,3,,"])
+    == "3: ordinance 7 changes section 1, which has already been repealed or renumbered"
+}
+
+// The model is a city that passes ordinances. It knows each section's true date, and writes the
+// history down as it goes. A section's number is its position in a list.
+const numbers = 5
+
+type Change = untouched | reworded | restyled | corrected | repealed
+type Bill { days_later: u8, changes: [Change; numbers], shuffle: u64?, enacts: [Bool; numbers] }
+type Slot = empty | undated | dated(Date)
+
+test "the replay finds what the city knows, in any order of rows" (
+  is_older: [Bool; numbers],
+  bills: List<Bill>,
+  seed: u64,
+) {
+  var slots: List<Slot> = is_older.map(exists => if exists { Slot.undated } else { Slot.empty })
+  var rows = List<Text>(), today = date("1900-01-01")
+  for count, bill in bills {
+    today = today.plus_days(Int(bill.days_later) / 2) else panic("there are few bills")
+    ordinance = "{today},{count + 8}"
+    var targets = List.filled_by(numbers, number => number)
+    if bill.shuffle is some(shuffle) {
+      var rng = random.new(shuffle)
+      rng.shuffle(edit targets)
+    }
+
+    var next = List.filled(numbers, Slot.empty)
+    for number, slot in slots {
+      if slot is :empty { continue }
+      change = bill.changes[number]
+      match change {
+        :untouched => {}
+        :reworded => rows.push("{ordinance},{number},amend,,may,shall")
+        :restyled => rows.push("{ordinance},{number},amend,,by law,By-Law.")
+        :corrected => rows.push("{ordinance},{number},correct,,teh,the")
+        :repealed => rows.push("{ordinance},{number},repeal,,,")
+      }
+
+      if change is :repealed { continue }
+      target = targets[number]
+      next[target] = if change is :reworded { :dated(today) } else { slot }
+      if target != number { rows.push("{ordinance},{number},renumber,{target},,") }
+    }
+
+    for number, edit slot in next {
+      if slot is :empty and bill.enacts[number] {
+        slot = :dated(today)
+        rows.push("{ordinance},{number},enact,,,")
+      }
+    }
+
+    slots = next
+  }
+
+  var rng = random.new(seed)
+  rng.shuffle(edit rows)
+  sections = replay_rows(rows.map(row => row[..]))
+  for number, slot in slots {
+    found = sections.last_amendment("{number}")?.date
+    match slot {
+      :empty => expect not sections.has("{number}")
+      :undated => expect found is none
+      :dated(truth) => expect found == truth
+    }
+  }
+}
