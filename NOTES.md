@@ -34,3 +34,4 @@
 - A number that first appears in any row but `enact` is taken for a section older than the history.
 - A section that's repealed and enacted again is a new one, whatever its text.
 - A history is refused if it gives two sections one number, or changes a number that's been given up.
+- Sections are ranked by date, and ties stay in code order. A tie that doesn't fit is counted.

@@ -1,0 +1,60 @@
+// The age of every section in the code, which both the map and the report show.
+import time { Date }
+import ./age { Years }
+import ./code
+import ./register { Amendment, Register }
+
+// `age` is none if the history has no substantive amendment of the section, and no enactment.
+pub data Section { number: Text, heading: Text, age: Age? }
+pub data Age { years: Years, since: Amendment }
+pub data Chapter { name: Text, sections: List<Section> }
+
+pub fn measure(chapters: [code.Chapter], register: Register, as_of: Date) -> List<Chapter> {
+  // Every section keeps its place, and gets the age that goes with its own number.
+  claim result.size == chapters.size
+  claim every i, chapter in chapters {
+    result[i].sections.size == chapter.sections.size and every j, section in result[i].sections {
+      section.number == chapter.sections[j].number
+        and section.age == age_of(section.number, register, as_of)
+    }
+  }
+
+  chapters.map(chapter => Chapter {
+    name: chapter.name,
+    sections: chapter.sections.map(section => Section {
+      number: section.number,
+      heading: section.heading,
+      age: age_of(section.number, register, as_of),
+    }),
+  })
+}
+
+fn age_of(number: Str, register: Register, as_of: Date) -> Age? {
+  claim result?.since == register.last_amendment(number)
+  claim if result is some(Age { years, since }) {
+    age.has_reached_anniversary(since.date, years, as_of)
+      and not age.has_reached_anniversary(since.date, years + 1, as_of)
+  }
+
+  since = try register.last_amendment(number)
+  Age { years: age.whole_years(since.date, as_of), since }
+}
+
+// Returns the `count` oldest of the sections that have an age, oldest first. Ties stay in code
+// order.
+pub fn oldest(sections: [Section], count: Size) -> List<Section> {
+  claim result.size == min(count, sections.count(section => section.age is not none))
+  claim every shown in result { shown.age is not none and sections.has(shown) }
+  claim every section in sections {
+    result.has(section) or every shown in result { not is_older(section, shown) }
+  }
+
+  var dated = sections.filter(section => section.age is not none)
+  dated.sort_by(section => section.age?.since.date else panic("the undated were left out"))
+  dated.truncate(count)
+  dated
+}
+
+spec fn is_older(section: Section, other: Section) -> Bool {
+  section.age is some(a) and other.age is some(b) and a.since.date < b.since.date
+}
