@@ -35,3 +35,5 @@
 - A section that's repealed and enacted again is a new one, whatever its text.
 - A history is refused if it gives two sections one number, or changes a number that's been given up.
 - Sections are ranked by date, and ties stay in code order. A tie that doesn't fit is counted.
+- A number that's in force in only one of the two files gets a warning, unless the history never
+  mentions it. Then it's just undated. Warnings don't change the exit code.

@@ -10,6 +10,7 @@ import ./ordinances
 import ./report
 import ./sheet { Mistake }
 import ./survey
+import ./warnings
 
 // Lists the sections of a municipal code that have gone longest without a substantive amendment.
 data Options {
@@ -52,8 +53,16 @@ fn load<T: Owned>(file: cli.File, parse: fn(Str) -> T fails Mistake) -> T {
 fn run(options: Options) {
   as_of = options.as_of else today()
   listed = load(options.sections, text => code.parse(text))
-  register = load(options.history, text => ordinances.replay(history.parse(text, as_of)))
-  chapters = survey.measure(listed, register, as_of)
+  (doubts, outcome) = load(options.history, text => {
+    entries = history.parse(text, as_of)
+    (warnings.changed_figures(entries), ordinances.replay(entries))
+  })
+
+  for warning in doubts + warnings.unmatched_numbers(listed, outcome) {
+    Log.line("staleness: warning: {system.unquoted_line(warning)}")
+  }
+
+  chapters = survey.measure(listed, outcome.register, as_of)
 
   io.with_stdout(add => add(report.text(chapters, as_of, options.oldest))) catch e {
     fail Failure { exit_code: exit_output_lost, message: "the report is incomplete: {e}" }

@@ -82,6 +82,37 @@ test "a cell can't break the report's lines, or send escapes to the terminal" wi
   })
 }
 
+test "punctuation that changes a number is warned of, and still doesn't count" with scenarios {
+  with_tool(() => {
+    write_file("sections.csv", "chapter,section\nA,1\n")
+    write_file("history.csv", history_file([
+      "1950-01-01,7,1,amend,,a fine of $2,a fine of $1.00",
+      "1990-01-01,8,1,amend,,a fine of $1.00,a fine of $100",
+      "1995-01-01,9,1,amend,,up to 1000 feet,\"up to 1,000 feet.\"",
+    ]))
+    run = run_command(command)
+    expect run.exit_code == 0 and run.stdout.ends_with("  1  77 years  1950-01-01  7\n")
+    expect run.stderr
+      == "staleness: warning: ordinance 8 (line 3) may change a number in section "
+        + "1, but only by punctuation or spacing, so it isn't counted\n"
+  })
+}
+
+test "numbers that the two files disagree on are warned of" with scenarios {
+  with_tool(() => {
+    write_file("sections.csv", "chapter,section\nA,1\n")
+    write_file("history.csv", history_file([
+      "1950-01-01,7,1,enact,,,", "1960-01-01,8,1,renumber,2,,",
+    ]))
+    run = run_command(command)
+    expect run.exit_code == 0 and run.stdout.ends_with("  undated: 1\n")
+    expect run.stderr.lines() == [
+      "staleness: warning: section 1 is listed, but the history repeals or renumbers it",
+      "staleness: warning: section 2 is in the history, but not in the list of sections",
+    ]
+  })
+}
+
 test "each failure has its message and exit code" with scenarios {
   with_tool(() => {
     expect run_command("sections.csv nothing.csv")

@@ -6,7 +6,10 @@ import ./history { Entry }
 import ./register { Amendment, Conflict, Move, Register }
 import ./sheet { Mistake }
 
-pub fn replay(take entries: List<Entry>) -> Register {
+// `register` has the sections that are left in force. `numbers_used` also has the numbers given up.
+pub data Outcome { register: Register, numbers_used: Set<Text> }
+
+pub fn replay(take entries: List<Entry>) -> Outcome {
   entries.sort_by(entry => order_of(entry))
   var sections = Register.new(), seen = Set<Text>()
   for ordinance in entries.chunks_by(entry => (entry.date, entry.ordinance[..])) {
@@ -14,7 +17,7 @@ pub fn replay(take entries: List<Entry>) -> Register {
     apply(edit sections, ordinance) catch conflict { fail explain(conflict, ordinance) }
   }
 
-  sections
+  Outcome { register: sections, numbers_used: seen }
 }
 
 // Ordinances of one day take effect in the order of their numbers, so 87-9 comes before 87-10.

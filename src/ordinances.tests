@@ -3,7 +3,7 @@ import ./helpers { date, history_file }
 import ./history
 
 fn replay_rows(rows: [Str]) -> Register {
-  replay(history.parse(history_file(rows), date("9999-12-31")))
+  replay(history.parse(history_file(rows), date("9999-12-31"))).register
 }
 
 // The year of the last substantive amendment, for each of the numbers 1 to 3.

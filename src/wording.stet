@@ -27,3 +27,24 @@ fn is_punctuation(char: Char) -> Bool {
     else => unicode.category(char).label.starts_with("P")
   }
 }
+
+// Returns the numbers in a text as they'd be read, such as 1.00, -5 and 1/2. A change of
+// punctuation or whitespace can change these, while the wording stays the same.
+pub fn figures(text: Str) -> List<Text> {
+  chars = text.char_list()
+  var kept = ""
+  for at, char in chars {
+    digits_ahead = leading_digits(chars[at + 1..])
+    if char == ',' and digits_ahead == 3 { continue }  // 1,000 is 1000.
+    is_in_figure = char.is_digit() or (digits_ahead > 0 and char is '.' | ',' | '/' | ':' | '-')
+    kept.push_char(if is_in_figure { char } else { ' ' })
+  }
+
+  kept.words().map(figure => "{figure}")
+}
+
+// Counts no further than 4, which is enough to tell a group of thousands.
+fn leading_digits(chars: [Char]) -> Int {
+  ahead = chars.first_items(4)
+  ahead.find_where(char => not char.is_digit()) else ahead.size
+}

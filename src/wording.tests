@@ -49,3 +49,9 @@ test "one more letter or digit always rewords a text" (before: Text, after: Text
   added = each("a", "Z", "0", "é")
   expect not is_same_wording("{before}{after}", "{before}{added}{after}")
 }
+
+test "figures keep the punctuation that changes how they're read" {
+  expect figures("Pay $1,000.50, or .5%, by 9:30.") == ["1000.50", ".5", "9:30"]
+  expect figures("1/2 inch at -5, days 1-3, lots 1,2") == ["1/2", "-5", "1-3", "1,2"]
+  expect figures("No figures.") == []
+}
