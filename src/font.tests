@@ -1,0 +1,15 @@
+test "any character has a whole glyph" {
+  for code in 0..0x2100 {
+    letter = Char.of(u32(code)) else panic("these are all characters")
+    expect glyph(letter).words().map(row => row.size) == List.filled(height, width)
+  }
+}
+
+test "digits and capitals can be told apart, but for O and 0" {
+  distinct = "?123456789ABCDEFGHIJKLMNOPQRSTUVWXYZ".char_list()
+  expect Set.of(distinct.map(letter => "{glyph(letter)}")).size == distinct.size
+}
+
+test "a name is set in capitals, on one line and without accents" {
+  expect letters(" Cafés &\r\n piñatas") == "CAFES & PINATAS".char_list()
+}
