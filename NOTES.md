@@ -37,3 +37,5 @@
 - Sections are ranked by date, and ties stay in code order. A tie that doesn't fit is counted.
 - A number that's in force in only one of the two files gets a warning, unless the history never
   mentions it. Then it's just undated. Warnings don't change the exit code.
+- The map's labels are in capitals without accents, and are cut at 32 characters. A character that
+  the font lacks is drawn as `?`. The report has the names in full.

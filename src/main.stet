@@ -1,4 +1,4 @@
-// The command: it reads the two files, and prints the report.
+// The command: it reads the two files, saves the map and prints the report.
 import cli
 import io
 import system
@@ -7,24 +7,33 @@ import zone
 import ./code
 import ./history
 import ./ordinances
+import ./picture
 import ./report
 import ./sheet { Mistake }
 import ./survey
 import ./warnings
 
-// Lists the sections of a municipal code that have gone longest without a substantive amendment.
+// Maps the years since each section of a municipal code was substantively amended.
 data Options {
-  sections: cli.File,  // CSV of the sections, in code order
-  history: cli.File,   // CSV of what each ordinance did to them
-  as_of: Date?,        // the day to measure ages on, if not today
-  oldest: Count = 3,   // how many sections to list for each chapter
+  sections: cli.File,     // CSV of the sections, in code order
+  history: cli.File,      // CSV of what each ordinance did to them
+  out: cli.File,          // where to save the map, as a PPM
+  as_of: Date?,           // the day to measure ages on, if not today
+  oldest: Count = 3,      // how many sections to list for each chapter
+  columns: Count = 30,    // the most cells in a row
+  ancient: Horizon = 60,  // the age that gets the darkest color
 }
 
 Options is cli.Cli {
-  sections as "SECTIONS", history as "HISTORY", as_of as "--as-of DATE"
+  sections as "SECTIONS",
+  history as "HISTORY",
+  out as "-o --out",
+  as_of as "--as-of DATE",
+  ancient as "--ancient YEARS"
 }
 
 type Count = Size where it >= 1, "has to be at least 1"
+type Horizon = Int where 1 <= it <= 9999
 
 type Failure { exit_code: u8, message: Text }
 
@@ -50,7 +59,19 @@ fn load<T: Owned>(file: cli.File, parse: fn(Str) -> T fails Mistake) -> T {
   }
 }
 
+fn refuse_to_overwrite(input: cli.File, out: cli.File) {
+  is_same = io.is_same_file(input.path(), out.path()) catch e {
+    fail Failure { exit_code: exit_cannot_start, message: "{e}" }
+  }
+
+  if is_same {
+    fail Failure { exit_code: exit_cannot_start, message: "--out is one of the inputs" }
+  }
+}
+
 fn run(options: Options) {
+  refuse_to_overwrite(options.sections, options.out)
+  refuse_to_overwrite(options.history, options.out)
   as_of = options.as_of else today()
   listed = load(options.sections, text => code.parse(text))
   (doubts, outcome) = load(options.history, text => {
@@ -63,6 +84,10 @@ fn run(options: Options) {
   }
 
   chapters = survey.measure(listed, outcome.register, as_of)
+  style = picture.Style { columns: options.columns, ancient: options.ancient }
+  io.save_or_print(options.out.path(), add => picture.write(chapters, as_of, style, add)) catch e {
+    fail Failure { exit_code: exit_output_lost, message: "the map wasn't saved: {e}" }
+  }
 
   io.with_stdout(add => add(report.text(chapters, as_of, options.oldest))) catch e {
     fail Failure { exit_code: exit_output_lost, message: "the report is incomplete: {e}" }

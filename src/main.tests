@@ -1,5 +1,7 @@
 // These tests run the real main on a simulated machine.
-import server/scenarios { CommandResult, run_command, write_file }
+import server/scenarios {
+  CommandResult, check_all_or_nothing, read_file, read_file_bytes, run_command, write_file,
+}
 import ./helpers { history_file }
 
 const sections_csv = """
@@ -22,7 +24,7 @@ const history_csv = history_file([
   "2025-11-03,Ord. 950,8.10,amend,,11 p.m.,10 p.m.",
 ])
 
-const command = "sections.csv history.csv --as-of 2027-01-07"
+const command = "sections.csv history.csv -o map.ppm --as-of 2027-01-07"
 
 fn with_tool(scene: fn()) {
   files = [("sections.csv", sections_csv), ("history.csv", history_csv[..])]
@@ -115,12 +117,37 @@ test "numbers that the two files disagree on are warned of" with scenarios {
 
 test "each failure has its message and exit code" with scenarios {
   with_tool(() => {
-    expect run_command("sections.csv nothing.csv")
+    expect run_command("sections.csv nothing.csv -o map.ppm")
       == failure(2, "\"nothing.csv\": no such file or folder")
-    expect run_command("sections.csv history.csv --as-of 2025-11-02")
+    expect run_command("sections.csv history.csv -o map.ppm --as-of 2025-11-02")
       == failure(1, "history.csv:9: 2025-11-03 is after the as-of date, 2025-11-02")
     expect run_command("{command} --oldest 0").exit_code == 2
     write_file("sections.csv", "chapter,section\nA,1\nA,1\n")
     expect run_command(command) == failure(1, "sections.csv:3: section 1 is already on line 2")
+  })
+}
+
+test "the map can't overwrite an input" with scenarios {
+  with_tool(() => {
+    out = each("sections.csv", "./history.csv")
+    expect run_command("sections.csv history.csv -o {out}")
+      == failure(2, "--out is one of the inputs")
+    expect read_file("sections.csv") == sections_csv and read_file("history.csv") == history_csv
+  })
+}
+
+test "a refused input leaves the last map as it was" with scenarios {
+  with_tool(() => {
+    write_file("map.ppm", "the last map")
+    write_file("history.csv", history_file(["soon,1,1,enact,,,"]))
+    expect run_command(command).exit_code == 1
+    expect read_file("map.ppm") == "the last map"
+  })
+}
+
+test "whatever fails, the map is the old one or the whole new one" with scenarios {
+  with_tool(() => {
+    write_file("map.ppm", "the last map")
+    check_all_or_nothing(command)
   })
 }

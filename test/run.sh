@@ -24,17 +24,17 @@ date,ordinance,section,action,old_text,new_text
 1950-06-01,12,1,enact,,
 END
 
-expect_exit 0 "$PROGRAM" sections.csv history.csv --as-of 2027-01-07
+expect_exit 0 "$PROGRAM" sections.csv history.csv -o map.ppm --as-of 2027-01-07
 expect_text out '1  76 years  1950-06-01  12'
 
 # With no --as-of, it's today in the user's time zone. These two zones never share a date.
 for zone in EAST-14 WEST+12; do
   before=$(TZ=$zone date +%F)
-  expect_exit 0 env TZ=$zone "$PROGRAM" sections.csv history.csv
+  expect_exit 0 env TZ=$zone "$PROGRAM" sections.csv history.csv -o map.ppm
   grep -qF "as of $before" out || expect_text out "as of $(TZ=$zone date +%F)"
 done
 
-expect_exit 2 "$PROGRAM" sections.csv missing.csv
+expect_exit 2 "$PROGRAM" sections.csv missing.csv -o map.ppm
 expect_text err 'no such file or folder'
 
 expect_exit 0 "$PROGRAM" --help
