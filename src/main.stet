@@ -32,7 +32,7 @@ Options is cli.Cli {
   ancient as "--ancient YEARS"
 }
 
-type Count = Size where it >= 1, "has to be at least 1"
+type Count = Int where it >= 1
 type Horizon = Int where 1 <= it <= 9999
 
 type Failure { exit_code: u8, message: Text }

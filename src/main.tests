@@ -151,3 +151,14 @@ test "whatever fails, the map is the old one or the whole new one" with scenario
     check_all_or_nothing(command)
   })
 }
+
+test "a count can be any whole number from 1 up" with scenarios {
+  with_tool(() => {
+    usual = run_command(command)
+    map = read_file_bytes("map.ppm")
+    expect run_command("{command} --oldest {Int.max_value()} --columns {Int.max_value()}") == usual
+    expect read_file_bytes("map.ppm") == map
+    expect run_command("{command} --columns 0")
+      == failure(2, "--columns must be at least 1 (see --help)")
+  })
+}

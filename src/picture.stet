@@ -6,7 +6,7 @@ import ./font
 import ./palette
 import ./survey { Chapter, Section }
 
-pub data Style { columns: Size, ancient: Years } where columns > 0 and ancient > 0
+pub data Style { columns: Int, ancient: Years } where columns > 0 and ancient > 0
 
 // Lengths are in pixels.
 const margin = 24

@@ -4,7 +4,7 @@ import time { Date }
 import unicode
 import ./survey { Chapter, Section }
 
-pub fn text(chapters: [Chapter], as_of: Date, count: Size) -> Text {
+pub fn text(chapters: [Chapter], as_of: Date, count: Int) -> Text {
   var report = "Oldest sections in each chapter, as of {as_of}\n"
   for chapter in chapters {
     report.add("\n{one_line(chapter.name)} ({chapter.sections.size.with_noun("section")})\n")
@@ -14,7 +14,7 @@ pub fn text(chapters: [Chapter], as_of: Date, count: Size) -> Text {
   report
 }
 
-fn chapter_lines(sections: [Section], count: Size) -> List<Text> {
+fn chapter_lines(sections: [Section], count: Int) -> List<Text> {
   shown = survey.oldest(sections, count)
   table = unicode.format_table(shown.map(cells_of), [:left, :right])
   var lines = table.lines().map(line => "{line.trim_end()}")

@@ -42,7 +42,9 @@ fn age_of(number: Str, register: Register, as_of: Date) -> Age? {
 
 // Returns the `count` oldest of the sections that have an age, oldest first. Ties stay in code
 // order.
-pub fn oldest(sections: [Section], count: Size) -> List<Section> {
+pub fn oldest(sections: [Section], count: Int) -> List<Section> {
+  require count >= 0
+
   claim result.size == min(count, sections.count(section => section.age is not none))
   claim every shown in result { shown.age is not none and sections.has(shown) }
   claim every section in sections {
