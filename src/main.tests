@@ -162,3 +162,19 @@ test "a count can be any whole number from 1 up" with scenarios {
       == failure(2, "--columns must be at least 1 (see --help)")
   })
 }
+
+test "a damaged file is mapped or refused, and never crashes the program" (
+  is_history: Bool,
+  position: u16,
+  new_byte: u8?,
+) with scenarios {
+  var bytes = copy (if is_history { history_csv[..] } else { sections_csv }).bytes
+  at = Int(position) % bytes.size
+  if new_byte is some(byte) { bytes[at] = byte } else { bytes.truncate(at) }
+  with_tool(() => {
+    write_file(if is_history { "history.csv" } else { "sections.csv" }, bytes)
+    exit_code = run_command(command).exit_code
+    if bytes.utf8() is none { expect exit_code == 2 } else { expect exit_code is 0 | 1 }
+    expect (read_file_bytes("map.ppm") is not none) == (exit_code == 0)
+  })
+}

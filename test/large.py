@@ -1,0 +1,85 @@
+#!/usr/bin/env python3
+# Runs the built program on a code that's larger than any city's, and checks every cell and every
+# line of the report against dates that are kept here as the history is made up.
+import csv, datetime, itertools, os, random, subprocess
+
+CHAPTERS, PER_CHAPTER, ORDINANCES, COLUMNS = 1000, 50, 10_000, 25
+AS_OF = datetime.date(2027, 1, 7)
+TEXT = "No person shall keep more than {} hens, or any rooster, within the city limits. " * 5
+rng = random.Random(1)
+
+
+def number(chapter, position):
+    return f"{chapter}.{position}"
+
+
+def years_since(day):
+    return AS_OF.year - day.year - ((AS_OF.month, AS_OF.day) < (day.month, day.day))
+
+
+today = datetime.date(1940, 1, 1)
+dates = [[today] * PER_CHAPTER for _ in range(CHAPTERS)]
+rows = [
+    [today, 0, number(chapter, position), "enact", "", "", ""]
+    for chapter in range(CHAPTERS)
+    for position in range(PER_CHAPTER)
+]
+for ordinance in range(1, ORDINANCES):
+    today += datetime.timedelta(days=rng.randrange(7))
+    chapter = rng.randrange(CHAPTERS)
+    for position in rng.sample(range(PER_CHAPTER), 15):
+        old = TEXT.replace("{}", "4")
+        action, new, counts = rng.choice([
+            ("amend", TEXT.replace("{}", "6"), True),
+            ("amend", old.upper().replace(",", " ;"), False),
+            ("correct", old.replace("hens", "hems"), False),
+        ])
+        rows.append([today, ordinance, number(chapter, position), action, "", old, new])
+        if counts:
+            dates[chapter][position] = today
+
+    if ordinance % 10 == 0:  # This chapter and another trade all their numbers.
+        other = rng.randrange(CHAPTERS)
+        for source, target in {(chapter, other), (other, chapter)}:
+            for position in range(PER_CHAPTER):
+                move = [number(source, position), "renumber", number(target, position)]
+                rows.append([today, ordinance, *move, "", ""])
+        dates[chapter], dates[other] = dates[other], dates[chapter]
+
+rng.shuffle(rows)
+with open("history.csv", "w", newline="") as file:
+    header = "date ordinance section action new_section old_text new_text".split()
+    csv.writer(file).writerows([header] + rows)
+with open("sections.csv", "w") as file:
+    file.write("chapter,section\n")
+    for chapter, position in itertools.product(range(CHAPTERS), range(PER_CHAPTER)):
+        file.write(f"{chapter:03},{number(chapter, position)}\n")
+
+options = f"-o map.ppm --as-of {AS_OF} --columns {COLUMNS} --oldest {PER_CHAPTER} --ancient 90"
+command = [os.environ["PROGRAM"], "sections.csv", "history.csv", *options.split()]
+run = subprocess.run(command, capture_output=True, text=True)
+assert (run.returncode, run.stderr) == (0, ""), run.stderr
+
+for chapter, block in zip(range(CHAPTERS), run.stdout.split("\n\n")[1:], strict=True):
+    listed = [line.split() for line in block.splitlines()[1:]]
+    oldest_first = sorted(enumerate(dates[chapter]), key=lambda pair: pair[1])
+    assert [(words[0], int(words[1]), words[3]) for words in listed] == [
+        (number(chapter, position), years_since(day), str(day)) for position, day in oldest_first
+    ], block
+
+with open("map.ppm", "rb") as file:
+    magic, size, depth, pixels = file.read().split(b"\n", 3)
+width, height = map(int, size.split())
+assert (magic, depth, len(pixels)) == (b"P6", b"255", width * height * 3)
+
+# The top left corner of the first cell, and the distances to the next cell and the next chapter.
+LEFT, TOP, PITCH, CHAPTER_PITCH = 72, 150, 32, 72
+colors = {}
+for chapter, position in itertools.product(range(CHAPTERS), range(PER_CHAPTER)):
+    row, column = divmod(position, COLUMNS)
+    at = ((TOP + chapter * CHAPTER_PITCH + row * PITCH) * width + LEFT + column * PITCH) * 3
+    color = pixels[at:at + 3]
+    assert colors.setdefault(years_since(dates[chapter][position]), color) == color
+
+brightness = [sum(colors[age]) for age in sorted(colors)]
+assert len(brightness) > 50 and all(a > b for a, b in itertools.pairwise(brightness))
