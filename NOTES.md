@@ -2,8 +2,9 @@
 
 ## Open questions
 - **Should `$1.00` to `$100` count as substantive?** The two differ only in punctuation, so by the
-  spec it never does, and the section keeps its old age. The tool follows the spec, and warns of
-  each such change to a number.
+  spec it never does, and the section keeps its old age. The tool follows the spec, and warns when
+  such a change splits or joins digits, or alters a `.`, `,`, `/`, `:` or `-` just before one.
+  Adding or dropping a thousands comma gets no warning.
 - **How old is a section that was never substantively amended?** The spec doesn't say. Its
   enactment counts as its first substantive amendment. If the history has neither, the section is
   shown as undated, and no age is guessed.
