@@ -9,8 +9,19 @@ data Row { chapter: Text, section: Text, heading: Text = "" }
 Row is csv.Csv
 
 pub fn parse(text: Str) -> List<Chapter> {
+  // No chapter is empty, or has a number twice.
+  claim if succeeds {
+    every chapter in result {
+      chapter.sections.size > 0 and chapter.sections.all_distinct(section => section.number)
+    }
+  }
+
   var chapters = List<Chapter>(), names = Set<Text>(), lines_by_number = Map<Text, Int>()
   sheet.each_row<Row>(text, ["heading"], (row, line) => {
+    invariant every chapter in chapters {
+      every section in chapter.sections { lines_by_number.has(section.number) }
+    }
+
     name = sheet.required(row.chapter, "chapter", line)
     number = sheet.required(row.section, "section", line)
     if lines_by_number.get(number) is some(first) {

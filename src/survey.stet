@@ -15,9 +15,12 @@ pub fn measure(chapters: [code.Chapter], register: Register, as_of: Date) -> Lis
   claim every i, chapter in chapters {
     result[i].sections.size == chapter.sections.size and every j, section in result[i].sections {
       section.number == chapter.sections[j].number
+        and section.heading == chapter.sections[j].heading
         and section.age == age_of(section.number, register, as_of)
     }
   }
+
+  claim every i, chapter in chapters { result[i].name == chapter.name }
 
   chapters.map(chapter => Chapter {
     name: chapter.name,
@@ -51,10 +54,49 @@ pub fn oldest(sections: [Section], count: Int) -> List<Section> {
     result.has(section) or every shown in result { not is_older(section, shown) }
   }
 
+  // The list is oldest first, and no section is on it twice.
+  claim result.sorted(is_older)
+  claim if sections.all_distinct(section => section.number) {
+    result.all_distinct(section => section.number)
+  }
+
+  // Sections of one date keep their order.
+  claim every j in 0..result.size {
+    every i in 0..j {
+      is_older(result[i], result[j]) or appears_before(sections, result[i], result[j])
+    }
+  }
+
   var dated = sections.filter(section => section.age is not none)
+  spec unsorted = dated
   dated.sort_by(section => section.age?.since.date else panic("the undated were left out"))
+
+  // Neither the filter nor the sort repeats a number.
+  prove if sections.all_distinct(section => section.number) {
+    unsorted.all_distinct(section => section.number)
+  }
+
+  proof permutation_distinct(dated, unsorted, section => section.number)
+
+  // The sort keeps ties in the order that the filter left them, which is code order.
+  prove every j in 0..dated.size {
+    every i in 0..j {
+      is_older(dated[i], dated[j]) or appears_before(sections, dated[i], dated[j])
+    }
+  } by {
+    dated_keep_order(sections)
+    prove is_older(dated[i], dated[j]) or appears_before(unsorted, dated[i], dated[j])
+  }
+
   dated.truncate(count)
   dated
+}
+
+proof fn dated_keep_order(sections: [Section]) {
+  spec dated = sections.filter(section => section.age is not none)
+  claim every j in 0..dated.size {
+    every i in 0..j { appears_before(sections, dated[i], dated[j]) }
+  }
 }
 
 spec fn is_older(section: Section, other: Section) -> Bool {
