@@ -2,19 +2,76 @@
 import unicode
 
 pub fn is_same_wording(old_text: Str, new_text: Str) -> Bool {
+  spec before = without_filler(old_text)
+  spec after = without_filler(new_text)
+
+  // Whitespace and punctuation never count, in any script.
+  claim if before == after { result }
+
+  // If the rest is ASCII, its letter case doesn't count either, and any other change does.
+  claim if is_ascii(before) and is_ascii(after) { result == differ_only_in_case(before, after) }
+
   wording(old_text) == wording(new_text)
 }
 
+// The UTF-8 of a text's characters, apart from its whitespace and punctuation.
+spec fn without_filler(text: Str) -> [u8] { kept_bytes(text.chars.remaining()) }
+
+spec fn kept_bytes(chars: [Char]) -> [u8] {
+  chars.flat_map(char => if is_filler(char) { [] } else { "{char}".bytes })
+}
+
+// Whitespace or punctuation, as NOTES.md defines them.
+spec fn is_filler(char: Char) -> Bool {
+  char.is_space()
+    or unicode.is_default_ignorable(char)
+    or char is '`' | '´'
+    or (char is not '%' | '‰'
+      and unicode.category(char) is :connector_punctuation | :dash_punctuation | :open_punctuation
+        | :close_punctuation | :initial_punctuation | :final_punctuation | :other_punctuation)
+}
+
+// Of ASCII, just these are dropped. So a letter, a digit or a sign such as $ or < never is.
+pub proof fn ascii_filler_is_exactly(char: Char) {
+  require Int(char) < 128
+
+  claim is_filler(char)
+    == (char is '\t'..='\r' | ' ' | '!' | '"' | '#' | '&' | '\'' | '(' | ')' | '*' | ',' | '-' | '.'
+      | '/' | ':' | ';' | '?' | '@' | '[' | '\\' | ']' | '_' | '`' | '{' | '}')
+}
+
+spec fn is_ascii(text: [u8]) -> Bool {
+  every byte in text { byte < 128 }
+}
+
+spec fn differ_only_in_case(a: [u8], b: [u8]) -> Bool {
+  a.size == b.size and every i in 0..a.size { a[i].lower_ascii() == b[i].lower_ascii() }
+}
+
 // Returns what's left of a text without its whitespace, letter case and punctuation.
-fn wording(text: Str) -> Text {
+fn wording(text: Str) -> Text { fold_case(strip_filler(text)) }
+
+fn strip_filler(text: Str) -> Text {
+  claim result.bytes == without_filler(text)
+
   var kept = ""
   for char in text.chars {
+    invariant kept.bytes + kept_bytes(_rest.chars.remaining()) == without_filler(text)
+
     if not is_spacing(char) and not is_punctuation(char) { kept.push_char(char) }
   }
 
-  // Folding alone would keep the dotless i apart from its capital. The normal form makes an
-  // accented letter the same whether it was typed as one character or two.
-  unicode.nfd(unicode.fold_full(unicode.upper(unicode.nfd(kept))))
+  kept
+}
+
+// Folding alone would keep the dotless i apart from its capital. The normal form makes an accented
+// letter the same whether it was typed as one character or two.
+fn fold_case(text: Str) -> Text {
+  claim if is_ascii(text) {
+    result.size == text.size and every i in 0..text.size { result[i] == text[i].lower_ascii() }
+  }
+
+  unicode.nfd(unicode.fold_full(unicode.upper(unicode.nfd(text))))
 }
 
 // Includes the invisible characters that word processors leave behind, such as soft hyphens.
