@@ -5,13 +5,18 @@ pub fn is_same_wording(old_text: Str, new_text: Str) -> Bool {
   spec before = without_filler(old_text)
   spec after = without_filler(new_text)
 
-  // Whitespace and punctuation never count, in any script.
+  // Whitespace and punctuation never count, and nor does a change that vanishes in capitals.
   claim if before == after { result }
+  claim if unicode.upper(strip_filler(old_text)) == unicode.upper(strip_filler(new_text)) { result }
 
-  // If the rest is ASCII, its letter case doesn't count either, and any other change does.
+  // If the rest is ASCII, any change but one of letter case counts.
   claim if is_ascii(before) and is_ascii(after) { result == differ_only_in_case(before, after) }
 
-  wording(old_text) == wording(new_text)
+  (old_rest, new_rest) = (strip_filler(old_text), strip_filler(new_text))
+
+  // The second test isn't enough. Normalizing moves an accent past a Greek iota subscript, but not
+  // past the capital iota that the subscript becomes.
+  fold_case(old_rest) == fold_case(new_rest) or normalize(old_rest) == normalize(new_rest)
 }
 
 // The UTF-8 of a text's characters, apart from its whitespace and punctuation.
@@ -48,9 +53,6 @@ spec fn differ_only_in_case(a: [u8], b: [u8]) -> Bool {
   a.size == b.size and every i in 0..a.size { a[i].lower_ascii() == b[i].lower_ascii() }
 }
 
-// Returns what's left of a text without its whitespace, letter case and punctuation.
-fn wording(text: Str) -> Text { fold_case(strip_filler(text)) }
-
 fn strip_filler(text: Str) -> Text {
   claim result.bytes == without_filler(text)
 
@@ -64,14 +66,22 @@ fn strip_filler(text: Str) -> Text {
   kept
 }
 
-// Folding alone would keep the dotless i apart from its capital. The normal form makes an accented
-// letter the same whether it was typed as one character or two.
+// Folding alone would keep the dotless i apart from its capital.
 fn fold_case(text: Str) -> Text {
-  claim if is_ascii(text) {
-    result.size == text.size and every i in 0..text.size { result[i] == text[i].lower_ascii() }
-  }
+  claim if is_ascii(text) { is_lower_case_of(result, text) }
 
-  unicode.nfd(unicode.fold_full(unicode.upper(unicode.nfd(text))))
+  unicode.fold_full(unicode.upper(text))
+}
+
+// Also makes an accented letter the same whether it was typed as one character or two.
+fn normalize(text: Str) -> Text {
+  claim if is_ascii(text) { is_lower_case_of(result, text) }
+
+  unicode.nfd(fold_case(unicode.nfd(text)))
+}
+
+spec fn is_lower_case_of(lower: [u8], text: [u8]) -> Bool {
+  lower.size == text.size and every i in 0..text.size { lower[i] == text[i].lower_ascii() }
 }
 
 // Includes the invisible characters that word processors leave behind, such as soft hyphens.

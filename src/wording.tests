@@ -45,6 +45,53 @@ test "no text is reworded by adding filler and changing case" (letters: List<(Ch
   expect is_same_wording(plain, restyled)
 }
 
+fn chars_where(keep: fn(Char) -> Bool) -> List<Char> {
+  var chars = List<Char>()
+  for code in 0..0x20000 {
+    if Char.of(u32(code)) is some(char) and keep(char) { chars.push(char) }
+  }
+
+  chars
+}
+
+const cased = chars_where(char => unicode.is_upper(char) or unicode.is_lower(char))
+const accents = chars_where(char => char is '\u{300}'..='\u{36f}')
+const all_fillers = chars_where(char => is_spacing(char) or is_punctuation(char))
+
+fn pick(chars: [Char], choice: u16) -> Char { chars[Int(choice) % chars.size] }
+
+data Letter { base: u16, accents: List<u16>, filler: u16?, is_capital: Bool }
+
+test "no script's text is reworded by filler and case, or by how its accents are typed" (
+  letters: List<Letter>,
+) {
+  var plain = "", restyled = ""
+  for letter in letters {
+    var typed = "{pick(cased, letter.base)}"
+    for accent in letter.accents { typed.push_char(pick(accents, accent)) }
+    plain.add(typed)
+    restyled.add(if letter.is_capital { unicode.upper(typed) } else { unicode.lower(typed) })
+    if letter.filler is some(filler) { restyled.push_char(pick(all_fillers, filler)) }
+  }
+
+  expect is_same_wording(plain, restyled)
+  expect is_same_wording(plain, unicode.nfc(plain)) and is_same_wording(plain, unicode.nfd(plain))
+}
+
+test "an accent after an iota subscript doesn't keep a text apart from its capitals" {
+  text = each("ᾳ\u{323}", "A\u{345}\u{34f}\u{300}")
+  expect is_same_wording(text, unicode.upper(text))
+  expect is_same_wording(text, unicode.nfd(text))
+  expect not is_same_wording("άι", "αί")
+}
+
+test "no script's letters, digits or accents are dropped" {
+  wordy = chars_where(char => unicode.category(char).label[0] is 'L' | 'M' | 'N' | 'S')
+  lost =
+    wordy.filter(char => is_same_wording("{char}", "") and not unicode.is_default_ignorable(char))
+  expect lost == ['`', '´']
+}
+
 test "one more letter or digit always rewords a text" (before: Text, after: Text) {
   added = each("a", "Z", "0", "é")
   expect not is_same_wording("{before}{after}", "{before}{added}{after}")
