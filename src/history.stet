@@ -17,7 +17,8 @@ pub data Entry { line: Int, date: Date, ordinance: Text, number: Text, action: A
 
 // Whether the action starts a section's age again.
 pub fn Action.is_substantive(self) -> Bool {
-  claim if self is :correct | :renumber(_) { not result }
+  claim if self is :enact { result }
+  claim if self is :correct | :renumber(_) | :repeal { not result }
   claim if self is :amend(old_text, new_text) {
     result == not wording.is_same_wording(old_text, new_text)
   }

@@ -1,9 +1,15 @@
 // Replays the history, one ordinance at a time, to find what each number's section has been
 // through.
+part proofs/ordinances
+
 import time { Date }
 import unicode
 import ./history { Entry }
-import ./register { Amendment, Conflict, Move, Register }
+import ./lineage {
+  amendment_by, dated, enacts, former_number, is_one_ordinance, is_rewording, is_move_to,
+  moves_away, moves_to, repeals, rewords,
+}
+import ./register { Amendment, Conflict, Move, Register, is_unchanged }
 import ./sheet { Mistake }
 
 // `register` has the sections that are left in force. `numbers_used` also has the numbers given up.
@@ -47,22 +53,112 @@ fn add_older_sections(edit sections: Register, edit seen: Set<Text>, ordinance: 
 // The order of these steps lets one ordinance amend a section and move it, and give a number that
 // it frees to another section, whatever the order of its rows.
 fn apply(edit sections: Register, ordinance: [Entry]) {
-  for entry in ordinance {
+  proved require is_one_ordinance(ordinance)
+
+  // A section gets the ordinance's date if it's enacted or reworded, and otherwise keeps its own.
+  claim if succeeds {
+    every number: Text {
+      sections.last_amendment(number) == amendment_after(old sections, ordinance, number)
+    }
+  }
+
+  // An ordinance of only corrections, restylings and renumberings leaves every section's date as it
+  // was, whether the section moves or stays.
+  claim if succeeds and is_housekeeping(ordinance) {
+    every row in ordinance {
+      if row.action is :renumber(to) {
+        sections.last_amendment(to) == (old sections).last_amendment(row.number)
+      }
+    }
+  }
+
+  claim if succeeds and is_housekeeping(ordinance) {
+    every number: Text {
+      if (old sections).has(number) and not moves_away(ordinance, number) {
+        is_unchanged(old sections, sections, number)
+      }
+    }
+  }
+
+  record_changes(edit sections, ordinance)
+  spec recorded = sections
+  repeal_sections(edit sections, ordinance)
+  spec repealed = sections
+  move_sections(edit sections, ordinance)
+  spec moved = sections
+  enact_sections(edit sections, ordinance)
+
+  prove every number: Text {
+    sections.last_amendment(number) == amendment_after(old sections, ordinance, number)
+  } by {
+    steps_add_up(old sections, recorded, repealed, moved, sections, ordinance, number)
+  }
+}
+
+spec fn amendment_after(before: Register, ordinance: [Entry], number: Text) -> Amendment? {
+  if amendment_by(ordinance, number) is some(amendment) { return amendment }
+  before.last_amendment(try former_number(ordinance, number))
+}
+
+spec fn is_housekeeping(ordinance: [Entry]) -> Bool {
+  every row in ordinance {
+    row.action is :correct | :renumber(_) or (row.action is :amend(_, _) and not is_rewording(row))
+  }
+}
+
+fn record_changes(edit sections: Register, ordinance: [Entry]) {
+  proved require is_one_ordinance(ordinance)
+
+  claim if succeeds { has_recorded(old sections, sections, ordinance) }
+
+  for at, entry in ordinance {
+    invariant has_recorded(old sections, sections, ordinance[..at])
+
     if entry.action is :amend(_, _) | :correct { record(edit sections, entry) }
   }
+}
 
-  for entry in ordinance {
+fn repeal_sections(edit sections: Register, ordinance: [Entry]) {
+  claim if succeeds { has_repealed(old sections, sections, ordinance) }
+
+  for at, entry in ordinance {
+    invariant has_repealed(old sections, sections, ordinance[..at])
+
     if entry.action is :repeal { sections.repeal(entry.number) }
   }
+}
+
+fn move_sections(edit sections: Register, ordinance: [Entry]) {
+  claim if succeeds { has_moved(old sections, sections, ordinance) }
 
   var moves = List<Move>()
-  for entry in ordinance {
+  for at, entry in ordinance {
+    invariant every i in 0..at {
+      if ordinance[i].action is :renumber(to) {
+        any move in moves { move.from == ordinance[i].number and move.to == to }
+      }
+    }
+
+    invariant every move in moves {
+      any i in 0..at {
+        ordinance[i].number == move.from and is_move_to(ordinance[i], move.to)
+      }
+    }
+
     if entry.action is :renumber(to) { moves.push(Move { from: entry.number, to }) }
   }
 
   sections.renumber(moves)
+}
 
-  for entry in ordinance {
+fn enact_sections(edit sections: Register, ordinance: [Entry]) {
+  proved require is_one_ordinance(ordinance)
+
+  claim if succeeds { has_enacted(old sections, sections, ordinance) }
+
+  for at, entry in ordinance {
+    invariant has_enacted(old sections, sections, ordinance[..at])
+
     if entry.action is :enact {
       sections.add(entry.number)
       record(edit sections, entry)
@@ -74,7 +170,11 @@ fn record(edit sections: Register, entry: Entry) {
   claim succeeds == (old sections).has(entry.number)
   claim if not entry.action.is_substantive() { identical(sections, old sections) }
   claim if succeeds and entry.action.is_substantive() {
-    sections.last_amendment(entry.number)?.date == entry.date
+    sections.last_amendment(entry.number) == dated(entry, entry.number)
+  }
+
+  claim every other: Text {
+    other == entry.number or is_unchanged(old sections, sections, other)
   }
 
   if not sections.has(entry.number) { fail Conflict.vacant(entry.number) }

@@ -36,7 +36,7 @@ pub fn Register.last_amendment(self, number: Str) -> Amendment? {
   @histories.at(id).last_amendment
 }
 
-spec fn is_unchanged(before: Register, after: Register, number: Text) -> Bool {
+pub spec fn is_unchanged(before: Register, after: Register, number: Text) -> Bool {
   after.has(number) == before.has(number)
     and after.last_amendment(number) == before.last_amendment(number)
 }

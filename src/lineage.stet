@@ -1,0 +1,62 @@
+// What a history says about each number, for the claims of the replay. The replay works forward
+// through a register, and these work backward through the rows, as a librarian would.
+import ./history { Entry }
+import ./register { Amendment }
+
+// The rows of one ordinance share its date and its name.
+pub spec fn is_one_ordinance(rows: [Entry]) -> Bool {
+  rows.size > 0 and every row in rows {
+    row.date == rows[0].date and row.ordinance == rows[0].ordinance
+  }
+}
+
+pub spec fn enacts(ordinance: [Entry], number: Text) -> Bool {
+  any row in ordinance { row.number == number and row.action is :enact }
+}
+
+pub spec fn is_rewording(row: Entry) -> Bool {
+  row.action is :amend(_, _) and row.action.is_substantive()
+}
+
+pub spec fn rewords(ordinance: [Entry], number: Text) -> Bool {
+  any row in ordinance { row.number == number and is_rewording(row) }
+}
+
+pub spec fn repeals(ordinance: [Entry], number: Text) -> Bool {
+  any row in ordinance { row.number == number and row.action is :repeal }
+}
+
+pub spec fn moves_away(ordinance: [Entry], number: Text) -> Bool {
+  any row in ordinance { row.number == number and row.action is :renumber(_) }
+}
+
+pub spec fn is_move_to(row: Entry, number: Text) -> Bool {
+  row.action is :renumber(to) and to == number
+}
+
+pub spec fn moves_to(ordinance: [Entry], number: Text) -> Bool {
+  any row in ordinance { is_move_to(row, number) }
+}
+
+// Where the section that has `number` after an ordinance was before it. This is none if the
+// section is new, or if the ordinance leaves the number vacant.
+pub spec fn former_number(ordinance: [Entry], number: Text) -> Text? {
+  if enacts(ordinance, number) { return none }
+  if ordinance.find_where(row => is_move_to(row, number)) is some(at) {
+    return ordinance[at].number
+  }
+
+  if repeals(ordinance, number) or moves_away(ordinance, number) { none } else { number }
+}
+
+// The amendment that an ordinance makes, if it enacts or rewords the section that it leaves at
+// `number`.
+pub spec fn amendment_by(ordinance: [Entry], number: Text) -> Amendment? {
+  if enacts(ordinance, number) { return dated(ordinance[0], number) }
+  former = try former_number(ordinance, number)
+  if rewords(ordinance, former) { dated(ordinance[0], former) } else { none }
+}
+
+pub spec fn dated(row: Entry, number: Text) -> Amendment {
+  Amendment { date: row.date, ordinance: row.ordinance, number }
+}

@@ -1,0 +1,72 @@
+part of ordinances
+
+// What each step of an ordinance does to the register, and why the steps add up.
+
+spec fn has_recorded(before: Register, after: Register, rows: [Entry]) -> Bool {
+  every number: Text {
+    if rewords(rows, number) {
+      before.has(number) and after.last_amendment(number) == dated(rows[0], number)
+    } else {
+      is_unchanged(before, after, number)
+    }
+  }
+}
+
+spec fn has_repealed(before: Register, after: Register, rows: [Entry]) -> Bool {
+  every number: Text {
+    if repeals(rows, number) { not after.has(number) } else { is_unchanged(before, after, number) }
+  }
+}
+
+spec fn has_moved(before: Register, after: Register, rows: [Entry]) -> Bool {
+  (every row in rows {
+    if row.action is :renumber(to) {
+      before.has(row.number)
+        and (not before.has(to) or moves_away(rows, to))
+        and after.has(to)
+        and after.last_amendment(to) == before.last_amendment(row.number)
+    }
+  })
+    and every number: Text {
+      if not moves_to(rows, number) {
+        if moves_away(rows, number) {
+          not after.has(number)
+        } else {
+          is_unchanged(before, after, number)
+        }
+      }
+    }
+}
+
+spec fn has_enacted(before: Register, after: Register, rows: [Entry]) -> Bool {
+  every number: Text {
+    if enacts(rows, number) {
+      after.last_amendment(number) == dated(rows[0], number)
+    } else {
+      is_unchanged(before, after, number)
+    }
+  }
+}
+
+// Follows one number back through the registers that the four steps leave.
+proof fn steps_add_up(
+  before: Register,
+  recorded: Register,
+  repealed: Register,
+  moved: Register,
+  after: Register,
+  ordinance: [Entry],
+  number: Text,
+) {
+  require is_one_ordinance(ordinance)
+  require has_recorded(before, recorded, ordinance), has_repealed(recorded, repealed, ordinance)
+  require has_moved(repealed, moved, ordinance), has_enacted(moved, after, ordinance)
+
+  claim after.last_amendment(number) == amendment_after(before, ordinance, number)
+
+  if ordinance.find_where(row => is_move_to(row, number)) is some(at) {
+    prove moved.last_amendment(number) == recorded.last_amendment(ordinance[at].number)
+  } else {
+    prove not moves_to(ordinance, number)
+  }
+}
