@@ -3,13 +3,6 @@
 import ./history { Entry }
 import ./register { Amendment }
 
-// The rows of one ordinance share its date and its name.
-pub spec fn is_one_ordinance(rows: [Entry]) -> Bool {
-  rows.size > 0 and every row in rows {
-    row.date == rows[0].date and row.ordinance == rows[0].ordinance
-  }
-}
-
 pub spec fn enacts(ordinance: [Entry], number: Text) -> Bool {
   any row in ordinance { row.number == number and row.action is :enact }
 }

@@ -2,12 +2,11 @@
 // through.
 part proofs/ordinances
 
-import time { Date }
-import unicode
+import ./chronology { is_one_ordinance }
 import ./history { Entry }
 import ./lineage {
-  amendment_by, dated, enacts, former_number, is_one_ordinance, is_rewording, is_move_to,
-  moves_away, moves_to, repeals, rewords,
+  amendment_by, dated, enacts, former_number, is_rewording, is_move_to, moves_away, moves_to,
+  repeals, rewords,
 }
 import ./register { Amendment, Conflict, Move, Register, is_unchanged }
 import ./sheet { Mistake }
@@ -16,25 +15,14 @@ import ./sheet { Mistake }
 pub data Outcome { register: Register, numbers_used: Set<Text> }
 
 pub fn replay(take entries: List<Entry>) -> Outcome {
-  entries.sort_by(entry => order_of(entry))
+  sorted = chronology.sort(entries)
   var sections = Register.new(), seen = Set<Text>()
-  for ordinance in entries.chunks_by(entry => (entry.date, entry.ordinance[..])) {
+  for ordinance in sorted.chunks_by(chronology.ordinance_of) {
     add_older_sections(edit sections, edit seen, ordinance)
     apply(edit sections, ordinance) catch conflict { fail explain(conflict, ordinance) }
   }
 
   Outcome { register: sections, numbers_used: seen }
-}
-
-// Ordinances of one day take effect in the order of their numbers, so 87-9 comes before 87-10.
-fn order_of(entry: Entry) -> (Date, List<(Int, Text)>, Text) {
-  var numbers = List<(Int, Text)>()
-  for digits in unicode.split_where(entry.ordinance, char => not char.is_digit()) {
-    significant = unicode.split_prefix_where(digits, digit => digit == '0').1
-    if not digits.is_empty() { numbers.push((significant.size, significant)) }
-  }
-
-  (entry.date, numbers, entry.ordinance)
 }
 
 // A number that's first seen being changed belongs to a section that's older than the history.
@@ -121,9 +109,7 @@ fn record_changes(edit sections: Register, ordinance: [Entry]) {
 fn repeal_sections(edit sections: Register, ordinance: [Entry]) {
   claim if succeeds { has_repealed(old sections, sections, ordinance) }
 
-  for at, entry in ordinance {
-    invariant has_repealed(old sections, sections, ordinance[..at])
-
+  for entry in ordinance {
     if entry.action is :repeal { sections.repeal(entry.number) }
   }
 }
@@ -156,9 +142,7 @@ fn enact_sections(edit sections: Register, ordinance: [Entry]) {
 
   claim if succeeds { has_enacted(old sections, sections, ordinance) }
 
-  for at, entry in ordinance {
-    invariant has_enacted(old sections, sections, ordinance[..at])
-
+  for entry in ordinance {
     if entry.action is :enact {
       sections.add(entry.number)
       record(edit sections, entry)

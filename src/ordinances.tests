@@ -1,4 +1,5 @@
 import random
+import time { Date }
 import ./helpers { date, history_file }
 import ./history
 

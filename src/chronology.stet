@@ -1,0 +1,54 @@
+// Puts the history's rows in the order that they took effect, and groups them into ordinances.
+part proofs/chronology
+
+import time { Date }
+import ./history { Entry }
+
+pub fn sort(take entries: List<Entry>) -> List<Entry> {
+  claim are_ordinances_of(result.chunks_by(ordinance_of), old entries)
+
+  prove is_strict_weak_order(entries, (a, b) => order_of(a) < order_of(b))
+  entries.sort_by(entry => order_of(entry))
+  proof sorted_rows_are_grouped(entries)
+  proof runs_are_ordinances(entries)
+  entries
+}
+
+// Names the ordinance that a row belongs to.
+pub fn ordinance_of(entry: Entry) -> (Date, Str) { (entry.date, entry.ordinance) }
+
+// Every row is in just one of the ordinances, no ordinance is split, and the earliest comes first.
+pub spec fn are_ordinances_of(ordinances: [List<Entry>], entries: [Entry]) -> Bool {
+  is_permutation(ordinances.flat_map(ordinance => ordinance), entries)
+    and is_in_date_order(ordinances)
+    and ordinances.all_distinct(ordinance => (ordinance[0].date, ordinance[0].ordinance))
+}
+
+pub spec fn is_in_date_order(ordinances: [List<Entry>]) -> Bool {
+  (every ordinance in ordinances { is_one_ordinance(ordinance) })
+    and every j in 0..ordinances.size {
+      every i in 0..j { ordinances[i][0].date <= ordinances[j][0].date }
+    }
+}
+
+pub spec fn is_one_ordinance(rows: [Entry]) -> Bool {
+  rows.size > 0 and every row in rows { is_same_ordinance(row, rows[0]) }
+}
+
+spec fn is_same_ordinance(a: Entry, b: Entry) -> Bool {
+  a.date == b.date and a.ordinance == b.ordinance
+}
+
+// Ordinances of one day take effect in the order of their numbers, so 87-9 comes before 87-10.
+fn order_of(entry: Entry) -> (Date, List<(Int, List<u8>)>, Text) {
+  (entry.date, numbers_in(entry.ordinance), entry.ordinance)
+}
+
+// A number is its count of digits and then those digits, so that it can be of any size.
+fn numbers_in(name: [u8]) -> List<(Int, List<u8>)> {
+  runs = name.chunks_by(byte => byte.is_digit())
+  runs.filter(run => run[0].is_digit()).map(digits => {
+    significant = digits[digits.skip(0, "0")..]
+    (significant.size, copy significant)
+  })
+}
