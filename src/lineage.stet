@@ -53,3 +53,32 @@ pub spec fn amendment_by(ordinance: [Entry], number: Text) -> Amendment? {
 pub spec fn dated(row: Entry, number: Text) -> Amendment {
   Amendment { date: row.date, ordinance: row.ordinance, number }
 }
+
+// Every enactment and rewording of the section that ends up with `number`, under any of the numbers
+// that it has had.
+pub spec fn amendments_of(ordinances: [List<Entry>], number: Text) -> [Amendment] {
+  last = ordinances.last() else return []
+  earlier = match former_number(last, number) {
+    some(former) => amendments_of(ordinances[..ordinances.size - 1], former)
+    none => []
+  }
+
+  if amendment_by(last, number) is some(amendment) { earlier + [amendment] } else { earlier }
+}
+
+// Whether `found` is the most recent of the amendments, or is none because there aren't any.
+pub spec fn is_latest(found: Amendment?, amendments: [Amendment]) -> Bool {
+  match found {
+    some(latest) => amendments.has(latest)
+      and every other in amendments { other.date <= latest.date }
+    none => amendments.size == 0
+  }
+}
+
+// Whether the amendment has the date, the ordinance and the number of a substantive row.
+pub spec fn is_on_record(amendment: Amendment, rows: [Entry]) -> Bool {
+  opaque
+  any row in rows {
+    (row.action is :enact or is_rewording(row)) and amendment == dated(row, row.number)
+  }
+}

@@ -2,11 +2,11 @@
 // through.
 part proofs/ordinances
 
-import ./chronology { is_one_ordinance }
+import ./chronology { is_in_date_order, is_one_ordinance, ordinance_of }
 import ./history { Entry }
 import ./lineage {
-  amendment_by, dated, enacts, former_number, is_rewording, is_move_to, moves_away, moves_to,
-  repeals, rewords,
+  amendment_by, amendments_of, is_latest, is_on_record, dated, enacts, former_number, is_rewording,
+  is_move_to, moves_away, moves_to, repeals, rewords,
 }
 import ./register { Amendment, Conflict, Move, Register, is_unchanged }
 import ./sheet { Mistake }
@@ -15,11 +15,65 @@ import ./sheet { Mistake }
 pub data Outcome { register: Register, numbers_used: Set<Text> }
 
 pub fn replay(take entries: List<Entry>) -> Outcome {
+  spec ordinances = chronology.sort(old entries).chunks_by(ordinance_of)
+
+  // Each section has the date of its own most recent substantive amendment, or else of its
+  // enactment, and is undated only if the history has neither.
+  claim if succeeds {
+    every number: Text {
+      is_latest(result.register.last_amendment(number), amendments_of(ordinances, number))
+    }
+  }
+
+  // No date comes from a correction, a restyling, a renumbering or a repeal.
+  claim if succeeds {
+    every number: Text {
+      if result.register.last_amendment(number) is some(amendment) {
+        is_on_record(amendment, old entries)
+      }
+    }
+  }
+
   sorted = chronology.sort(entries)
+  prove every ordinance in ordinances {
+    every row in ordinance { (old entries).has(row) }
+  }
+
+  outcome = replay_in_order(sorted.chunks_by(ordinance_of))
+  prove every number: Text {
+    if outcome.register.last_amendment(number) is some(amendment) {
+      is_on_record(amendment, old entries)
+    }
+  } by {
+    amendments_are_on_record(ordinances, old entries, number)
+  }
+
+  outcome
+}
+
+fn replay_in_order(ordinances: [[Entry]]) -> Outcome {
+  proved require is_in_date_order(ordinances)
+
+  claim if succeeds {
+    every number: Text {
+      is_latest(result.register.last_amendment(number), amendments_of(ordinances, number))
+    }
+  }
+
   var sections = Register.new(), seen = Set<Text>()
-  for ordinance in sorted.chunks_by(chronology.ordinance_of) {
+  for at, ordinance in ordinances {
+    invariant every number: Text {
+      sections.last_amendment(number) == amendments_of(ordinances[..at], number).last()
+    }
+
     add_older_sections(edit sections, edit seen, ordinance)
     apply(edit sections, ordinance) catch conflict { fail explain(conflict, ordinance) }
+  }
+
+  prove every number: Text {
+    is_latest(sections.last_amendment(number), amendments_of(ordinances, number))
+  } by {
+    last_is_latest(ordinances, number)
   }
 
   Outcome { register: sections, numbers_used: seen }
@@ -27,6 +81,10 @@ pub fn replay(take entries: List<Entry>) -> Outcome {
 
 // A number that's first seen being changed belongs to a section that's older than the history.
 fn add_older_sections(edit sections: Register, edit seen: Set<Text>, ordinance: [Entry]) {
+  claim every number: Text {
+    sections.last_amendment(number) == (old sections).last_amendment(number)
+  }
+
   for entry in ordinance {
     if entry.action is not :enact and seen.add(entry.number) {
       sections.add(entry.number) catch _ { panic("a number that's in use has been seen") }

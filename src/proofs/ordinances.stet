@@ -70,3 +70,35 @@ proof fn steps_add_up(
     prove not moves_to(ordinance, number)
   }
 }
+
+proof fn last_is_latest(ordinances: [List<Entry>], number: Text) {
+  require is_in_date_order(ordinances)
+
+  spec amendments = amendments_of(ordinances, number)
+  claim is_latest(amendments.last(), amendments)
+  claim every amendment in amendments { amendment.date <= ordinances[ordinances.size - 1][0].date }
+
+  if ordinances.last() is some(last) and former_number(last, number) is some(former) {
+    last_is_latest(ordinances[..ordinances.size - 1], former)
+  }
+}
+
+proof fn amendments_are_on_record(ordinances: [List<Entry>], rows: [Entry], number: Text) {
+  require every ordinance in ordinances { is_one_ordinance(ordinance) }
+  require every ordinance in ordinances {
+    every row in ordinance { rows.has(row) }
+  }
+
+  claim every amendment in amendments_of(ordinances, number) { is_on_record(amendment, rows) }
+
+  if ordinances.last() is some(last) {
+    if amendment_by(last, number) is some(amendment) {
+      prove is_on_record(amendment, last)
+      prove is_on_record(amendment, rows)
+    }
+
+    if former_number(last, number) is some(former) {
+      amendments_are_on_record(ordinances[..ordinances.size - 1], rows, former)
+    }
+  }
+}
