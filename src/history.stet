@@ -44,6 +44,10 @@ data Row {
 Row is csv.Csv
 
 pub fn parse(text: Str, as_of: Date) -> List<Entry> {
+  claim if succeeds {
+    every entry in result { entry.date <= as_of }
+  }
+
   var entries = List<Entry>()
   sheet.each_row<Row>(text, ["new_section"], (row, line) => {
     entries.push(Entry {

@@ -2,6 +2,7 @@
 // through.
 part proofs/ordinances
 
+import time { Date }
 import ./chronology { is_in_date_order, is_one_ordinance, ordinance_of }
 import ./history { Entry }
 import ./lineage {
@@ -31,6 +32,13 @@ pub fn replay(take entries: List<Entry>) -> Outcome {
       if result.register.last_amendment(number) is some(amendment) {
         is_on_record(amendment, old entries)
       }
+    }
+  }
+
+  // So if no row is after the as-of date, no section's date is.
+  claim every day: Date {
+    if succeeds and (every entry in old entries { entry.date <= day }) {
+      result.register.has_no_date_after(day)
     }
   }
 
@@ -66,6 +74,12 @@ fn replay_in_order(ordinances: [[Entry]]) -> Outcome {
       sections.last_amendment(number) == amendments_of(ordinances[..at], number).last()
     }
 
+    prove every number: Text {
+      if sections.last_amendment(number) is some(amendment) { amendment.date <= ordinance[0].date }
+    } by {
+      last_is_latest(ordinances[..at], number)
+    }
+
     add_older_sections(edit sections, edit seen, ordinance)
     apply(edit sections, ordinance) catch conflict { fail explain(conflict, ordinance) }
   }
@@ -99,7 +113,7 @@ fn add_older_sections(edit sections: Register, edit seen: Set<Text>, ordinance: 
 // The order of these steps lets one ordinance amend a section and move it, and give a number that
 // it frees to another section, whatever the order of its rows.
 fn apply(edit sections: Register, ordinance: [Entry]) {
-  proved require is_one_ordinance(ordinance)
+  proved require is_one_ordinance(ordinance), sections.has_no_date_after(ordinance[0].date)
 
   // A section gets the ordinance's date if it's enacted or reworded, and otherwise keeps its own.
   claim if succeeds {
@@ -153,7 +167,7 @@ spec fn is_housekeeping(ordinance: [Entry]) -> Bool {
 }
 
 fn record_changes(edit sections: Register, ordinance: [Entry]) {
-  proved require is_one_ordinance(ordinance)
+  proved require is_one_ordinance(ordinance), sections.has_no_date_after(ordinance[0].date)
 
   claim if succeeds { has_recorded(old sections, sections, ordinance) }
 
@@ -196,7 +210,7 @@ fn move_sections(edit sections: Register, ordinance: [Entry]) {
 }
 
 fn enact_sections(edit sections: Register, ordinance: [Entry]) {
-  proved require is_one_ordinance(ordinance)
+  proved require is_one_ordinance(ordinance), sections.has_no_date_after(ordinance[0].date)
 
   claim if succeeds { has_enacted(old sections, sections, ordinance) }
 
@@ -209,6 +223,8 @@ fn enact_sections(edit sections: Register, ordinance: [Entry]) {
 }
 
 fn record(edit sections: Register, entry: Entry) {
+  proved require sections.has_no_date_after(entry.date)
+
   claim succeeds == (old sections).has(entry.number)
   claim if not entry.action.is_substantive() { identical(sections, old sections) }
   claim if succeeds and entry.action.is_substantive() {

@@ -1,5 +1,4 @@
 import random
-import time { Date }
 import ./helpers { date, history_file }
 import ./history
 

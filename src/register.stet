@@ -36,6 +36,12 @@ pub fn Register.last_amendment(self, number: Str) -> Amendment? {
   @histories.at(id).last_amendment
 }
 
+pub spec fn Register.has_no_date_after(self, day: Date) -> Bool {
+  every number: Text {
+    if @last_amendment(number) is some(amendment) { amendment.date <= day }
+  }
+}
+
 pub spec fn is_unchanged(before: Register, after: Register, number: Text) -> Bool {
   after.has(number) == before.has(number)
     and after.last_amendment(number) == before.last_amendment(number)
@@ -51,8 +57,10 @@ pub fn Register.add(edit self, number: Text) {
   @holders[number] = @histories.add(History { last_amendment: none })
 }
 
-// Amendments have to be recorded in the order that they took effect.
 pub fn Register.amend(edit self, amendment: Amendment) {
+  // Amendments are recorded in the order that they took effect, so no date is ever moved back.
+  proved require @has_no_date_after(amendment.date)
+
   claim succeeds == (old self).has(amendment.number)
   claim if succeeds { @last_amendment(amendment.number) == amendment }
   claim every other: Text {

@@ -10,6 +10,8 @@ pub data Age { years: Years, since: Amendment }
 pub data Chapter { name: Text, sections: List<Section> }
 
 pub fn measure(chapters: [code.Chapter], register: Register, as_of: Date) -> List<Chapter> {
+  proved require register.has_no_date_after(as_of)
+
   // Every section keeps its place, and gets the age that goes with its own number.
   claim result.size == chapters.size
   claim every i, chapter in chapters {
@@ -21,6 +23,7 @@ pub fn measure(chapters: [code.Chapter], register: Register, as_of: Date) -> Lis
   }
 
   claim every i, chapter in chapters { result[i].name == chapter.name }
+  claim never panics
 
   chapters.map(chapter => Chapter {
     name: chapter.name,
