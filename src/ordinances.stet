@@ -6,8 +6,12 @@ import time { Date }
 import ./chronology { is_in_date_order, is_one_ordinance, ordinance_of }
 import ./history { Entry }
 import ./lineage {
-  amendment_by, amendments_of, is_latest, is_on_record, dated, enacts, former_number, is_rewording,
-  is_move_to, moves_away, moves_to, repeals, rewords,
+  amendment_by, amendments_of, dated, enacts, former_number, is_latest, is_move_to, is_on_record,
+  is_rewording, moves_away, moves_to, repeals, rewords,
+}
+import ./numbering {
+  assigns, can_apply, can_follow, changes, clash, gives_up, is_consistent, is_in_force, is_older,
+  is_used,
 }
 import ./register { Amendment, Conflict, Move, Register, is_unchanged }
 import ./sheet { Mistake }
@@ -17,6 +21,12 @@ pub data Outcome { register: Register, numbers_used: Set<Text> }
 
 pub fn replay(take entries: List<Entry>) -> Outcome {
   spec ordinances = chronology.sort(old entries).chunks_by(ordinance_of)
+
+  // A history is refused just if it contradicts itself.
+  claim succeeds == is_consistent(ordinances)
+  claim if succeeds {
+    has_numbers_of(result.register, result.numbers_used, ordinances)
+  }
 
   // Each section has the date of its own most recent substantive amendment, or else of its
   // enactment, and is undated only if the history has neither.
@@ -59,8 +69,20 @@ pub fn replay(take entries: List<Entry>) -> Outcome {
   outcome
 }
 
+spec fn has_numbers_of(sections: Register, used: Set<Text>, ordinances: [List<Entry>]) -> Bool {
+  every number: Text {
+    sections.has(number) == is_in_force(ordinances, number)
+      and used.has(number) == is_used(ordinances, number)
+  }
+}
+
 fn replay_in_order(ordinances: [[Entry]]) -> Outcome {
   proved require is_in_date_order(ordinances)
+
+  claim succeeds == is_consistent(ordinances)
+  claim if succeeds {
+    has_numbers_of(result.register, result.numbers_used, ordinances)
+  }
 
   claim if succeeds {
     every number: Text {
@@ -70,6 +92,8 @@ fn replay_in_order(ordinances: [[Entry]]) -> Outcome {
 
   var sections = Register.new(), seen = Set<Text>()
   for at, ordinance in ordinances {
+    invariant every i in 0..at { can_follow(ordinances[..i], ordinances[i]) }
+    invariant has_numbers_of(sections, seen, ordinances[..at])
     invariant every number: Text {
       sections.last_amendment(number) == amendments_of(ordinances[..at], number).last()
     }
@@ -81,6 +105,13 @@ fn replay_in_order(ordinances: [[Entry]]) -> Outcome {
     }
 
     add_older_sections(edit sections, edit seen, ordinance)
+    prove every number: Text {
+      sections.has(number)
+        == (is_in_force(ordinances[..at], number) or is_older(ordinances[..at], ordinance, number))
+    }
+
+    prove can_follow(ordinances[..at], ordinance)
+      == can_apply(ordinance, number => sections.has(number))
     apply(edit sections, ordinance) catch conflict { fail explain(conflict, ordinance) }
   }
 
@@ -99,13 +130,36 @@ fn add_older_sections(edit sections: Register, edit seen: Set<Text>, ordinance: 
     sections.last_amendment(number) == (old sections).last_amendment(number)
   }
 
-  for entry in ordinance {
+  claim every number: Text {
+    sections.has(number)
+      == ((old sections).has(number) or (changes(ordinance, number) and not (old seen).has(number)))
+  }
+
+  claim every number: Text {
+    seen.has(number)
+      == ((old seen).has(number) or changes(ordinance, number) or assigns(ordinance, number))
+  }
+
+  for at, entry in ordinance {
+    invariant every number: Text {
+      seen.has(number) == ((old seen).has(number) or changes(ordinance[..at], number))
+        and sections.has(number)
+          == ((old sections).has(number) or (seen.has(number) and not (old seen).has(number)))
+    }
+
     if entry.action is not :enact and seen.add(entry.number) {
       sections.add(entry.number) catch _ { panic("a number that's in use has been seen") }
     }
   }
 
-  for entry in ordinance {
+  for at, entry in ordinance {
+    invariant every number: Text {
+      seen.has(number)
+        == ((old seen).has(number)
+          or changes(ordinance, number)
+          or assigns(ordinance[..at], number))
+    }
+
     seen.add(if entry.action is :renumber(to) { to } else { entry.number })
   }
 }
@@ -114,6 +168,15 @@ fn add_older_sections(edit sections: Register, edit seen: Set<Text>, ordinance: 
 // it frees to another section, whatever the order of its rows.
 fn apply(edit sections: Register, ordinance: [Entry]) {
   proved require is_one_ordinance(ordinance), sections.has_no_date_after(ordinance[0].date)
+
+  claim succeeds == can_apply(ordinance, number => (old sections).has(number))
+  claim if succeeds {
+    every number: Text {
+      sections.has(number)
+        == (assigns(ordinance, number)
+          or ((old sections).has(number) and not gives_up(ordinance, number)))
+    }
+  }
 
   // A section gets the ordinance's date if it's enacted or reworded, and otherwise keeps its own.
   claim if succeeds {
@@ -169,6 +232,7 @@ spec fn is_housekeeping(ordinance: [Entry]) -> Bool {
 fn record_changes(edit sections: Register, ordinance: [Entry]) {
   proved require is_one_ordinance(ordinance), sections.has_no_date_after(ordinance[0].date)
 
+  claim succeeds == can_record(old sections, ordinance)
   claim if succeeds { has_recorded(old sections, sections, ordinance) }
 
   for at, entry in ordinance {
@@ -179,14 +243,19 @@ fn record_changes(edit sections: Register, ordinance: [Entry]) {
 }
 
 fn repeal_sections(edit sections: Register, ordinance: [Entry]) {
+  claim succeeds == can_repeal(old sections, ordinance)
   claim if succeeds { has_repealed(old sections, sections, ordinance) }
 
-  for entry in ordinance {
+  for at, entry in ordinance {
+    invariant has_repealed(old sections, sections, ordinance[..at])
+    invariant can_repeal(old sections, ordinance[..at])
+
     if entry.action is :repeal { sections.repeal(entry.number) }
   }
 }
 
 fn move_sections(edit sections: Register, ordinance: [Entry]) {
+  claim succeeds == can_move(old sections, ordinance)
   claim if succeeds { has_moved(old sections, sections, ordinance) }
 
   var moves = List<Move>()
@@ -203,6 +272,10 @@ fn move_sections(edit sections: Register, ordinance: [Entry]) {
       }
     }
 
+    invariant are_distinct(moves) == every j in 0..at {
+      every i in 0..j { not moves_clash(ordinance[i], ordinance[j]) }
+    }
+
     if entry.action is :renumber(to) { moves.push(Move { from: entry.number, to }) }
   }
 
@@ -212,9 +285,13 @@ fn move_sections(edit sections: Register, ordinance: [Entry]) {
 fn enact_sections(edit sections: Register, ordinance: [Entry]) {
   proved require is_one_ordinance(ordinance), sections.has_no_date_after(ordinance[0].date)
 
+  claim succeeds == can_enact(old sections, ordinance)
   claim if succeeds { has_enacted(old sections, sections, ordinance) }
 
-  for entry in ordinance {
+  for at, entry in ordinance {
+    invariant has_enacted(old sections, sections, ordinance[..at])
+    invariant can_enact(old sections, ordinance[..at])
+
     if entry.action is :enact {
       sections.add(entry.number)
       record(edit sections, entry)

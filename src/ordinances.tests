@@ -134,3 +134,44 @@ test "the replay finds what the city knows, in any order of rows" (
     }
   }
 }
+
+// With so few numbers and ordinances, most of these histories contradict themselves.
+type Few = Int where 1 <= it <= 3
+type Deed = enact | amend | correct | renumber(Few) | repeal
+
+// Returns the years that a history leaves, or the ordinance that it's refused at.
+fn verdict_on(rows: [Text]) -> Text {
+  years = years_after(rows.map(row => row[..])) catch e {
+    [_, ordinance, number, _, new_number, ..] =
+      rows[e.line - 2].split(',').list() else panic("a row has seven cells")
+    expect e.message.starts_with("ordinance {ordinance} ")
+    expect [number, new_number].any(
+      named => not named.is_empty() and e.message.contains(" {named},")
+    )
+    return "refused at {ordinance}"
+  }
+
+  "{years.map(year => year else 0)}"
+}
+
+test "any rows get one verdict in any order, and a refusal names a row that's at fault" (
+  deeds: List<(Few, Few, Deed)>,
+  seed: u64,
+) {
+  var rows = deeds.map(((ordinance, number, deed)) => {
+    action = match deed {
+      :enact => "enact,,,"
+      :amend => "amend,,may,shall"
+      :correct => "correct,,,"
+      :renumber(to) => "renumber,{to},,"
+      :repeal => "repeal,,,"
+    }
+
+    "{1950 + ordinance / 2}-01-01,{ordinance},{number},{action}"
+  })
+
+  verdict = verdict_on(rows)
+  var rng = random.new(seed)
+  rng.shuffle(edit rows)
+  expect verdict_on(rows) == verdict
+}

@@ -48,6 +48,52 @@ spec fn has_enacted(before: Register, after: Register, rows: [Entry]) -> Bool {
   }
 }
 
+spec fn can_record(before: Register, rows: [Entry]) -> Bool {
+  every row in rows {
+    if row.action is :amend(_, _) | :correct { before.has(row.number) }
+  }
+}
+
+spec fn can_repeal(before: Register, rows: [Entry]) -> Bool {
+  every j, row in rows {
+    if row.action is :repeal {
+      before.has(row.number)
+        and every i in 0..j { not (rows[i].action is :repeal and clash(rows[i], row)) }
+    }
+  }
+}
+
+spec fn can_move(before: Register, rows: [Entry]) -> Bool {
+  every j, row in rows {
+    if row.action is :renumber(to) {
+      before.has(row.number)
+        and (not before.has(to) or moves_away(rows, to))
+        and every i in 0..j { not moves_clash(rows[i], row) }
+    }
+  }
+}
+
+spec fn moves_clash(a: Entry, b: Entry) -> Bool {
+  a.action is :renumber(_) and b.action is :renumber(_) and clash(a, b)
+}
+
+spec fn are_distinct(moves: [Move]) -> Bool {
+  every j in 0..moves.size {
+    every i in 0..j {
+      moves[i].from != moves[j].from and moves[i].to != moves[j].to
+    }
+  }
+}
+
+spec fn can_enact(before: Register, rows: [Entry]) -> Bool {
+  every j, row in rows {
+    if row.action is :enact {
+      not before.has(row.number)
+        and every i in 0..j { not (rows[i].action is :enact and clash(rows[i], row)) }
+    }
+  }
+}
+
 // Follows one number back through the registers that the four steps leave.
 proof fn steps_add_up(
   before: Register,
