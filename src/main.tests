@@ -2,7 +2,8 @@
 import server/scenarios {
   CommandResult, check_all_or_nothing, read_file, read_file_bytes, run_command, write_file,
 }
-import ./helpers { history_file }
+import ./helpers { date, history_file }
+import ./register { Amendment }
 
 const sections_csv = """
   chapter,section,heading
@@ -51,6 +52,29 @@ test "the report lists each chapter's oldest sections" with scenarios {
     """
 
   with_tool(() => { expect run_command(command) == CommandResult { stdout } })
+}
+
+fn chapter_of(name: Text, ages: [Int?]) -> survey.Chapter {
+  since = Amendment { date: date("1900-01-01"), ordinance: "", number: "" }
+  sections = ages.map(age => survey.Section {
+    number: "",
+    heading: "",
+    age: age.map(years => survey.Age { years, since }),
+  })
+
+  survey.Chapter { name, sections }
+}
+
+test "the saved map has the sections' ages in code order, as the options ask" with scenarios {
+  (options, columns, ancient) = each(("", 30, 60), (" --columns 3 --ancient 40", 3, 40))
+  chapters = [chapter_of("6 Animals", [38, 11, 95, none]), chapter_of("8 Noise", [1])]
+  var expected = List<u8>()
+  style = picture.Style { columns, ancient }
+  picture.write(chapters, date("2027-01-07"), style, bytes => expected.extend(bytes))
+  with_tool(() => {
+    expect run_command("{command}{options}").exit_code == 0
+    expect read_file_bytes("map.ppm") == expected
+  })
 }
 
 test "ties are listed in code order, and those that don't fit are counted" with scenarios {

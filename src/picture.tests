@@ -10,6 +10,23 @@ fn Image.at(self, x: Int, y: Int) -> Color {
   Color { red: @pixels[start], green: @pixels[start + 1], blue: @pixels[start + 2] }
 }
 
+fn Image.crop(self, left: Int, top: Int, width: Int, height: Int) -> List<u8> {
+  var pixels = List<u8>()
+  for y in top..top + height {
+    start = (y * @width + left) * 3
+    pixels.extend(@pixels[start..start + width * 3])
+  }
+
+  pixels
+}
+
+// Whether a line of the image, `width` pixels long, has this text at its left and nothing else.
+fn Image.reads(self, left: Int, top: Int, width: Int, text: Str, color: Color) -> Bool {
+  var line = Canvas.new(width, 14, palette.paper)
+  line.write(0, 0, text.char_list(), 2, color)
+  @crop(left, top, width, 14) == line.bytes
+}
+
 fn chapter_of(name: Text, ages: [Years?]) -> Chapter {
   since = Amendment { date: date("1900-01-01"), ordinance: "1", number: "1" }
   sections = ages.map(age => Section {
@@ -32,17 +49,19 @@ fn render(chapters: [Chapter], style: Style) -> Image {
   Image { width, height, pixels }
 }
 
-// Finds the cells below the header by looking for squares, and returns each row's colors.
-fn rows_in(image: Image) -> List<List<Color>> {
-  var rows = List<List<Color>>()
+data Cell { left: Int, top: Int, color: Color }
+
+// Finds the rows of cells below the header, by looking for squares.
+fn rows_in(image: Image) -> List<List<Cell>> {
+  var rows = List<List<Cell>>()
   for y in header_height..image.height {
-    var row = List<Color>()
+    var row = List<Cell>()
     for x in 1..image.width - cell_size {
       color = image.at(x, y)
       if color == palette.paper or image.at(x - 1, y) == color { continue }
       if image.at(x, y - 1) != palette.paper { continue }
       if every i in 0..cell_size { image.at(x + i, y) == color and image.at(x, y + i) == color } {
-        row.push(color)
+        row.push(Cell { left: x, top: y, color })
       }
     }
 
@@ -77,7 +96,7 @@ test "each section has one cell of its age's color, and each chapter starts a ro
   }
 
   chapters = drawn.map(((name, ages)) => chapter_of(name, ages))
-  expect rows_in(render(chapters, style)) == expected
+  expect rows_in(render(chapters, style)).map(row => row.map(cell => cell.color)) == expected
 }
 
 test "a cell shows its age, or a question mark" {
@@ -95,4 +114,85 @@ test "a cell shows its age, or a question mark" {
 test "a long name is cut short" {
   expect label_of("a".repeat(32)) == "A".repeat(32).char_list()
   expect label_of("a".repeat(33)) == "{"A".repeat(31)}…".char_list()
+}
+
+type Name = short | long | too_long
+type NamedChapters = List<(Name, FewAges)> where 1 <= it.size <= 3
+
+test "each chapter's label is beside its own first row, and each cell has its own age" (
+  drawn: NamedChapters,
+  columns: FewColumns,
+) {
+  var chapters = List<Chapter>(), expected = List<(Text, List<Years?>)>()
+  for at, (length, ages) in drawn {
+    (name, label): (Str, Str) = match length {
+      :short => ("Cafés", "CAFES")
+      :long => ("Streets, Sidewalks and Bridges", "STREETS, SIDEWALKS AND BRIDGES")
+      :too_long => ("Streets, Sidewalks and Viaducts", "STREETS, SIDEWALKS AND VIADUC…")
+    }
+
+    chapters.push(chapter_of("{at + 1} {name}", ages))
+    for row, chunk in ages.chunks(columns) {
+      expected.push((if row == 0 { "{at + 1} {label}" } else { "" }, copy chunk))
+    }
+  }
+
+  image = render(chapters, Style { columns, ancient: 60 })
+  rows = rows_in(image)
+  expect rows.map(row => row.size) == expected.map(row => row.1.size)
+  for at, (label, ages) in expected {
+    first = rows[at][0]
+    expect first.left == rows[0][0].left
+    expect image.reads(margin, first.top + 8, first.left - margin, label, palette.ink)
+    for column, cell in rows[at] {
+      var alone = Canvas.new(cell_size, cell_size, palette.paper)
+      draw_cell(edit alone, 0, 0, ages[column], 60)
+      expect image.crop(cell.left, cell.top, cell_size, cell_size) == alone.bytes
+    }
+  }
+}
+
+// Where the key's ramp and the captions below it are.
+const key_y = 78
+const captions_y = 114
+
+fn is_between(color: Color, lighter: Color, darker: Color) -> Bool {
+  darker.red <= color.red <= lighter.red
+    and darker.green <= color.green <= lighter.green
+    and darker.blue <= color.blue <= lighter.blue
+}
+
+test "each cell's color is at its age's place on the key, which ends at the ancient age" {
+  ancient = each(1, 7, 60, 90, 9999)
+  var ages = List.filled_by(13, step => step * ancient / 12)
+  ages.extend([ancient - 1, min(ancient + 1, 9999), 9999])
+  image = render([chapter_of("A", ages.map(age => some(age)))], Style { columns: 30, ancient })
+
+  key = List
+    .filled_by(image.width, x => image.at(x, key_y))
+    .split_where(color => color == palette.paper)
+    .filter(run => not run.is_empty())[0]
+    .list()
+  last = key.size - 1
+  for at, cell in rows_in(image)[0] {
+    place = min(ages[at], ancient) * last
+    expect is_between(cell.color, key[place / ancient], key[place.ceil_div(ancient)])
+  }
+
+  darkest = "{ancient}+ ANCIENT"
+  width = text_width(darkest.size, 2)
+  expect image.reads(margin, captions_y, key.size - width, "0 FRESH", palette.faint_ink)
+  expect image.reads(margin + key.size - width, captions_y, width, darkest, palette.faint_ink)
+}
+
+test "the header has the title, the as-of date, and a cell like an undated section's" {
+  image = render([chapter_of("A", [none])], Style { columns: 30, ancient: 60 })
+  line = image.width - margin
+  expect image.reads(margin, 24, line, "YEARS SINCE LAST SUBSTANTIVE AMENDMENT", palette.ink)
+  expect image.reads(margin, 46, line, "AS OF 2027-01-07", palette.faint_ink)
+
+  cell = rows_in(image)[0][0]
+  expect image.crop(416, key_y, cell_size, cell_size)
+    == image.crop(cell.left, cell.top, cell_size, cell_size)
+  expect image.reads(456, key_y + 8, image.width - 456, "UNDATED", palette.faint_ink)
 }
