@@ -6,7 +6,8 @@ pub const height = 7
 
 // Returns one character for each that a reader sees, in capitals and without accents.
 pub fn letters(text: Str) -> List<Char> {
-  plain = unicode.nfkd(unicode.upper(unicode.words(text).join(" ")))
+  // Capitals come last, since a sign such as № is spelled out with a small letter.
+  plain = unicode.upper(unicode.nfkd(unicode.words(text).join(" ")))
   plain.char_list().filter(char => unicode.char_width(char) > 0)
 }
 
