@@ -108,6 +108,62 @@ test "a cell can't break the report's lines, or send escapes to the terminal" wi
   })
 }
 
+test "nor can a section's number, its heading or an ordinance's name" with scenarios {
+  with_tool(() => {
+    write_file(
+      "sections.csv",
+      "chapter,section,heading\nA,1\u{7},\"Dogs,\ncats\u{7}\"\nA,2\u{7},\n",
+    )
+    write_file("history.csv", history_file([
+      "1950-01-01,\"Ord.\n7\u{7}\",1\u{7},enact,,,",
+      "1950-01-01,8,3\u{7},enact,,,",
+    ]))
+    run = run_command(command)
+    expect run.stdout.lines()[3..] == [
+      "  1\u{fffd}  77 years  1950-01-01  Ord. 7\u{fffd}  Dogs, cats\u{fffd}",
+      "  undated: 2\u{fffd}",
+    ]
+    expect run.stderr.lines().size == 1 and not run.stderr.has('\u{7}')
+  })
+}
+
+test "numbers and chapters that differ only in case or zeros are kept apart" with scenarios {
+  stdout = """
+    Oldest sections in each chapter, as of 2027-01-07
+
+    Fire (2 sections)
+      1A  77 years  1950-01-01  7
+      undated: 01A
+
+    FIRE (1 section)
+      1a  27 years  2000-01-01  8
+
+    """
+
+  with_tool(() => {
+    write_file("sections.csv", "chapter,section\nFire,1A\nFire,01A\nFIRE,1a\n")
+    write_file("history.csv", history_file([
+      "1950-01-01,7,1A,enact,,,",
+      "2000-01-01,8,\u{a0}1a ,enact,,,",
+    ]))
+    expect run_command(command) == CommandResult { stdout }
+  })
+}
+
+test "by default, a row has 30 cells and a chapter lists 3 sections" with scenarios {
+  numbers = List.filled_by(31, number => number)
+  with_tool(() => {
+    write_file("sections.csv", "chapter,section\n" + numbers.map(at => "A,{at}\n").join(""))
+    rows = numbers.map(at => "1950-01-01,7,{at},enact,,,")
+    write_file("history.csv", history_file(rows.map(row => row[..])))
+    usual = run_command(command)
+    map = read_file_bytes("map.ppm")
+    expect usual.stdout.ends_with("  and 28 more from 1950-01-01\n")
+    expect run_command("{command} --columns 30") == usual
+    expect read_file_bytes("map.ppm") == map
+  })
+}
+
 test "punctuation that changes a number is warned of, and still doesn't count" with scenarios {
   with_tool(() => {
     write_file("sections.csv", "chapter,section\nA,1\n")
@@ -139,12 +195,25 @@ test "numbers that the two files disagree on are warned of" with scenarios {
   })
 }
 
+test "a number that's been given up, and isn't listed, gets no warning" with scenarios {
+  with_tool(() => {
+    write_file("sections.csv", "chapter,section\nA,2\n")
+    write_file("history.csv", history_file([
+      "1960-01-01,8,1,renumber,2,,", "1960-01-01,8,3,repeal,,,",
+    ]))
+    run = run_command(command)
+    expect run.exit_code == 0 and run.stderr == ""
+  })
+}
+
 test "each failure has its message and exit code" with scenarios {
   with_tool(() => {
     expect run_command("sections.csv nothing.csv -o map.ppm")
       == failure(2, "\"nothing.csv\": no such file or folder")
     expect run_command("sections.csv history.csv -o map.ppm --as-of 2025-11-02")
       == failure(1, "history.csv:9: 2025-11-03 is after the as-of date, 2025-11-02")
+    expect run_command("sections.csv history.csv -o nowhere/map.ppm --as-of 2027-01-07")
+      == failure(3, "the map wasn't saved: \"nowhere/map.ppm\": no such file or folder")
     expect run_command("{command} --oldest 0").exit_code == 2
     write_file("sections.csv", "chapter,section\nA,1\nA,1\n")
     expect run_command(command) == failure(1, "sections.csv:3: section 1 is already on line 2")
