@@ -92,6 +92,7 @@ fn replay_in_order(ordinances: [[Entry]]) -> Outcome {
 
   var sections = Register.new(), seen = Set<Text>()
   for at, ordinance in ordinances {
+    // The register agrees with the ordinances so far, and all of those were consistent.
     invariant every i in 0..at { can_follow(ordinances[..i], ordinances[i]) }
     invariant has_numbers_of(sections, seen, ordinances[..at])
     invariant every number: Text {
@@ -110,8 +111,6 @@ fn replay_in_order(ordinances: [[Entry]]) -> Outcome {
         == (is_in_force(ordinances[..at], number) or is_older(ordinances[..at], ordinance, number))
     }
 
-    prove can_follow(ordinances[..at], ordinance)
-      == can_apply(ordinance, number => sections.has(number))
     apply(edit sections, ordinance) catch conflict { fail explain(conflict, ordinance) }
   }
 
@@ -248,7 +247,6 @@ fn repeal_sections(edit sections: Register, ordinance: [Entry]) {
 
   for at, entry in ordinance {
     invariant has_repealed(old sections, sections, ordinance[..at])
-    invariant can_repeal(old sections, ordinance[..at])
 
     if entry.action is :repeal { sections.repeal(entry.number) }
   }
@@ -290,7 +288,6 @@ fn enact_sections(edit sections: Register, ordinance: [Entry]) {
 
   for at, entry in ordinance {
     invariant has_enacted(old sections, sections, ordinance[..at])
-    invariant can_enact(old sections, ordinance[..at])
 
     if entry.action is :enact {
       sections.add(entry.number)

@@ -79,27 +79,17 @@ pub fn oldest(sections: [Section], count: Int) -> List<Section> {
     unsorted.all_distinct(section => section.number)
   }
 
-  proof permutation_distinct(dated, unsorted, section => section.number)
-
   // The sort keeps ties in the order that the filter left them, which is code order.
   prove every j in 0..dated.size {
     every i in 0..j {
       is_older(dated[i], dated[j]) or appears_before(sections, dated[i], dated[j])
     }
   } by {
-    dated_keep_order(sections)
     prove is_older(dated[i], dated[j]) or appears_before(unsorted, dated[i], dated[j])
   }
 
   dated.truncate(count)
   dated
-}
-
-proof fn dated_keep_order(sections: [Section]) {
-  spec dated = sections.filter(section => section.age is not none)
-  claim every j in 0..dated.size {
-    every i in 0..j { appears_before(sections, dated[i], dated[j]) }
-  }
 }
 
 spec fn is_older(section: Section, other: Section) -> Bool {

@@ -1,6 +1,7 @@
 part of ordinances
 
-// What each step of an ordinance does to the register, and why the steps add up.
+// What each step of an ordinance does to the register and when it's allowed, and the lemmas that
+// join the steps into an ordinance and the ordinances into a history.
 
 spec fn has_recorded(before: Register, after: Register, rows: [Entry]) -> Bool {
   every number: Text {
@@ -137,14 +138,7 @@ proof fn amendments_are_on_record(ordinances: [List<Entry>], rows: [Entry], numb
 
   claim every amendment in amendments_of(ordinances, number) { is_on_record(amendment, rows) }
 
-  if ordinances.last() is some(last) {
-    if amendment_by(last, number) is some(amendment) {
-      prove is_on_record(amendment, last)
-      prove is_on_record(amendment, rows)
-    }
-
-    if former_number(last, number) is some(former) {
-      amendments_are_on_record(ordinances[..ordinances.size - 1], rows, former)
-    }
+  if ordinances.last() is some(last) and former_number(last, number) is some(former) {
+    amendments_are_on_record(ordinances[..ordinances.size - 1], rows, former)
   }
 }
