@@ -25,6 +25,7 @@
 - An amendment of February 29 has its anniversary on March 1 in a common year.
 - Punctuation is what Unicode calls so, with `` ` `` and `´`, and without `%` and `‰`. Invisible
   characters count as whitespace. Accents and symbols such as `$` and `<` are part of the wording.
+- An accented letter is the same whether it's typed as one character or as two.
 - Section numbers and chapter names are compared exactly, apart from whitespace at either end.
 - A list of sections is refused if it's empty, repeats a number, or splits a chapter in two.
 - A history row is refused if its date isn't a whole one, if it's an `amend` with neither text, or
@@ -34,7 +35,8 @@
 - Ordinances of one day take effect in the order of the numbers in their names.
 - A number that first appears in any row but `enact` is taken for a section older than the history.
 - A section that's repealed and enacted again is a new one, whatever its text.
-- A history is refused if it gives two sections one number, or changes a number that's been given up.
+- A history is refused if it gives two sections one number, changes a number that's been given up,
+  or gives one up twice in an ordinance.
 - Sections are ranked by date, and ties stay in code order. A tie that doesn't fit is counted.
 - A number that's in force in only one of the two files gets a warning, unless the history never
   mentions it. Then it's just undated. Warnings don't change the exit code.

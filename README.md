@@ -58,19 +58,38 @@ date and ordinance take effect together, so sections can swap numbers. A section
 amended and renumbered takes two rows.
 
 ## What's proved and what's tested
-Proved, for every input:
-- Recording a correction, a renumbering, or an amendment whose wording is found to be the same
-  changes no section's date. Recording a substantive amendment gives the section that date.
-- A renumbering takes each section's date to its new number, and changes no other section's. It's
-  refused only if it moves a section twice or one that isn't there, or gives two sections one
-  number. A newly added section starts with no date, whoever had its number before.
-- Each section's age is exactly the whole years since the date recorded under its number.
-- No section that's left out of a chapter's oldest is older than one that's chosen.
+The proofs start from the rows as they were read, and end at the ages and the lists, before those
+are drawn or printed. They cover every input, in any run that doesn't crash.
+
+Proved:
+- **Dates.** Each section gets the date of its own most recent substantive amendment or its
+  enactment, under whichever number it had then. It's undated only if the history has neither. No
+  date comes from a correction, a renumbering, a repeal or another section, and an ordinance of only
+  corrections and renumberings leaves every section's date as it was.
+- **Order.** Every row is replayed once, along with the rest of its ordinance, and in date order.
+  The order of one day's ordinances is only tested.
+- **Refusals.** The replay refuses a history just if it changes a number that's been given up,
+  assigns one that's in use, or gives up or assigns one twice in an ordinance. Otherwise it ends
+  with exactly the numbers that the history leaves in force.
+- **Wording.** An amendment isn't substantive if, without whitespace and punctuation, its two texts
+  are the same, or the same in capitals. If what's left of them is ASCII, any other change is
+  substantive. Beyond ASCII, the proof takes Unicode's tables from Stet's library as given.
+- **Ages.** No section's date is after the as-of date, and its age is exactly the whole years
+  between the two. Each section keeps its chapter, its place and its heading.
+- **Lists.** A chapter's list has as many of its dated sections as were asked for, or all of them.
+  It's oldest first, with those of one date in code order and none twice, and no section that's
+  left out is older than one that's on it.
 
 Only tested:
-- Finding that two texts differ only in whitespace, letter case or punctuation.
-- Reading the files, and replaying the ordinances in order, so that the date that's recorded last is
-  the most recent. The replay is compared with a model, on generated histories in shuffled order.
-- The picture, its colors, the report's text and the warnings.
-- That a failed run leaves the old map or the whole new one.
+- Reading the two files, and passing the options and the results from one step to the next.
+- Wording beyond ASCII: that a real change counts, and that a change of case doesn't where the
+  capitals still differ, as with `ẞ` and `ß`, or where an accent is typed in another way.
+- The picture. It's read back to check that each section has one cell with its age and its color,
+  that each label is beside its own chapter's cells, and that the key agrees with the cells and with
+  `--ancient`. That older is never lighter is tried for every age up to every `--ancient`.
+- The report's text, which of several tied sections fit on a list, the warnings, the refusals'
+  messages and the exit codes.
+- That a failed run leaves the old map or the whole new one, and that damaged files cause no crash.
 - A code of 50,000 sections with 300,000 rows of history, which takes about 2 seconds and 320 MB.
+
+Checked as it runs: nothing is drawn outside the picture. A bug there would stop the program.
