@@ -69,7 +69,7 @@ Proved:
 - **Order.** Every row is replayed once, along with the rest of its ordinance, and in date order.
   The order of one day's ordinances is only tested.
 - **Refusals.** The replay refuses a history just if it changes a number that's been given up,
-  assigns one that's in use, or gives up or assigns one twice in an ordinance. Otherwise it ends
+  assigns one that stays in use, or gives up or assigns one twice in an ordinance. Otherwise it ends
   with exactly the numbers that the history leaves in force.
 - **Wording.** An amendment isn't substantive if, without whitespace and punctuation, its two texts
   are the same, or the same in capitals. If what's left of them is ASCII, any other change is
