@@ -206,6 +206,22 @@ test "a number that's been given up, and isn't listed, gets no warning" with sce
   })
 }
 
+test "an ordinance whose name is spelled in two ways is warned of" with scenarios {
+  with_tool(() => {
+    write_file("sections.csv", "chapter,section\nA,1\nA,2\n")
+    write_file("history.csv", history_file([
+      "2020-01-01,Ord. 7,1,renumber,2,,",
+      "2020-01-01,Ord. 7,2,renumber,1,,",
+      "2020-01-01,Ord.7,1,amend,,may,shall",
+    ]))
+    run = run_command(command)
+    expect run.exit_code == 0
+    expect run.stderr
+      == "staleness: warning: Ord. 7 (line 2) and Ord.7 (line 4) may be one ordinance, "
+        + "but are taken as two, and both affect section 1\n"
+  })
+}
+
 test "each failure has its message and exit code" with scenarios {
   with_tool(() => {
     expect run_command("sections.csv nothing.csv -o map.ppm")
