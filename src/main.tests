@@ -222,6 +222,44 @@ test "an ordinance whose name is spelled in two ways is warned of" with scenario
   })
 }
 
+type Spelling = Int where 0 <= it <= 5
+type Fate = kept | reworded | replaced
+
+const spellings: List<Text> = ["Ord. 7", "ord. 7", "Ord.7", "Ord.\u{a0}7", "Ordinance 07", "7"]
+
+test "how an ordinance's name is spelled never changes the map without a word" (
+  fates: [Fate; 3],
+  is_rotated: Bool,
+  choices: [Spelling; 6],
+) with scenarios {
+  var deeds = List<Text>()
+  for number, fate in fates {
+    to = if is_rotated { (number + 1) % 3 } else { number }
+    if fate is :reworded { deeds.push("{number},amend,,may,shall") }
+    if fate is :replaced {
+      deeds.append(["{number},repeal,,,", "{to},enact,,,"])
+    } else if is_rotated {
+      deeds.push("{number},renumber,{to},,")
+    }
+  }
+
+  var tidy = history_file(["1950-01-01,1,0,enact,,,", "1990-01-01,2,1,enact,,,"])
+  var untidy = copy tidy
+  for at, deed in deeds {
+    tidy.add("2020-01-01,7,{deed}\n")
+    untidy.add("2020-01-01,{spellings[choices[at]]},{deed}\n")
+  }
+
+  with_tool(() => {
+    write_file("sections.csv", "chapter,section\nA,0\nA,1\nA,2\n")
+    write_file("history.csv", tidy)
+    expect run_command(command) is CommandResult { exit_code: 0, stderr: "", .. }
+    map = read_file_bytes("map.ppm")
+    write_file("history.csv", untidy)
+    if run_command(command).stderr.is_empty() { expect read_file_bytes("map.ppm") == map }
+  })
+}
+
 test "each failure has its message and exit code" with scenarios {
   with_tool(() => {
     expect run_command("sections.csv nothing.csv -o map.ppm")
