@@ -33,6 +33,8 @@
 - A history row that's dated after the as-of date is refused, and not skipped, since the list of
   sections may already use the numbers that it gives.
 - Ordinances of one day take effect in the order of the numbers in their names.
+- Two names are two ordinances, however alike they are. If they have the same date and numbers,
+  they go in the order of their spelling, with a warning if they affect the same section.
 - A number that first appears in any row but `enact` is taken for a section older than the history.
 - A section that's repealed and enacted again is a new one, whatever its text.
 - A history is refused if it gives two sections one number, changes a number that's been given up,

@@ -40,12 +40,14 @@ spec fn is_same_ordinance(a: Entry, b: Entry) -> Bool {
 }
 
 // Ordinances of one day take effect in the order of their numbers, so 87-9 comes before 87-10.
-fn order_of(entry: Entry) -> (Date, List<(Int, List<u8>)>, Text) {
+fn order_of(entry: Entry) -> (Date, List<Number>, Text) {
   (entry.date, numbers_in(entry.ordinance), entry.ordinance)
 }
 
 // A number is its count of digits and then those digits, so that it can be of any size.
-fn numbers_in(name: [u8]) -> List<(Int, List<u8>)> {
+pub type Number = (Int, List<u8>)
+
+pub fn numbers_in(name: [u8]) -> List<Number> {
   runs = name.chunks_by(byte => byte.is_digit())
   runs.filter(run => run[0].is_digit()).map(digits => {
     significant = digits[digits.skip(0, "0")..]

@@ -76,7 +76,8 @@ fn run(options: Options) {
   listed = load(options.sections, text => code.parse(text))
   (doubts, outcome) = load(options.history, text => {
     entries = history.parse(text, as_of)
-    (warnings.changed_figures(entries), ordinances.replay(entries))
+    found = warnings.changed_figures(entries) + warnings.split_ordinances(entries)
+    (found, ordinances.replay(entries))
   })
 
   for warning in doubts + warnings.unmatched_numbers(listed, outcome) {

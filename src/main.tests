@@ -222,6 +222,19 @@ test "an ordinance whose name is spelled in two ways is warned of" with scenario
   })
 }
 
+test "ordinances that differ in date, number or sections get no warning" with scenarios {
+  with_tool(() => {
+    write_file("sections.csv", "chapter,section\nA,1\nA,2\n")
+    write_file("history.csv", history_file([
+      "2020-01-01,12,1,amend,,may,shall",
+      "2020-01-01,12-A,2,amend,,may,shall",
+      "2020-01-01,1-2,1,amend,,$1,$2",
+      "2020-01-02,Ord. 12,1,amend,,$2,$3",
+    ]))
+    expect run_command(command) is CommandResult { exit_code: 0, stderr: "", .. }
+  })
+}
+
 type Spelling = Int where 0 <= it <= 5
 type Fate = kept | reworded | replaced
 
