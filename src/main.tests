@@ -305,6 +305,15 @@ test "a refused input leaves the last map as it was" with scenarios {
   })
 }
 
+test "a history with no header is refused, and leaves the last map as it was" with scenarios {
+  with_tool(() => {
+    write_file("map.ppm", "the last map")
+    write_file("history.csv", each("", "<html>Access denied</html>\n"))
+    expect run_command(command) == failure(1, "history.csv:1: the header has no date column")
+    expect read_file("map.ppm") == "the last map"
+  })
+}
+
 test "whatever fails, the map is the old one or the whole new one" with scenarios {
   with_tool(() => {
     write_file("map.ppm", "the last map")
