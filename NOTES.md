@@ -27,6 +27,8 @@
   characters count as whitespace. Accents and symbols such as `$` and `<` are part of the wording.
 - An accented letter is the same whether it's typed as one character or as two.
 - Section numbers and chapter names are compared exactly, apart from whitespace at either end.
+- A file is refused if its header lacks a column or names one twice, even one that's ignored. A
+  history can have a header and no rows, but can't be an empty file.
 - A list of sections is refused if it's empty, repeats a number, or splits a chapter in two.
 - A history row is refused if its date isn't a whole one, if it's an `amend` with neither text, or
   if it has a `new_section` and isn't a `renumber`. An `amend` with one text adds or strikes it.

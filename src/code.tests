@@ -19,15 +19,15 @@ test "a spreadsheet's export is read as it was meant" {
 }
 
 test "a mistake is reported with its line" {
-  expect mistake_in("") == "1: there are no sections"
+  expect mistake_in("") == "1: the header has no chapter column"
   expect mistake_in("chapter,section\n") == "1: there are no sections"
   expect mistake_in("chapter,section\nA, \n") == "2: section is blank"
   expect mistake_in("chapter,section\n,1\n") == "2: chapter is blank"
   expect mistake_in("chapter,section\nA,1\n\nB,1\n") == "4: section 1 is already on line 2"
   expect mistake_in("chapter,section\nA,1\nB,2\nA,3\n")
     == "4: chapter A starts again after another chapter"
-  expect mistake_in("chapter,number\nA,1\n")
-    == "2: section: there's no column with this name (no field matches 'number')"
+  expect mistake_in("chapter,number\nA,1\n") == "1: the header has no section column"
+  expect mistake_in("\n\nchapter,number\nA,1\n") == "3: the header has no section column"
   expect mistake_in("chapter,section\nA,1,x\n")
     == "2: a row has a different number of cells than the header"
 }

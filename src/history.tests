@@ -55,5 +55,5 @@ test "a mistake is reported with its line" {
 
 test "a misspelled text column is refused" {
   text = "date,ordinance,section,action,old_txt,new_text\n1987-06-15,1,5,amend,dogs,Dogs\n"
-  expect parse(text, date("2027-01-07")) fails Mistake { line: 2, .. }
+  expect parse(text, date("2027-01-07")) fails Mistake { line: 1, .. }
 }

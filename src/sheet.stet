@@ -15,6 +15,12 @@ pub fn each_row<T: csv.Csv + Owned>(
   {
     var reader = csv.named_reader(text, ',')
     reader.rename_columns(name => unicode.trim(name).lower_ascii().replace(" ", "_"))
+    for column in csv.column_names<T>() {
+      if not reader.names.has(column) and not optional_columns.has(column) {
+        fail Mistake { line: reader.line, message: "the header has no {column} column" }
+      }
+    }
+
     while reader.next() {
       if reader.row.all(cell => unicode.trim(cell).is_empty()) { continue }
       visit(reader.decode<T>(options), reader.line)
@@ -22,15 +28,10 @@ pub fn each_row<T: csv.Csv + Owned>(
   } catch failure {
     fail match failure {
       csv.ParseError(e) => Mistake { line: e.line, message: "{e.kind.message()}" }
-      csv.RecordError(e) => Mistake { line: e.line, message: describe(e) }
+      csv.RecordError(e) => Mistake { line: e.line, message: "{e.column}: {e.message}" }
       Mistake(mistake) => mistake
     }
   }
-}
-
-fn describe(e: csv.RecordError) -> Text {
-  hint = if e.hint.is_empty() { "" } else { " ({e.hint})" }
-  "{e.column}: {e.message}{hint}"
 }
 
 // Returns a cell that has to be filled in, without the whitespace around it.
