@@ -9,6 +9,12 @@ test "whitespace, letter case and punctuation aren't wording" {
   expect is_same_wording("", " ... ")
 }
 
+test "the control characters that a word processor leaves behind aren't wording" {
+  expect is_same_wording("side\u{1f}walk", "sidewalk")
+  expect is_same_wording("right\u{1e}of\u{1e}way", "right-of-way")
+  expect is_same_wording("the owner\u{92}s lot\u{7}", "the owner's lot")
+}
+
 test "words, digits, accents and symbols are wording" {
   expect not is_same_wording("shall", "may")
   expect not is_same_wording("shall park", "shall not park")
