@@ -30,6 +30,7 @@ spec fn kept_bytes(chars: [Char]) -> [u8] {
 spec fn is_filler(char: Char) -> Bool {
   char.is_space()
     or unicode.is_default_ignorable(char)
+    or unicode.category(char) is :control
     or char is '`' | '´'
     or (char is not '%' | '‰'
       and unicode.category(char) is :connector_punctuation | :dash_punctuation | :open_punctuation
@@ -41,8 +42,8 @@ pub proof fn ascii_filler_is_exactly(char: Char) {
   require Int(char) < 128
 
   claim is_filler(char)
-    == (char is '\t'..='\r' | ' ' | '!' | '"' | '#' | '&' | '\'' | '(' | ')' | '*' | ',' | '-' | '.'
-      | '/' | ':' | ';' | '?' | '@' | '[' | '\\' | ']' | '_' | '`' | '{' | '}')
+    == (char is '\u{0}'..=' ' | '\u{7f}' | '!' | '"' | '#' | '&' | '\'' | '(' | ')' | '*' | ','
+      | '-' | '.' | '/' | ':' | ';' | '?' | '@' | '[' | '\\' | ']' | '_' | '`' | '{' | '}')
 }
 
 spec fn is_ascii(text: [u8]) -> Bool {
