@@ -23,8 +23,9 @@
 
 ## Other rules
 - An amendment of February 29 has its anniversary on March 1 in a common year.
-- Punctuation is what Unicode calls so, with `` ` `` and `´`, and without `%` and `‰`. Invisible
-  characters count as whitespace. Accents and symbols such as `$` and `<` are part of the wording.
+- Punctuation is what Unicode calls so, with `` ` `` and `´`, and without `%` and `‰`. Accents and
+  symbols such as `$` and `<` are part of the wording.
+- Invisible characters, such as soft hyphens and control characters, count as whitespace.
 - An accented letter is the same whether it's typed as one character or as two.
 - Section numbers and chapter names are compared exactly, apart from whitespace at either end.
 - A file is refused if its header lacks a column or names one twice, even one that's ignored. A
