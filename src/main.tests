@@ -150,6 +150,18 @@ test "numbers and chapters that differ only in case or zeros are kept apart" wit
   })
 }
 
+test "a number that was pasted with a zero-width space is the same number" with scenarios {
+  with_tool(() => {
+    write_file("sections.csv", "chapter,section\nA,1\n")
+    write_file("history.csv", history_file([
+      "1950-01-01,7,1,enact,,,",
+      "2020-01-01,8,1\u{200b},amend,,may,shall",
+    ]))
+    run = run_command(command)
+    expect run.stdout.ends_with("  1  7 years  2020-01-01  8\n") and run.stderr == ""
+  })
+}
+
 test "by default, a row has 30 cells and a chapter lists 3 sections" with scenarios {
   numbers = List.filled_by(31, number => number)
   with_tool(() => {
