@@ -162,6 +162,25 @@ test "a number that was pasted with a zero-width space is the same number" with 
   })
 }
 
+fn pad_cells(text: Str, padding: Str) -> Text {
+  rows = text.lines().map(row => row.split(',').map(cell => "{padding}{cell}{padding}").join(","))
+  rows.join("\n")
+}
+
+test "nothing invisible around any cell changes the report or the map" with scenarios {
+  padding = each(" ", "\u{a0}", "\u{ad}", "\u{200b}", "\u{feff}", "\u{1f}", "\u{200e} \u{2060}")
+  sections = "chapter,section,heading\nA,6.10,Dogs\n,,\nA,6.20,Bees\nA,6.30,\nB,8.10,"
+  (name, text) = each(("sections.csv", sections), ("history.csv", history_csv[..]))
+  with_tool(() => {
+    write_file("sections.csv", sections)
+    usual = run_command(command)
+    map = read_file_bytes("map.ppm")
+    write_file(name, pad_cells(text, padding))
+    expect usual.exit_code == 0 and run_command(command) == usual
+    expect read_file_bytes("map.ppm") == map
+  })
+}
+
 test "by default, a row has 30 cells and a chapter lists 3 sections" with scenarios {
   numbers = List.filled_by(31, number => number)
   with_tool(() => {
