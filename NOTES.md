@@ -27,7 +27,8 @@
   symbols such as `$` and `<` are part of the wording.
 - Invisible characters, such as soft hyphens and control characters, count as whitespace.
 - An accented letter is the same whether it's typed as one character or as two.
-- Section numbers and chapter names are compared exactly, apart from whitespace at either end.
+- Section numbers and the names of chapters and ordinances are compared exactly, apart from
+  whitespace at either end.
 - A file is refused if its header lacks a column or names one twice, even one that's ignored. A
   history can have a header and no rows, but can't be an empty file.
 - A list of sections is refused if it's empty, repeats a number, or splits a chapter in two.

@@ -38,7 +38,7 @@ pub fn parse(text: Str) -> List<Chapter> {
       chapters.push(Chapter { name, sections: [] })
     }
 
-    chapters[chapters.size - 1].sections.push(Section { number, heading: row.heading })
+    chapters[chapters.size - 1].sections.push(Section { number, heading: sheet.trim(row.heading) })
   })
 
   if chapters.is_empty() { fail Mistake { line: 1, message: "there are no sections" } }

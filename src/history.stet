@@ -1,7 +1,6 @@
 // The history file: a row for each thing that an ordinance did to a section.
 import csv
 import time { Date }
-import unicode
 import ./sheet { Mistake }
 import ./wording
 
@@ -64,7 +63,7 @@ pub fn parse(text: Str, as_of: Date) -> List<Entry> {
 
 // A later row is refused and not skipped, since the list of sections may use its new numbers.
 fn parse_date(cell: Str, as_of: Date, line: Int) -> Date {
-  date = Date.parse(unicode.trim(cell))
+  date = Date.parse(sheet.trim(cell))
     else fail Mistake { line, message: "\"{cell}\" isn't a whole date, such as 1987-06-15" }
   if date > as_of {
     fail Mistake { line, message: "{date} is after the as-of date, {as_of}" }
@@ -74,7 +73,7 @@ fn parse_date(cell: Str, as_of: Date, line: Int) -> Date {
 }
 
 fn parse_action(row: Row, line: Int) -> Action {
-  action: Action = match unicode.trim(row.action).lower_ascii() {
+  action: Action = match sheet.trim(row.action).lower_ascii() {
     "enact" => :enact
     "amend" => :amend(row.old_text, row.new_text)
     "correct" => :correct
@@ -90,7 +89,7 @@ fn parse_action(row: Row, line: Int) -> Action {
     fail Mistake { line, message: "an amendment needs its old_text and new_text" }
   }
 
-  if action is not :renumber(_) and not unicode.trim(row.new_section).is_empty() {
+  if action is not :renumber(_) and not sheet.trim(row.new_section).is_empty() {
     fail Mistake { line, message: "only a renumber row can have a new_section" }
   }
 

@@ -112,16 +112,16 @@ test "nor can a section's number, its heading or an ordinance's name" with scena
   with_tool(() => {
     write_file(
       "sections.csv",
-      "chapter,section,heading\nA,1\u{7},\"Dogs,\ncats\u{7}\"\nA,2\u{7},\n",
+      "chapter,section,heading\nA,1\u{7}a,\"Dogs,\ncats\u{7}a\"\nA,2\u{7}a,\n",
     )
     write_file("history.csv", history_file([
-      "1950-01-01,\"Ord.\n7\u{7}\",1\u{7},enact,,,",
-      "1950-01-01,8,3\u{7},enact,,,",
+      "1950-01-01,\"Ord.\n7\u{7}a\",1\u{7}a,enact,,,",
+      "1950-01-01,8,3\u{7}a,enact,,,",
     ]))
     run = run_command(command)
     expect run.stdout.lines()[3..] == [
-      "  1\u{fffd}  77 years  1950-01-01  Ord. 7\u{fffd}  Dogs, cats\u{fffd}",
-      "  undated: 2\u{fffd}",
+      "  1\u{fffd}a  77 years  1950-01-01  Ord. 7\u{fffd}a  Dogs, cats\u{fffd}a",
+      "  undated: 2\u{fffd}a",
     ]
     expect run.stderr.lines().size == 1 and not run.stderr.has('\u{7}')
   })

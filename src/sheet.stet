@@ -1,6 +1,7 @@
 // Reads the CSV files that people keep in a spreadsheet.
 import csv
 import unicode
+import ./wording
 
 // A mistake in an input file, at the line where its row starts.
 pub data Mistake { line: Int, message: Text }
@@ -14,7 +15,7 @@ pub fn each_row<T: csv.Csv + Owned>(
   options = csv.RecordOptions { allow_missing: optional_columns, trim_cells: true }
   {
     var reader = csv.named_reader(text, ',')
-    reader.rename_columns(name => unicode.trim(name).lower_ascii().replace(" ", "_"))
+    reader.rename_columns(name => trim(name).lower_ascii().replace(" ", "_"))
     for column in csv.column_names<T>() {
       if not reader.names.has(column) and not optional_columns.has(column) {
         fail Mistake { line: reader.line, message: "the header has no {column} column" }
@@ -22,7 +23,7 @@ pub fn each_row<T: csv.Csv + Owned>(
     }
 
     while reader.next() {
-      if reader.row.all(cell => unicode.trim(cell).is_empty()) { continue }
+      if reader.row.all(cell => trim(cell).is_empty()) { continue }
       visit(reader.decode<T>(options), reader.line)
     }
   } catch failure {
@@ -34,9 +35,12 @@ pub fn each_row<T: csv.Csv + Owned>(
   }
 }
 
+// Drops the whitespace around a cell, including the invisible characters that get pasted with it.
+pub fn trim(cell: Str) -> Str { unicode.trim_where(cell, wording.is_spacing) }
+
 // Returns a cell that has to be filled in, without the whitespace around it.
 pub fn required(cell: Str, column: Str, line: Int) -> Text {
-  value = unicode.trim(cell)
+  value = trim(cell)
   if value.is_empty() { fail Mistake { line, message: "{column} is blank" } }
   value
 }

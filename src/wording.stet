@@ -86,7 +86,7 @@ spec fn is_lower_case_of(lower: [u8], text: [u8]) -> Bool {
 }
 
 // Includes the invisible characters that word processors leave behind, such as soft hyphens.
-fn is_spacing(char: Char) -> Bool {
+pub fn is_spacing(char: Char) -> Bool {
   char.is_space() or unicode.is_default_ignorable(char) or unicode.category(char) is :control
 }
 
