@@ -57,6 +57,16 @@ test "ordinances of one day take effect in the order of their numbers" {
   ]) == [none, none, 1950]
 }
 
+test "ordinance 1,000 takes effect after ordinance 999" {
+  expect years_after([
+    "1950-01-01,1,1,enact,,,",
+    "1950-01-01,1,2,enact,,,",
+    "1987-01-01,999,1,renumber,2,,",
+    "1987-01-01,999,2,renumber,1,,",
+    "1987-01-01,\"1,000\",1,amend,,may,shall",
+  ]) == [1987, 1950, none]
+}
+
 test "a history that contradicts itself is refused" {
   expect mistake_in(["1950-01-01,7,1,enact,,,", "1960-01-01,8,1,enact,,,"])
     == "3: ordinance 8 assigns the number 1, which is still in use"
