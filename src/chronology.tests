@@ -21,6 +21,15 @@ test "one day's ordinances go by their numbers, however those are padded" (
     == numbers.sorted().map(((year, serial)) => "Ord. {year}-{serial.zero_pad(width)}")
 }
 
+test "and whether or not each is written with thousands commas" (serials: List<(u32, Bool)>) {
+  names = serials.sorted().map(((serial, has_commas)) => {
+    if has_commas { "Ord. {Int(serial).with_commas()}" } else { "Ord. {serial}" }
+  })
+
+  expect names_in_order(names.reversed()).map(name => name.replace(",", ""))
+    == names.map(name => name.replace(",", ""))
+}
+
 test "a number can be zero, or too large for an integer" {
   names: List<Text> = ["é", "№ 000", "№ 1", "9".repeat(30), "1" + "0".repeat(30)]
   expect names_in_order(names.reversed()) == names
