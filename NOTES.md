@@ -36,7 +36,8 @@
   if it has a `new_section` and isn't a `renumber`. An `amend` with one text adds or strikes it.
 - A history row that's dated after the as-of date is refused, and not skipped, since the list of
   sections may already use the numbers that it gives.
-- Ordinances of one day take effect in the order of the numbers in their names.
+- Ordinances of one day take effect in the order of the numbers in their names, where `1,000` is
+  one number.
 - Two names are two ordinances, however alike they are. If they have the same date and numbers,
   they go in the order of their spelling, with a warning if they affect the same section.
 - A number that first appears in any row but `enact` is taken for a section older than the history.

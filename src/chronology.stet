@@ -49,7 +49,15 @@ pub type Number = (Int, List<u8>)
 
 pub fn numbers_in(name: [u8]) -> List<Number> {
   runs = name.chunks_by(byte => byte.is_digit())
-  runs.filter(run => run[0].is_digit()).map(digits => {
+  var numbers = List<List<u8>>()
+  for at, run in runs {
+    if not run[0].is_digit() { continue }
+    is_group_of_thousands = at >= 2 and runs[at - 1] == ",".bytes and run.size == 3
+    if not is_group_of_thousands { numbers.push([]) }
+    numbers[numbers.size - 1].extend(run)
+  }
+
+  numbers.map(digits => {
     significant = digits[digits.skip(0, "0")..]
     (significant.size, copy significant)
   })

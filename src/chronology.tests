@@ -30,6 +30,11 @@ test "and whether or not each is written with thousands commas" (serials: List<(
     == names.map(name => name.replace(",", ""))
 }
 
+test "any other comma separates two numbers" {
+  names: List<Text> = [",001", "2,30", "2, 300", "2,3000", "3", "No.,004"]
+  expect names_in_order(names.reversed()) == names
+}
+
 test "a number can be zero, or too large for an integer" {
   names: List<Text> = ["é", "№ 000", "№ 1", "9".repeat(30), "1" + "0".repeat(30)]
   expect names_in_order(names.reversed()) == names
