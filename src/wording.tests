@@ -91,6 +91,12 @@ test "an accent after an iota subscript doesn't keep a text apart from its capit
   expect not is_same_wording("άι", "αί")
 }
 
+test "Turkish is the same in capitals, where an i keeps its dot" {
+  expect is_same_wording("şehir içi ulaşım", "ŞEHİR İÇİ ULAŞIM")
+  expect is_same_wording("Sister city: İzmir", "SISTER CITY: İZMİR")
+  expect not is_same_wording("Zary", "Żary")
+}
+
 test "no script's letters, digits or accents are dropped" {
   wordy = chars_where(char => unicode.category(char).label[0] is 'L' | 'M' | 'N' | 'S')
   lost =
