@@ -91,6 +91,22 @@ test "an accent after an iota subscript doesn't keep a text apart from its capit
   expect not is_same_wording("άι", "αί")
 }
 
+test "no letter differs from any of its cases, in any language that Unicode has rules for" {
+  accent = each("", "\u{301}", "\u{328}")
+  for char in cased {
+    for other in [unicode.lower_char(char), unicode.upper_char(char), unicode.title_char(char)] {
+      expect is_same_wording("{char}{accent}", "{other}{accent}")
+    }
+  }
+
+  // These are the rules for Turkish, Azeri and Lithuanian in SpecialCasing.txt.
+  for (capital, small) in [("İ", "i"), ("I", "ı"), ("Ì", "i\u{307}\u{300}"), ("J", "j\u{307}")] {
+    expect is_same_wording("{capital}{accent}", "{small}{accent}")
+  }
+
+  expect is_same_wording("Į\u{301}", "į\u{307}\u{301}")
+}
+
 test "Turkish is the same in capitals, where an i keeps its dot" {
   expect is_same_wording("şehir içi ulaşım", "ŞEHİR İÇİ ULAŞIM")
   expect is_same_wording("Sister city: İzmir", "SISTER CITY: İZMİR")
