@@ -26,7 +26,8 @@
 - Punctuation is what Unicode calls so, with `` ` `` and `´`, and without `%` and `‰`. Accents and
   symbols such as `$` and `<` are part of the wording.
 - Invisible characters, such as soft hyphens and control characters, count as whitespace.
-- An accented letter is the same whether it's typed as one character or as two.
+- An accented letter is the same whether it's typed as one character or as two. The dot on an `i` or
+  a `j` isn't an accent, so `i`, `ı`, `I` and `İ` are one letter.
 - Section numbers and the names of chapters and ordinances are compared exactly, apart from
   whitespace at either end.
 - A file is refused if its header lacks a column or names one twice, even one that's ignored. A

@@ -78,7 +78,22 @@ fn fold_case(text: Str) -> Text {
 fn normalize(text: Str) -> Text {
   claim if is_ascii(text) { is_lower_case_of(result, text) }
 
-  unicode.nfd(fold_case(unicode.nfd(text)))
+  undot(unicode.nfd(fold_case(unicode.nfd(text))))
+}
+
+// In Turkish the capital of i is İ, and Lithuanian adds a dot to a small i or j that has an accent.
+// `text` is in small letters, with each accent as a character of its own.
+fn undot(text: Str) -> Text {
+  claim if is_ascii(text) { result == text }
+
+  if text.is_ascii() { return text }
+  var kept = "", has_own_dot = false
+  for char in text.chars {
+    if unicode.category(char) is not :nonspacing_mark { has_own_dot = char is 'i' | 'j' }
+    if not (has_own_dot and char == '\u{307}') { kept.push_char(char) }
+  }
+
+  kept
 }
 
 spec fn is_lower_case_of(lower: [u8], text: [u8]) -> Bool {
