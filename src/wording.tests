@@ -91,6 +91,10 @@ test "an accent after an iota subscript doesn't keep a text apart from its capit
   expect not is_same_wording("άι", "αί")
 }
 
+test "nor from those capitals with the accent and the iota as one character" {
+  expect is_same_wording("ᾳ\u{301}", "Α\u{38a}")
+}
+
 test "no letter differs from any of its cases, in any language that Unicode has rules for" {
   accent = each("", "\u{301}", "\u{328}")
   for char in cased {
