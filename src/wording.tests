@@ -95,6 +95,17 @@ test "nor from those capitals with the accent and the iota as one character" {
   expect is_same_wording("ᾳ\u{301}", "Α\u{38a}")
 }
 
+test "no letter is reworded by changing its case and then how its accents are typed" {
+  marks = each("", "\u{301}", "\u{323}\u{308}", "\u{345}\u{301}", "\u{301}\u{345}")
+  for char in cased {
+    typed = "{char}{marks}"
+    for recased in [unicode.upper(typed), unicode.lower(typed)] {
+      expect is_same_wording(typed, unicode.nfc(recased))
+      expect is_same_wording(typed, unicode.nfd(recased))
+    }
+  }
+}
+
 test "no letter differs from any of its cases, in any language that Unicode has rules for" {
   accent = each("", "\u{301}", "\u{328}")
   for char in cased {
