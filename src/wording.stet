@@ -14,9 +14,10 @@ pub fn is_same_wording(old_text: Str, new_text: Str) -> Bool {
 
   (old_rest, new_rest) = (strip_filler(old_text), strip_filler(new_text))
 
-  // The second test isn't enough. Normalizing moves an accent past a Greek iota subscript, but not
-  // past the capital iota that the subscript becomes.
-  fold_case(old_rest) == fold_case(new_rest) or normalize(old_rest) == normalize(new_rest)
+  // Decomposing moves an accent past a Greek iota subscript, but not past the capital iota that the
+  // subscript becomes. So the texts are compared both as they were typed and decomposed.
+  normalize(old_rest) == normalize(new_rest)
+    or normalize(unicode.nfd(old_rest)) == normalize(unicode.nfd(new_rest))
 }
 
 // The UTF-8 of a text's characters, apart from its whitespace and punctuation.
@@ -78,7 +79,7 @@ fn fold_case(text: Str) -> Text {
 fn normalize(text: Str) -> Text {
   claim if is_ascii(text) { is_lower_case_of(result, text) }
 
-  undot(unicode.nfd(fold_case(unicode.nfd(text))))
+  undot(unicode.nfd(fold_case(text)))
 }
 
 // In Turkish the capital of i is İ, and Lithuanian adds a dot to a small i or j that has an accent.
