@@ -48,17 +48,21 @@ fn order_of(entry: Entry) -> (Date, List<Number>, Text) {
 pub type Number = (Int, List<u8>)
 
 pub fn numbers_in(name: [u8]) -> List<Number> {
-  runs = name.chunks_by(byte => byte.is_digit())
-  var numbers = List<List<u8>>()
-  for at, run in runs {
-    if not run[0].is_digit() { continue }
-    is_group_of_thousands = at >= 2 and runs[at - 1] == ",".bytes and run.size == 3
-    if not is_group_of_thousands { numbers.push([]) }
-    numbers[numbers.size - 1].extend(run)
-  }
-
-  numbers.map(digits => {
+  kept = List.filled_by(name.size, at => at).filter(at => not is_thousands_comma(name, at))
+  runs = kept.map(at => name[at]).chunks_by(byte => byte.is_digit())
+  runs.filter(run => run[0].is_digit()).map(digits => {
     significant = digits[digits.skip(0, "0")..]
     (significant.size, copy significant)
   })
 }
+
+fn is_thousands_comma(name: [u8], at: Int) -> Bool {
+  name.get(at) == ','
+    and is_digit_at(name, at - 1)
+    and is_digit_at(name, at + 1)
+    and is_digit_at(name, at + 2)
+    and is_digit_at(name, at + 3)
+    and not is_digit_at(name, at + 4)
+}
+
+fn is_digit_at(name: [u8], at: Int) -> Bool { name.get(at) is some(byte) and byte.is_digit() }
