@@ -4,7 +4,20 @@
 - **Should `$1.00` to `$100` count as substantive?** The two differ only in punctuation, so by the
   spec it never does, and the section keeps its old age. The tool follows the spec, and warns when
   such a change splits or joins digits, or alters a `.`, `,`, `/`, `:` or `-` just before one.
-  Adding or dropping a thousands comma gets no warning.
+  Adding or dropping a thousands comma gets no warning. Nor do `5'` to `5"`, `–5` (with a dash) to
+  `5`, `A & B` to `A / B`, or `mW` to `MW`, though each changes the meaning.
+- **Should a section that's repealed and enacted again with the same text keep its age?** Today it's
+  a new section, with no warning, so a recodification that's entered in that way makes the whole
+  code look fresh. Entering it as `renumber` rows keeps the ages. The alternative is to treat a
+  repeal and an enactment of one number in one ordinance as an `amend`, which needs both texts.
+- **Are `Ord. 7` and `Ord.7` on one day the same ordinance?** Today they're two, since `12` and
+  `12-A` can be. An amendment under one name can then miss a renumbering under the other, and date
+  the wrong section, so the tool warns. It could instead merge such names, or refuse them.
+- **Should more kinds of retyping be ignored?** These reset an age today, unless they're entered as
+  `correct`: `-` to the minus sign `−`, `/` to the fraction slash `⁄`, `'` to the letter `ʼ`, `•` to
+  a symbol font's bullet, and capitals that drop their accents, as Greek ones do. So can Greek with
+  iota subscripts, if its accents are reordered and only some of its letters are recased. Ignoring
+  them would also hide some real changes, such as a minus sign that's dropped.
 - **How old is a section that was never substantively amended?** The spec doesn't say. Its
   enactment counts as its first substantive amendment. If the history has neither, the section is
   shown as undated, and no age is guessed.

@@ -37,7 +37,7 @@ It exits with 1 for a mistake in a file, which it names by line, with 2 for a wr
 file that can't be read, and with 3 if it can't write. Warnings go to standard error.
 
 ## The two files
-Both are UTF-8 CSV with a header row. Other columns are ignored.
+Both are UTF-8 CSV with a header row. Other columns are ignored, but no two can have the same name.
 
 **Sections** has `chapter`, `section` and optionally `heading`. It lists the code in order, as it
 stands after the last ordinance in the history.
@@ -54,8 +54,8 @@ and `new_text`. It has a row for each thing that an ordinance did to a section, 
 | `repeal` | the section ends, and its number is free | |
 
 `section` is the number from **before** the ordinance, except in an `enact` row. Rows with the same
-date and ordinance take effect together, so sections can swap numbers. A section that's both
-amended and renumbered takes two rows.
+date and ordinance take effect together, so sections can swap numbers. Spell the ordinance's name
+the same way in each of them. A section that's both amended and renumbered takes two rows.
 
 ## What's proved and what's tested
 The proofs start from the rows as they were read, and end at the ages and the lists, before those
@@ -72,8 +72,9 @@ Proved:
   assigns one that stays in use, or gives up or assigns one twice in an ordinance. Otherwise it ends
   with exactly the numbers that the history leaves in force.
 - **Wording.** An amendment isn't substantive if, without whitespace and punctuation, its two texts
-  are the same, or the same in capitals. If what's left of them is ASCII, any other change is
-  substantive. Beyond ASCII, the proof takes Unicode's tables from Stet's library as given.
+  are the same, or the same in capitals. Invisible characters count as whitespace. If what's left of
+  the texts is ASCII, any other change is substantive. Beyond ASCII, the proof takes Unicode's
+  tables from Stet's library as given.
 - **Ages.** No section's date is after the as-of date, and its age is exactly the whole years
   between the two. Each section keeps its chapter, its place and its heading.
 - **Lists.** A chapter's list has as many of its dated sections as were asked for, or all of them.
@@ -81,15 +82,17 @@ Proved:
   left out is older than one that's on it.
 
 Only tested:
-- Reading the two files, and passing the options and the results from one step to the next.
+- Reading the two files, and passing the options and the results from one step to the next. A
+  history that's been cut short can look like a whole one, and isn't noticed.
 - Wording beyond ASCII: that a real change counts, and that a change of case doesn't where the
-  capitals still differ, as with `ẞ` and `ß`, or where an accent is typed in another way.
+  capitals still differ, as with `ẞ` and `ß` or `İ` and `i`, or where an accent is typed in another
+  way. NOTES.md lists the kinds of retyping that still count.
 - The picture. It's read back to check that each section has one cell with its age and its color,
   that each label is beside its own chapter's cells, and that the key agrees with the cells and with
   `--ancient`. That older is never lighter is tried for every age up to every `--ancient`.
 - The report's text, which of several tied sections fit on a list, the warnings, the refusals'
   messages and the exit codes.
 - That a failed run leaves the old map or the whole new one, and that damaged files cause no crash.
-- A code of 50,000 sections with 300,000 rows of history, which takes about 2 seconds and 320 MB.
+- A code of 50,000 sections with 300,000 rows of history, which takes about 3 seconds and 330 MB.
 
 Checked as it runs: nothing is drawn outside the picture. A bug there would stop the program.
