@@ -304,6 +304,47 @@ test "how an ordinance's name is spelled never changes the map without a word" (
   })
 }
 
+const animals_csv = """
+  chapter,section,heading
+  Animals,6.10,Dogs
+  Animals,6.20,Hitching posts
+
+  """
+
+fn animals_report(count: Int, lines: [Str]) -> Text {
+  var text = "Oldest sections in each chapter, as of 2027-01-07\n\nAnimals ({count} sections)\n"
+  for line in lines { text.add("  {line}\n") }
+  text
+}
+
+test "a section that's repealed and re-enacted in the same words keeps its age" with scenarios {
+  with_tool(() => {
+    write_file("sections.csv", animals_csv + "Animals,6.30,Hens\nAnimals,6.40,Bees\n")
+    write_file("history.csv", history_file([
+      "1931-05-04,Ord. 12,6.10,enact,,,",
+      "1931-05-04,Ord. 12,6.15,enact,,,",
+      "1931-05-04,Ord. 12,6.40,enact,,,",
+      "1960-02-01,Ord. 200,6.15,renumber,6.20,,",
+      "2020-03-02,Ord. 900,6.20,enact,,,NO HORSE shall be left un-hitched",
+      "2020-03-02,Ord. 900,6.20,repeal,,No horse shall be left unhitched.,",
+      "2020-03-02,Ord. 900,6.10,repeal,,The fee is $1.,",
+      "2020-03-02,Ord. 900,6.10,enact,,,The fee is $8.",
+      "2020-03-02,Ord. 900,6.30,repeal,,No person shall keep a rooster.,",
+      "2020-03-02,Ord. 900,6.30,enact,,,No person shall keep a rooster.",
+      "2020-03-02,Ord. 900,6.40,repeal,,Two hives are allowed.,",
+      "2020-03-02,Ord. 900,6.40,enact,,,Two hives are allowed.",
+      "2020-03-02,Ord. 900,6.40,amend,,Two hives,Four hives",
+    ]))
+    stdout = animals_report(4, [
+      "6.20  95 years  1931-05-04  Ord. 12 (as 6.15)  Hitching posts",
+      "6.10   6 years  2020-03-02  Ord. 900           Dogs",
+      "6.40   6 years  2020-03-02  Ord. 900           Bees",
+      "undated: 6.30",
+    ])
+    expect run_command(command) == CommandResult { stdout }
+  })
+}
+
 test "each failure has its message and exit code" with scenarios {
   with_tool(() => {
     expect run_command("sections.csv nothing.csv -o map.ppm")
