@@ -5,27 +5,27 @@ import ./sheet { Mistake }
 import ./wording
 
 pub type Action =
-  | enact
+  | enact(new_text: Text)
   | amend(old_text: Text, new_text: Text)
   | correct
   | renumber(to: Text)
-  | repeal
+  | repeal(old_text: Text)
 
 // `number` is the section's number before the ordinance, unless the ordinance enacts it.
 pub data Entry { line: Int, date: Date, ordinance: Text, number: Text, action: Action }
 
 // Whether the action starts a section's age again.
 pub fn Action.is_substantive(self) -> Bool {
-  claim if self is :enact { result }
-  claim if self is :correct | :renumber(_) | :repeal { not result }
+  claim if self is :enact(_) { result }
+  claim if self is :correct | :renumber(_) | :repeal(_) { not result }
   claim if self is :amend(old_text, new_text) {
     result == not wording.is_same_wording(old_text, new_text)
   }
 
   match self {
-    :enact => true
+    :enact(_) => true
     :amend(old_text, new_text) => not wording.is_same_wording(old_text, new_text)
-    :correct | :renumber(_) | :repeal => false
+    :correct | :renumber(_) | :repeal(_) => false
   }
 }
 
@@ -74,11 +74,11 @@ fn parse_date(cell: Str, as_of: Date, line: Int) -> Date {
 
 fn parse_action(row: Row, line: Int) -> Action {
   action: Action = match sheet.trim(row.action).lower_ascii() {
-    "enact" => :enact
+    "enact" => :enact(row.new_text)
     "amend" => :amend(row.old_text, row.new_text)
     "correct" => :correct
     "renumber" => :renumber(sheet.required(row.new_section, "new_section", line))
-    "repeal" => :repeal
+    "repeal" => :repeal(row.old_text)
     else => fail Mistake {
       line,
       message: "the action \"{row.action}\" isn't enact, amend, correct, renumber or repeal",

@@ -13,14 +13,20 @@ test "each action is read, and a text may take several lines" {
     "1960-03-01,40,5.1, Amend ,,Dogs,\"Dogs,\ncats\"",
     "1970-03-01,71,5.1,correct,,,",
     "1980-03-01,98,5.1,renumber,6.1,,",
-    "2027-01-07,99,6.1,repeal,,,",
+    "2027-01-07,99,6.1,repeal,,Cats,",
   ])
 
-  expect entries[0]
-    == Entry { line: 2, date: date("1950-03-01"), ordinance: "12", number: "5.1", action: :enact }
+  expect entries[0] == Entry {
+    line: 2,
+    date: date("1950-03-01"),
+    ordinance: "12",
+    number: "5.1",
+    action: :enact("Dogs"),
+  }
+
   expect entries.map(entry => entry.line) == [2, 3, 5, 6, 7]
   expect entries.map(entry => entry.action)
-    == [:enact, :amend("Dogs", "Dogs,\ncats"), :correct, :renumber("6.1"), :repeal]
+    == [:enact("Dogs"), :amend("Dogs", "Dogs,\ncats"), :correct, :renumber("6.1"), :repeal("Cats")]
 }
 
 test "only an enactment or a rewording amendment is substantive" {

@@ -2,9 +2,10 @@
 // through a register, and these work backward through the rows, as a librarian would.
 import ./history { Entry }
 import ./register { Amendment }
+import ./wording { has_wording, is_same_wording }
 
 pub spec fn enacts(ordinance: [Entry], number: Text) -> Bool {
-  any row in ordinance { row.number == number and row.action is :enact }
+  any row in ordinance { row.number == number and row.action is :enact(_) }
 }
 
 pub spec fn is_rewording(row: Entry) -> Bool {
@@ -16,7 +17,23 @@ pub spec fn rewords(ordinance: [Entry], number: Text) -> Bool {
 }
 
 pub spec fn repeals(ordinance: [Entry], number: Text) -> Bool {
-  any row in ordinance { row.number == number and row.action is :repeal }
+  any row in ordinance { row.number == number and row.action is :repeal(_) }
+}
+
+// Whether the ordinance repeals the number and enacts it again, in the same words.
+pub spec fn reenacts(ordinance: [Entry], number: Text) -> Bool {
+  any row in ordinance {
+    row.number == number and any earlier in ordinance { restates(row, earlier) }
+  }
+}
+
+pub spec fn restates(row: Entry, earlier: Entry) -> Bool {
+  row.number == earlier.number
+    and row.action is :enact(new_text)
+    and earlier.action is :repeal(old_text)
+    and has_wording(old_text)
+    and has_wording(new_text)
+    and is_same_wording(old_text, new_text)
 }
 
 pub spec fn moves_away(ordinance: [Entry], number: Text) -> Bool {
@@ -79,6 +96,6 @@ pub spec fn is_latest(found: Amendment?, amendments: [Amendment]) -> Bool {
 pub spec fn is_on_record(amendment: Amendment, rows: [Entry]) -> Bool {
   opaque
   any row in rows {
-    (row.action is :enact or is_rewording(row)) and amendment == dated(row, row.number)
+    (row.action is :enact(_) or is_rewording(row)) and amendment == dated(row, row.number)
   }
 }

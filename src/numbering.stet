@@ -12,7 +12,7 @@ pub spec fn assigns(ordinance: [Entry], number: Text) -> Bool {
 }
 
 pub spec fn changes(ordinance: [Entry], number: Text) -> Bool {
-  any row in ordinance { row.number == number and row.action is not :enact }
+  any row in ordinance { row.number == number and row.action is not :enact(_) }
 }
 
 // Whether any row so far names the number.
@@ -62,9 +62,10 @@ pub spec fn can_apply(ordinance: [Entry], is_there: fn(Text) -> Bool) -> Bool {
 pub spec fn clash(a: Entry, b: Entry) -> Bool {
   match (a.action, b.action) {
     (:renumber(a_to), :renumber(b_to)) => a.number == b.number or a_to == b_to
-    (:repeal | :renumber(_), :repeal | :renumber(_)) | (:enact, :enact) => a.number == b.number
-    (:renumber(to), :enact) => to == b.number
-    (:enact, :renumber(to)) => to == a.number
+    (:repeal(_) | :renumber(_), :repeal(_) | :renumber(_)) | (:enact(_), :enact(_)) =>
+      a.number == b.number
+    (:renumber(to), :enact(_)) => to == b.number
+    (:enact(_), :renumber(to)) => to == a.number
     else => false
   }
 }

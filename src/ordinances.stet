@@ -7,7 +7,7 @@ import ./chronology { is_in_date_order, is_one_ordinance, ordinance_of }
 import ./history { Entry }
 import ./lineage {
   amendment_by, amendments_of, dated, enacts, former_number, is_latest, is_move_to, is_on_record,
-  is_rewording, moves_away, moves_to, repeals, rewords,
+  is_rewording, moves_away, moves_to, reenacts, repeals, rewords,
 }
 import ./numbering {
   assigns, can_apply, can_follow, changes, clash, gives_up, is_consistent, is_in_force, is_older,
@@ -146,7 +146,7 @@ fn add_older_sections(edit sections: Register, edit seen: Set<Text>, ordinance: 
           == ((old sections).has(number) or (seen.has(number) and not (old seen).has(number)))
     }
 
-    if entry.action is not :enact and seen.add(entry.number) {
+    if entry.action is not :enact(_) and seen.add(entry.number) {
       sections.add(entry.number) catch _ { panic("a number that's in use has been seen") }
     }
   }
@@ -202,6 +202,21 @@ fn apply(edit sections: Register, ordinance: [Entry]) {
     }
   }
 
+  // A section that's repealed and re-enacted in the same words is exactly as old as if neither row
+  // were there.
+  claim if succeeds {
+    every number: Text {
+      if reenacts(ordinance, number) {
+        sections.last_amendment(number)
+          == if rewords(ordinance, number) {
+            dated(ordinance[0], number)
+          } else {
+            (old sections).last_amendment(number)
+          }
+      }
+    }
+  }
+
   record_changes(edit sections, ordinance)
   spec recorded = sections
   repeal_sections(edit sections, ordinance)
@@ -248,7 +263,7 @@ fn repeal_sections(edit sections: Register, ordinance: [Entry]) {
   for at, entry in ordinance {
     invariant has_repealed(old sections, sections, ordinance[..at])
 
-    if entry.action is :repeal { sections.repeal(entry.number) }
+    if entry.action is :repeal(_) { sections.repeal(entry.number) }
   }
 }
 
@@ -289,7 +304,7 @@ fn enact_sections(edit sections: Register, ordinance: [Entry]) {
   for at, entry in ordinance {
     invariant has_enacted(old sections, sections, ordinance[..at])
 
-    if entry.action is :enact {
+    if entry.action is :enact(_) {
       sections.add(entry.number)
       record(edit sections, entry)
     }
@@ -318,7 +333,7 @@ fn record(edit sections: Register, entry: Entry) {
 fn explain(conflict: Conflict, ordinance: [Entry]) -> Mistake {
   (culprit, problem) = match conflict {
     :vacant(number) => (
-      ordinance.last_where(entry => entry.number == number and entry.action is not :enact),
+      ordinance.last_where(entry => entry.number == number and entry.action is not :enact(_)),
       "changes section {number}, which has already been repealed or renumbered",
     )
     :taken(number) => (
@@ -333,8 +348,8 @@ fn explain(conflict: Conflict, ordinance: [Entry]) -> Mistake {
 
 fn assigned_number(entry: Entry) -> Str? {
   match entry.action {
-    :enact => entry.number
+    :enact(_) => entry.number
     :renumber(to) => to
-    :amend(_, _) | :correct | :repeal => none
+    :amend(_, _) | :correct | :repeal(_) => none
   }
 }

@@ -85,7 +85,15 @@ test "a history that contradicts itself is refused" {
 const numbers = 5
 
 type Change = untouched | reworded | restyled | corrected | repealed
-type Bill { days_later: u8, changes: [Change; numbers], shuffle: u64?, enacts: [Bool; numbers] }
+
+type Bill {
+  days_later: u8,
+  changes: [Change; numbers],
+  shuffle: u64?,
+  enacts: [Bool; numbers],
+  reenacts: [Bool; numbers],
+}
+
 type Slot = empty | undated | dated(Date)
 
 test "the replay finds what the city knows, in any order of rows" (
@@ -119,7 +127,12 @@ test "the replay finds what the city knows, in any order of rows" (
       if change is :repealed { continue }
       target = targets[number]
       next[target] = if change is :reworded { :dated(today) } else { slot }
-      if target != number { rows.push("{ordinance},{number},renumber,{target},,") }
+      if target != number {
+        rows.push("{ordinance},{number},renumber,{target},,")
+      } else if bill.reenacts[number] {
+        rows.push("{ordinance},{number},repeal,,by law,")
+        rows.push("{ordinance},{number},enact,,,By-Law.")
+      }
     }
 
     for number, edit slot in next {
@@ -143,6 +156,24 @@ test "the replay finds what the city knows, in any order of rows" (
       :dated(truth) => expect found == truth
     }
   }
+}
+
+// The first two have the same wording, and the last two have none.
+const texts: List<Text> = ["No hens.", "NO-HENS", "No bees.", "", " - "]
+
+test "a repeal and an enactment keep a date just if they have one ordinance, number and wording" {
+  (old_choice, new_choice) = (each(0..texts.size), each(0..texts.size))
+  (day, ordinance, number) = each((1, 8, 1), (1, 8, 2), (1, 9, 1), (2, 8, 1))
+  (origin, first_year) = each(("enact", some(1950)), ("correct", none))
+  years = years_after([
+    "1950-01-01,7,1,{origin},,,",
+    "2020-01-0{day},{ordinance},{number},enact,,,{texts[new_choice]}",
+    "2020-01-01,8,1,repeal,,{texts[old_choice]},",
+  ])
+
+  has_same_words = (old_choice, new_choice) is (0 | 1, 0 | 1) | (2, 2)
+  continues = has_same_words and (day, ordinance, number) == (1, 8, 1)
+  expect years[number - 1] == if continues { first_year } else { 2020 }
 }
 
 // With so few numbers and ordinances, most of these histories contradict themselves.

@@ -20,6 +20,13 @@ pub fn is_same_wording(old_text: Str, new_text: Str) -> Bool {
     or normalize(unicode.nfd(old_rest)) == normalize(unicode.nfd(new_rest))
 }
 
+// Whether the text has anything but whitespace and punctuation.
+pub fn has_wording(text: Str) -> Bool {
+  claim result == (without_filler(text).size > 0)
+
+  not strip_filler(text).is_empty()
+}
+
 // The UTF-8 of a text's characters, apart from its whitespace and punctuation.
 spec fn without_filler(text: Str) -> [u8] { kept_bytes(text.chars.remaining()) }
 

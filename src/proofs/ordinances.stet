@@ -57,9 +57,9 @@ spec fn can_record(before: Register, rows: [Entry]) -> Bool {
 
 spec fn can_repeal(before: Register, rows: [Entry]) -> Bool {
   every j, row in rows {
-    if row.action is :repeal {
+    if row.action is :repeal(_) {
       before.has(row.number)
-        and every i in 0..j { not (rows[i].action is :repeal and clash(rows[i], row)) }
+        and every i in 0..j { not (rows[i].action is :repeal(_) and clash(rows[i], row)) }
     }
   }
 }
@@ -88,9 +88,9 @@ spec fn are_distinct(moves: [Move]) -> Bool {
 
 spec fn can_enact(before: Register, rows: [Entry]) -> Bool {
   every j, row in rows {
-    if row.action is :enact {
+    if row.action is :enact(_) {
       not before.has(row.number)
-        and every i in 0..j { not (rows[i].action is :enact and clash(rows[i], row)) }
+        and every i in 0..j { not (rows[i].action is :enact(_) and clash(rows[i], row)) }
     }
   }
 }
