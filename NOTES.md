@@ -6,10 +6,6 @@
   such a change splits or joins digits, or alters a `.`, `,`, `/`, `:` or `-` just before one.
   Adding or dropping a thousands comma gets no warning. Nor do `5'` to `5"`, `–5` (with a dash) to
   `5`, `A & B` to `A / B`, or `mW` to `MW`, though each changes the meaning.
-- **Should a section that's repealed and enacted again with the same text keep its age?** Today it's
-  a new section, with no warning, so a recodification that's entered in that way makes the whole
-  code look fresh. Entering it as `renumber` rows keeps the ages. The alternative is to treat a
-  repeal and an enactment of one number in one ordinance as an `amend`, which needs both texts.
 - **Are `Ord. 7` and `Ord.7` on one day the same ordinance?** Today they're two, since `12` and
   `12-A` can be. An amendment under one name can then miss a renumbering under the other, and date
   the wrong section, so the tool warns. It could instead merge such names, or refuse them.
@@ -33,6 +29,9 @@
    and never more.
 5. The map has one cell for each section, in code order, and an older section never looks fresher.
 6. No section that a chapter's list leaves out is older than one that it shows.
+7. A section that one ordinance repeals and re-enacts, under its number and in the same words, is
+   exactly as old as if neither row were there.
+8. A refused run leaves the last map as it was.
 
 ## Other rules
 - An amendment of February 29 has its anniversary on March 1 in a common year.
@@ -55,7 +54,6 @@
 - Two names are two ordinances, however alike they are. If they have the same date and numbers,
   they go in the order of their spelling, with a warning if they affect the same section.
 - A number that first appears in any row but `enact` is taken for a section older than the history.
-- A section that's repealed and enacted again is a new one, whatever its text.
 - A history is refused if it gives two sections one number, changes a number that's been given up,
   or gives one up twice in an ordinance.
 - Sections are ranked by date, and ties stay in code order. A tie that doesn't fit is counted.

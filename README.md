@@ -47,15 +47,22 @@ and `new_text`. It has a row for each thing that an ordinance did to a section, 
 
 | `action` | Means | Resets the age |
 |-|-|-|
-| `enact` | a new section | yes |
+| `enact` | a new section, whose text is `new_text` | unless it re-enacts the same words, as below |
 | `amend` | a substantive change from `old_text` to `new_text`, which may be excerpts | unless they differ only in whitespace, letter case or punctuation |
 | `correct` | a typo correction, or any other change that isn't substantive | no |
 | `renumber` | the section moves to `new_section` | no |
-| `repeal` | the section ends, and its number is free | |
+| `repeal` | the section, whose text was `old_text`, ends, and its number is free | |
 
 `section` is the number from **before** the ordinance, except in an `enact` row. Rows with the same
 date and ordinance take effect together, so sections can swap numbers. Spell the ordinance's name
 the same way in each of them. A section that's both amended and renumbered takes two rows.
+
+**Repealed and re-enacted.** When one ordinance repeals a number and enacts it again, the `repeal`
+row's `old_text` is compared with the `enact` row's `new_text`. These rows need the section's whole
+text, and not an excerpt.
+- If they differ only in whitespace, letter case or punctuation, the section continues with the age
+  that it had. A substantive `amend` of it in that ordinance still counts.
+- If their wording differs, or either has none, the section is new.
 
 ## What's proved and what's tested
 The proofs start from the rows as they were read, and end at the ages and the lists, before those

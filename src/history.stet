@@ -14,7 +14,8 @@ pub type Action =
 // `number` is the section's number before the ordinance, unless the ordinance enacts it.
 pub data Entry { line: Int, date: Date, ordinance: Text, number: Text, action: Action }
 
-// Whether the action starts a section's age again.
+// Whether the action starts a section's age again. An enactment doesn't if it only restates what
+// its ordinance repeals, which takes both rows to tell.
 pub fn Action.is_substantive(self) -> Bool {
   claim if self is :enact(_) { result }
   claim if self is :correct | :renumber(_) | :repeal(_) { not result }

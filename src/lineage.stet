@@ -2,7 +2,7 @@
 // through a register, and these work backward through the rows, as a librarian would.
 import ./history { Entry }
 import ./register { Amendment }
-import ./wording { has_wording, is_same_wording }
+import ./wording
 
 pub spec fn enacts(ordinance: [Entry], number: Text) -> Bool {
   any row in ordinance { row.number == number and row.action is :enact(_) }
@@ -31,9 +31,7 @@ pub spec fn restates(row: Entry, earlier: Entry) -> Bool {
   row.number == earlier.number
     and row.action is :enact(new_text)
     and earlier.action is :repeal(old_text)
-    and has_wording(old_text)
-    and has_wording(new_text)
-    and is_same_wording(old_text, new_text)
+    and wording.is_restatement(old_text, new_text)
 }
 
 pub spec fn moves_away(ordinance: [Entry], number: Text) -> Bool {
@@ -51,6 +49,7 @@ pub spec fn moves_to(ordinance: [Entry], number: Text) -> Bool {
 // Where the section that has `number` after an ordinance was before it. This is none if the
 // section is new, or if the ordinance leaves the number vacant.
 pub spec fn former_number(ordinance: [Entry], number: Text) -> Text? {
+  if reenacts(ordinance, number) { return number }
   if enacts(ordinance, number) { return none }
   if ordinance.find_where(row => is_move_to(row, number)) is some(at) {
     return ordinance[at].number
@@ -59,10 +58,13 @@ pub spec fn former_number(ordinance: [Entry], number: Text) -> Text? {
   if repeals(ordinance, number) or moves_away(ordinance, number) { none } else { number }
 }
 
-// The amendment that an ordinance makes, if it enacts or rewords the section that it leaves at
-// `number`.
+// The amendment that an ordinance makes, if the section that it leaves at `number` is new or
+// reworded.
 pub spec fn amendment_by(ordinance: [Entry], number: Text) -> Amendment? {
-  if enacts(ordinance, number) { return dated(ordinance[0], number) }
+  if enacts(ordinance, number) and not reenacts(ordinance, number) {
+    return dated(ordinance[0], number)
+  }
+
   former = try former_number(ordinance, number)
   if rewords(ordinance, former) { dated(ordinance[0], former) } else { none }
 }

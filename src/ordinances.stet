@@ -15,9 +15,13 @@ import ./numbering {
 }
 import ./register { Amendment, Conflict, Move, Register, is_unchanged }
 import ./sheet { Mistake }
+import ./wording
 
 // `register` has the sections that are left in force. `numbers_used` also has the numbers given up.
 pub data Outcome { register: Register, numbers_used: Set<Text> }
+
+// A section that the current ordinance has repealed, and may yet re-enact.
+data Repealed { text: Text, last_amendment: Amendment? }
 
 pub fn replay(take entries: List<Entry>) -> Outcome {
   spec ordinances = chronology.sort(old entries).chunks_by(ordinance_of)
@@ -177,7 +181,7 @@ fn apply(edit sections: Register, ordinance: [Entry]) {
     }
   }
 
-  // A section gets the ordinance's date if it's enacted or reworded, and otherwise keeps its own.
+  // A section gets the ordinance's date if it's new or reworded, and otherwise keeps its own.
   claim if succeeds {
     every number: Text {
       sections.last_amendment(number) == amendment_after(old sections, ordinance, number)
@@ -219,16 +223,16 @@ fn apply(edit sections: Register, ordinance: [Entry]) {
 
   record_changes(edit sections, ordinance)
   spec recorded = sections
-  repeal_sections(edit sections, ordinance)
+  ended = repeal_sections(edit sections, ordinance)
   spec repealed = sections
   move_sections(edit sections, ordinance)
   spec moved = sections
-  enact_sections(edit sections, ordinance)
+  enact_sections(edit sections, ordinance, ended)
 
   prove every number: Text {
     sections.last_amendment(number) == amendment_after(old sections, ordinance, number)
   } by {
-    steps_add_up(old sections, recorded, repealed, moved, sections, ordinance, number)
+    steps_add_up(old sections, recorded, repealed, moved, sections, ended, ordinance, number)
   }
 }
 
@@ -256,15 +260,23 @@ fn record_changes(edit sections: Register, ordinance: [Entry]) {
   }
 }
 
-fn repeal_sections(edit sections: Register, ordinance: [Entry]) {
+fn repeal_sections(edit sections: Register, ordinance: [Entry]) -> Map<Text, Repealed> {
   claim succeeds == can_repeal(old sections, ordinance)
   claim if succeeds { has_repealed(old sections, sections, ordinance) }
+  claim if succeeds { are_repealed_from(old sections, result, ordinance) }
 
+  var ended = Map<Text, Repealed>()
   for at, entry in ordinance {
     invariant has_repealed(old sections, sections, ordinance[..at])
+    invariant are_repealed_from(old sections, ended, ordinance[..at])
 
-    if entry.action is :repeal(_) { sections.repeal(entry.number) }
+    if entry.action is :repeal(text) {
+      ended[entry.number] = Repealed { text, last_amendment: sections.last_amendment(entry.number) }
+      sections.repeal(entry.number)
+    }
   }
+
+  ended
 }
 
 fn move_sections(edit sections: Register, ordinance: [Entry]) {
@@ -295,16 +307,22 @@ fn move_sections(edit sections: Register, ordinance: [Entry]) {
   sections.renumber(moves)
 }
 
-fn enact_sections(edit sections: Register, ordinance: [Entry]) {
+fn enact_sections(edit sections: Register, ordinance: [Entry], ended: Map<Text, Repealed>) {
   proved require is_one_ordinance(ordinance), sections.has_no_date_after(ordinance[0].date)
+  proved require every _, section in ended {
+    if section.last_amendment is some(amendment) { amendment.date <= ordinance[0].date }
+  }
 
   claim succeeds == can_enact(old sections, ordinance)
-  claim if succeeds { has_enacted(old sections, sections, ordinance) }
+  claim if succeeds { has_enacted(old sections, sections, ordinance, ended) }
 
   for at, entry in ordinance {
-    invariant has_enacted(old sections, sections, ordinance[..at])
+    invariant has_enacted(old sections, sections, ordinance[..at], ended)
 
-    if entry.action is :enact(_) {
+    :enact(text) = entry.action else continue
+    if ended.get(entry.number) is some(section) and wording.is_restatement(section.text, text) {
+      sections.add(entry.number, section.last_amendment)
+    } else {
       sections.add(entry.number)
       record(edit sections, entry)
     }

@@ -80,6 +80,21 @@ test "a history that contradicts itself is refused" {
     == "3: ordinance 7 changes section 1, which has already been repealed or renumbered"
 }
 
+test "re-enacting a section excuses no contradiction" {
+  in_use = "assigns the number 1, which is still in use"
+  given_up = "changes section 1, which has already been repealed or renumbered"
+  (extra, line, problem) = each(
+    ("1960-01-01,8,1,enact,,,No hens.", 4, in_use),
+    ("1960-01-01,8,2,renumber,1,,", 4, in_use),
+    ("1960-01-01,8,1,repeal,,No hens.,", 4, given_up),
+    ("1960-01-01,8,1,renumber,2,,", 4, given_up),
+    ("1950-01-01,7,1,repeal,,No hens.,", 2, given_up),
+  )
+
+  expect mistake_in(["1960-01-01,8,1,repeal,,No hens.,", "1960-01-01,8,1,enact,,,No hens.", extra])
+    == "{line}: ordinance 8 {problem}"
+}
+
 // The model is a city that passes ordinances. It knows each section's true date, and writes the
 // history down as it goes. A section's number is its position in a list.
 const numbers = 5
@@ -178,7 +193,7 @@ test "a repeal and an enactment keep a date just if they have one ordinance, num
 
 // With so few numbers and ordinances, most of these histories contradict themselves.
 type Few = Int where 1 <= it <= 3
-type Deed = enact | amend | correct | renumber(Few) | repeal
+type Deed = enact(has_text: Bool) | amend | correct | renumber(Few) | repeal(has_text: Bool)
 
 // Returns the years that a history leaves, or the ordinance that it's refused at.
 fn verdict_on(rows: [Text]) -> Text {
@@ -201,11 +216,11 @@ test "any rows get one verdict in any order, and a refusal names a row that's at
 ) {
   var rows = deeds.map(((ordinance, number, deed)) => {
     action = match deed {
-      :enact => "enact,,,"
+      :enact(has_text) => if has_text { "enact,,,No hens." } else { "enact,,," }
       :amend => "amend,,may,shall"
       :correct => "correct,,,"
       :renumber(to) => "renumber,{to},,"
-      :repeal => "repeal,,,"
+      :repeal(has_text) => if has_text { "repeal,,No hens.," } else { "repeal,,," }
     }
 
     "{1950 + ordinance / 2}-01-01,{ordinance},{number},{action}"

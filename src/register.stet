@@ -47,14 +47,15 @@ pub spec fn is_unchanged(before: Register, after: Register, number: Text) -> Boo
     and after.last_amendment(number) == before.last_amendment(number)
 }
 
-// Starts a new section, with no dates from any section that had its number before.
-pub fn Register.add(edit self, number: Text) {
+// Starts a section, with no dates from any section that had its number before. One that's being
+// re-enacted brings its own `last_amendment`.
+pub fn Register.add(edit self, number: Text, last_amendment: Amendment? = none) {
   claim fails == (old self).has(number)
-  claim if succeeds { @has(number) and @last_amendment(number) is none }
+  claim if succeeds { @has(number) and @last_amendment(number) == last_amendment }
   claim every other: Text { other == number or is_unchanged(old self, self, other) }
 
   if @has(number) { fail Conflict.taken(number) }
-  @holders[number] = @histories.add(History { last_amendment: none })
+  @holders[number] = @histories.add(History { last_amendment })
 }
 
 pub fn Register.amend(edit self, amendment: Amendment) {

@@ -20,6 +20,17 @@ pub fn is_same_wording(old_text: Str, new_text: Str) -> Bool {
     or normalize(unicode.nfd(old_rest)) == normalize(unicode.nfd(new_rest))
 }
 
+// Whether an enacted text is a repealed one in the same words. Texts with no wording match nothing.
+pub fn is_restatement(old_text: Str, new_text: Str) -> Bool {
+  claim if without_filler(old_text).size == 0 or without_filler(new_text).size == 0 {
+    not result
+  } else {
+    result == is_same_wording(old_text, new_text)
+  }
+
+  has_wording(old_text) and has_wording(new_text) and is_same_wording(old_text, new_text)
+}
+
 // Whether the text has anything but whitespace and punctuation.
 pub fn has_wording(text: Str) -> Bool {
   claim result == (without_filler(text).size > 0)

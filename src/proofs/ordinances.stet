@@ -19,6 +19,15 @@ spec fn has_repealed(before: Register, after: Register, rows: [Entry]) -> Bool {
   }
 }
 
+// Whether `ended` has just the sections that the rows repeal, each with its own text and date.
+spec fn are_repealed_from(before: Register, ended: Map<Text, Repealed>, rows: [Entry]) -> Bool {
+  (every number: Text { ended.has(number) == repeals(rows, number) }) and every row in rows {
+    if row.action is :repeal(text) {
+      ended.get(row.number) == Repealed { text, last_amendment: before.last_amendment(row.number) }
+    }
+  }
+}
+
 spec fn has_moved(before: Register, after: Register, rows: [Entry]) -> Bool {
   (every row in rows {
     if row.action is :renumber(to) {
@@ -39,14 +48,21 @@ spec fn has_moved(before: Register, after: Register, rows: [Entry]) -> Bool {
     }
 }
 
-spec fn has_enacted(before: Register, after: Register, rows: [Entry]) -> Bool {
-  every number: Text {
-    if enacts(rows, number) {
-      after.last_amendment(number) == dated(rows[0], number)
-    } else {
-      is_unchanged(before, after, number)
+spec fn has_enacted(
+  before: Register,
+  after: Register,
+  rows: [Entry],
+  ended: Map<Text, Repealed>,
+) -> Bool {
+  (every row in rows {
+    if row.action is :enact(text) {
+      after.has(row.number)
+        and after.last_amendment(row.number) == match ended.get(row.number) {
+          some(section) if wording.is_restatement(section.text, text) => section.last_amendment
+          else => dated(rows[0], row.number)
+        }
     }
-  }
+  }) and every number: Text { enacts(rows, number) or is_unchanged(before, after, number) }
 }
 
 spec fn can_record(before: Register, rows: [Entry]) -> Bool {
@@ -102,17 +118,25 @@ proof fn steps_add_up(
   repealed: Register,
   moved: Register,
   after: Register,
+  ended: Map<Text, Repealed>,
   ordinance: [Entry],
   number: Text,
 ) {
   require is_one_ordinance(ordinance)
   require has_recorded(before, recorded, ordinance), has_repealed(recorded, repealed, ordinance)
-  require has_moved(repealed, moved, ordinance), has_enacted(moved, after, ordinance)
+  require has_moved(repealed, moved, ordinance), has_enacted(moved, after, ordinance, ended)
+  require are_repealed_from(recorded, ended, ordinance)
 
   claim after.last_amendment(number) == amendment_after(before, ordinance, number)
 
-  if ordinance.find_where(row => is_move_to(row, number)) is some(at) {
+  if reenacts(ordinance, number) {
+    prove after.last_amendment(number) == recorded.last_amendment(number)
+  } else if enacts(ordinance, number) {
+    prove after.last_amendment(number) == dated(ordinance[0], number)
+  } else if ordinance.find_where(row => is_move_to(row, number)) is some(at) {
     prove moved.last_amendment(number) == recorded.last_amendment(ordinance[at].number)
+    prove after.last_amendment(number) == moved.last_amendment(number)
+    prove former_number(ordinance, number) == ordinance[at].number
   } else {
     prove not moves_to(ordinance, number)
   }
