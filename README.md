@@ -62,7 +62,8 @@ row's `old_text` is compared with the `enact` row's `new_text`. These rows need 
 text, and not an excerpt.
 - If they differ only in whitespace, letter case or punctuation, the section continues with the age
   that it had. A substantive `amend` of it in that ordinance still counts.
-- If their wording differs, or either has none, the section is new.
+- If their wording differs, the section is new.
+- If either is empty, or only whitespace and punctuation, the section is new, with a warning.
 
 ## What's proved and what's tested
 The proofs start from the rows as they were read, and end at the ages and the lists, before those

@@ -76,7 +76,9 @@ fn run(options: Options) {
   listed = load(options.sections, text => code.parse(text))
   (doubts, outcome) = load(options.history, text => {
     entries = history.parse(text, as_of)
-    found = warnings.changed_figures(entries) + warnings.split_ordinances(entries)
+    found = warnings.changed_figures(entries)
+      + warnings.doubtful_enactments(entries)
+      + warnings.split_ordinances(entries)
     (found, ordinances.replay(entries))
   })
 

@@ -281,7 +281,7 @@ test "how an ordinance's name is spelled never changes the map without a word" (
     to = if is_rotated { (number + 1) % 3 } else { number }
     if fate is :reworded { deeds.push("{number},amend,,may,shall") }
     if fate is :replaced {
-      deeds.append(["{number},repeal,,,", "{to},enact,,,"])
+      deeds.append(["{number},repeal,,No hens.,", "{to},enact,,,No bees."])
     } else if is_rotated {
       deeds.push("{number},renumber,{to},,")
     }
@@ -342,6 +342,48 @@ test "a section that's repealed and re-enacted in the same words keeps its age" 
       "undated: 6.30",
     ])
     expect run_command(command) == CommandResult { stdout }
+  })
+}
+
+// Both of the sections in `animals_csv` date from 1931, and `rows` start on line 4.
+fn animals_history(rows: [Str]) -> Text {
+  history_file(["1931-05-04,Ord. 12,6.10,enact,,,", "1931-05-04,Ord. 12,6.20,enact,,,"] + rows)
+}
+
+test "a re-enactment with a text missing is a new section, and is warned of" with scenarios {
+  (old_text, new_text) = each(("-", "-"), ("", ""), ("No hens.", " ... "), ("", "No hens."))
+  with_tool(() => {
+    write_file("sections.csv", animals_csv)
+    write_file("history.csv", animals_history([
+      "2020-03-02,Ord. 900,6.20,repeal,,{old_text},",
+      "2020-03-02,Ord. 900,6.20,enact,,,{new_text}",
+    ]))
+    expect run_command(command) == CommandResult {
+      stdout: animals_report(2, [
+        "6.10  95 years  1931-05-04  Ord. 12   Dogs",
+        "6.20   6 years  2020-03-02  Ord. 900  Hitching posts",
+      ]),
+      stderr: "staleness: warning: ordinance Ord. 900 repeals section 6.20 (line 4) and enacts it "
+        + "again (line 5), but a text is missing, so its age was reset without comparing them\n",
+    }
+  })
+}
+
+test "a re-enactment whose punctuation changes a number is warned of" with scenarios {
+  with_tool(() => {
+    write_file("sections.csv", animals_csv)
+    write_file("history.csv", animals_history([
+      "2020-03-02,Ord. 900,6.10,repeal,,The fee is $1.00.,",
+      "2020-03-02,Ord. 900,6.10,enact,,,The fee is $100.",
+    ]))
+    expect run_command(command) == CommandResult {
+      stdout: animals_report(2, [
+        "6.10  95 years  1931-05-04  Ord. 12  Dogs",
+        "6.20  95 years  1931-05-04  Ord. 12  Hitching posts",
+      ]),
+      stderr: "staleness: warning: ordinance Ord. 900 (line 5) may change a number in section "
+        + "6.10, but only by punctuation or spacing, so it isn't counted\n",
+    }
   })
 }
 

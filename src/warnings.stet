@@ -12,15 +12,55 @@ pub fn changed_figures(entries: [Entry]) -> List<Text> {
   for entry in entries {
     :amend(old_text, new_text) = entry.action else continue
     if entry.action.is_substantive() { continue }
-    if wording.figures(old_text) != wording.figures(new_text) {
-      warnings.push(
-        "ordinance {entry.ordinance} (line {entry.line}) may change a number in section "
-          + "{entry.number}, but only by punctuation or spacing, so it isn't counted"
-      )
-    }
+    if changed_figure(entry, old_text, new_text) is some(warning) { warnings.push(warning) }
   }
 
   warnings
+}
+
+fn changed_figure(entry: Entry, old_text: Str, new_text: Str) -> Text? {
+  if wording.figures(old_text) == wording.figures(new_text) { return none }
+  "ordinance {entry.ordinance} (line {entry.line}) may change a number in section "
+    + "{entry.number}, but only by punctuation or spacing, so it isn't counted"
+}
+
+// A `repeal` or an `enact` row, and its text.
+data Passage { row: read Entry, text: Str }
+
+// What one ordinance repeals, by number, and what it enacts.
+data Turnover { repealed: Map<Text, Passage> = Map(), enacted: List<Passage> = [] }
+
+// Finds the enactments that may be wrong to reset an age, or to keep one. Each gets one warning.
+pub fn doubtful_enactments(entries: [Entry]) -> List<Text> {
+  var ordinances = Map<(Date, Text), Turnover>()
+  for row in entries {
+    if row.action is not :enact(_) | :repeal(_) { continue }
+    edit turnover = ordinances.get_or_insert((row.date, row.ordinance), Turnover {})
+    if row.action is :enact(text) { turnover.enacted.push(Passage { row, text }) }
+    if row.action is :repeal(text) { turnover.repealed[row.number] = Passage { row, text } }
+  }
+
+  var warnings = List<Text>()
+  for _, turnover in ordinances { warnings.append(turnover.doubts()) }
+  warnings
+}
+
+fn Turnover.doubts(self) -> List<Text> {
+  @enacted.filter_map(section => {
+    earlier = try @repealed.get(section.row.number)
+    if wording.is_restatement(earlier.text, section.text) {
+      changed_figure(section.row, earlier.text, section.text)
+    } else {
+      uncompared(earlier, section)
+    }
+  })
+}
+
+fn uncompared(earlier: Passage, section: Passage) -> Text? {
+  if wording.has_wording(earlier.text) and wording.has_wording(section.text) { return none }
+  "ordinance {section.row.ordinance} repeals section {section.row.number} (line "
+    + "{earlier.row.line}) and enacts it again (line {section.row.line}), but a text is missing, "
+    + "so its age was reset without comparing them"
 }
 
 // Finds ordinances of one day whose names have the same numbers, as when one is spelled in two
