@@ -54,6 +54,9 @@
 - Two names are two ordinances, however alike they are. If they have the same date and numbers,
   they go in the order of their spelling, with a warning if they affect the same section.
 - A number that first appears in any row but `enact` is taken for a section older than the history.
+- An enacted section gets at most one warning about its text, which gives both doubts if it has two.
+  If several repealed sections have its wording, the first is named, and one that's also re-enacted
+  only if there's no other. A figure that a re-enactment changes is reported at the `enact` row.
 - A history is refused if it gives two sections one number, changes a number that's been given up,
   or gives one up twice in an ordinance.
 - Sections are ranked by date, and ties stay in code order. A tie that doesn't fit is counted.

@@ -65,6 +65,10 @@ text, and not an excerpt.
 - If their wording differs, the section is new.
 - If either is empty, or only whitespace and punctuation, the section is new, with a warning.
 
+Text never links different numbers or different ordinances. A section that's repealed, and enacted
+under another number or by another ordinance, is new, whatever its wording. If one ordinance does
+both, there's a warning that it may be a renumbering. Enter it as `renumber` to keep its age.
+
 ## What's proved and what's tested
 The proofs start from the rows as they were read, and end at the ages and the lists, before those
 are drawn or printed. They cover every input, in any run that doesn't crash.

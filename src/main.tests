@@ -387,6 +387,35 @@ test "a re-enactment whose punctuation changes a number is warned of" with scena
   })
 }
 
+test "text links no two numbers or ordinances, but a likely renumbering is warned of"
+    with scenarios {
+  with_tool(() => {
+    write_file(
+      "sections.csv",
+      """
+        chapter,section,heading
+        Animals,6.10,Dogs
+        Animals,6.20,Unhitched horses
+        Animals,6.30,Hitching posts
+        """,
+    )
+    write_file("history.csv", animals_history([
+      "2020-03-02,Ord. 900,6.20,repeal,,No horse shall be left unhitched.,",
+      "2020-03-02,Ord. 900,6.30,enact,,,No horse shall be left unhitched.",
+      "2021-06-07,Ord. 930,6.20,enact,,,No horse shall be left unhitched.",
+    ]))
+    expect run_command(command) == CommandResult {
+      stdout: animals_report(3, [
+        "6.10  95 years  1931-05-04  Ord. 12   Dogs",
+        "6.30   6 years  2020-03-02  Ord. 900  Hitching posts",
+        "6.20   5 years  2021-06-07  Ord. 930  Unhitched horses",
+      ]),
+      stderr: "staleness: warning: ordinance Ord. 900 enacts section 6.30 (line 5) with the "
+        + "wording of section 6.20 (line 4), which it repeals, so this may be a renumbering\n",
+    }
+  })
+}
+
 test "each failure has its message and exit code" with scenarios {
   with_tool(() => {
     expect run_command("sections.csv nothing.csv -o map.ppm")

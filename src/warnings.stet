@@ -46,14 +46,51 @@ pub fn doubtful_enactments(entries: [Entry]) -> List<Text> {
 }
 
 fn Turnover.doubts(self) -> List<Text> {
-  @enacted.filter_map(section => {
-    earlier = try @repealed.get(section.row.number)
-    if wording.is_restatement(earlier.text, section.text) {
-      changed_figure(section.row, earlier.text, section.text)
+  var warnings = List<Text>(), continuing = Set<Text>(), new_sections = List<Passage>()
+  for section in @enacted {
+    if @repealed.get(section.row.number) is some(earlier)
+        and wording.is_restatement(earlier.text, section.text) {
+      continuing.add(section.row.number)
+      if changed_figure(section.row, earlier.text, section.text) is some(warning) {
+        warnings.push(warning)
+      }
     } else {
-      uncompared(earlier, section)
+      new_sections.push(section)
     }
-  })
+  }
+
+  if new_sections.is_empty() or @repealed.is_empty() { return warnings }
+
+  by_wording = @repealed_by_wording(continuing)
+  for section in new_sections {
+    var doubts = List<Text>()
+    if @repealed.get(section.row.number) is some(earlier) {
+      if uncompared(earlier, section) is some(doubt) { doubts.push(doubt) }
+    }
+
+    if renumbered(by_wording, section) is some(doubt) { doubts.push(doubt) }
+    if not doubts.is_empty() { warnings.push(doubts.join("; ")) }
+  }
+
+  warnings
+}
+
+// Of several with one wording, a section that ends is likelier to have moved than one that stays.
+fn Turnover.repealed_by_wording(self, continuing: Set<Text>) -> Map<wording.Key, Passage> {
+  var by_wording = Map<wording.Key, Passage>()
+  for earlier in @repealed.values().sorted_by(earlier => continuing.has(earlier.row.number)) {
+    if not wording.has_wording(earlier.text) { continue }
+    for key in wording.keys(earlier.text) { _ = by_wording.get_or_insert(key, earlier) }
+  }
+
+  by_wording
+}
+
+fn renumbered(by_wording: Map<wording.Key, Passage>, section: Passage) -> Text? {
+  [twin, ..] = wording.keys(section.text).filter_map(key => by_wording.get(key)) else return none
+  "ordinance {section.row.ordinance} enacts section {section.row.number} (line "
+    + "{section.row.line}) with the wording of section {twin.row.number} (line {twin.row.line}), "
+    + "which it repeals, so this may be a renumbering"
 }
 
 fn uncompared(earlier: Passage, section: Passage) -> Text? {

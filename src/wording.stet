@@ -20,6 +20,18 @@ pub fn is_same_wording(old_text: Str, new_text: Str) -> Bool {
     or normalize(unicode.nfd(old_rest)) == normalize(unicode.nfd(new_rest))
 }
 
+// For finding a wording among many: two texts have the same wording just if they share a key.
+pub type Key = as_typed(Text) | decomposed(Text)
+
+pub fn keys(text: Str) -> [Key; 2] {
+  rest = strip_filler(text)
+  [:as_typed(normalize(rest)), :decomposed(normalize(unicode.nfd(rest)))]
+}
+
+pub proof fn keys_match_the_same_wording(a: Str, b: Str) {
+  claim is_same_wording(a, b) == (keys(a)[0] == keys(b)[0] or keys(a)[1] == keys(b)[1])
+}
+
 // Whether an enacted text is a repealed one in the same words. Texts with no wording match nothing.
 pub fn is_restatement(old_text: Str, new_text: Str) -> Bool {
   claim if without_filler(old_text).size == 0 or without_filler(new_text).size == 0 {
