@@ -253,6 +253,34 @@ test "an ordinance whose name is spelled in two ways is warned of" with scenario
   })
 }
 
+fn spelled_twice(
+  first: Str,
+  first_line: Int,
+  second: Str,
+  line: Int,
+  number: Str,
+) -> CommandResult {
+  failure(
+    1,
+    "history.csv:{line}: {first} (line {first_line}) and {second} (line {line}) look like one "
+      + "ordinance spelled in two ways, and both affect section {number}",
+  )
+}
+
+test "an ordinance that's spelled in two ways is refused, and saves no map" with scenarios {
+  with_tool(() => {
+    write_file("map.ppm", "the last map")
+    write_file("sections.csv", animals_csv)
+    write_file("history.csv", animals_history([
+      "2020-03-02,Ord. 7,6.10,renumber,6.20,,",
+      "2020-03-02,Ord. 7,6.20,renumber,6.10,,",
+      "2020-03-02,Ord.7,6.20,amend,,a fee of $5,a fee of $50",
+    ]))
+    expect run_command(command) == spelled_twice("Ord. 7", 4, "Ord.7", 6, "6.20")
+    expect read_file("map.ppm") == "the last map"
+  })
+}
+
 test "ordinances that differ in date, number or sections get no warning" with scenarios {
   with_tool(() => {
     write_file("sections.csv", "chapter,section\nA,1\nA,2\n")
