@@ -332,6 +332,57 @@ test "how an ordinance's name is spelled never changes the map without a word" (
   })
 }
 
+// Names with the same letter beside them have the same numbers, and differ only in whitespace,
+// letter case or punctuation.
+const names: List<(Text, Char)> = [
+  ("Ord. 12", 'a'),
+  ("ORD\u{a0}12.", 'a'),
+  ("Ord. 12-A", 'b'),
+  ("ord 12(a)", 'b'),
+  ("Ord. 1-2", 'c'),
+  ("Ord. 012", 'd'),
+  ("-", 'e'),
+  ("?", 'e'),
+]
+
+type Name = Int where 0 <= it <= 7
+type Few = Int where 1 <= it <= 3
+data Deed { is_later: Bool, name: Name, number: Few, to: Few? }
+
+test "a history is refused for its spelling just if two spellings of a name meet at a section" (
+  deeds: [Deed; 6],
+) with scenarios {
+  var history = history_file([]), refusals = List<CommandResult>()
+  for j, deed in deeds {
+    (name, letter) = names[deed.name]
+    action = if deed.to is some(to) { "renumber,{to}" } else { "correct," }
+    history.add("2020-01-0{if deed.is_later { 2 } else { 1 }},{name},{deed.number},{action},,\n")
+    for i, other in deeds[..j] {
+      (other_name, other_letter) = names[other.name]
+      if other.is_later != deed.is_later or other_letter != letter or other_name == name {
+        continue
+      }
+
+      for number in 1..=3 {
+        if [deed, other].all(row => row.number == number or row.to == number) {
+          refusals.push(spelled_twice(other_name, i + 2, name, j + 2, "{number}"))
+        }
+      }
+    }
+  }
+
+  with_tool(() => {
+    write_file("map.ppm", "the last map")
+    write_file("history.csv", history)
+    run = run_command(command)
+    if refusals.is_empty() {
+      expect not run.stderr.contains("spelled in two ways")
+    } else {
+      expect refusals.has(run) and read_file("map.ppm") == "the last map"
+    }
+  })
+}
+
 const animals_csv = """
   chapter,section,heading
   Animals,6.10,Dogs
