@@ -6,9 +6,6 @@
   such a change splits or joins digits, or alters a `.`, `,`, `/`, `:` or `-` just before one.
   Adding or dropping a thousands comma gets no warning. Nor do `5'` to `5"`, `–5` (with a dash) to
   `5`, `A & B` to `A / B`, or `mW` to `MW`, though each changes the meaning.
-- **Are `Ord. 7` and `Ord.7` on one day the same ordinance?** Today they're two, since `12` and
-  `12-A` can be. An amendment under one name can then miss a renumbering under the other, and date
-  the wrong section, so the tool warns. It could instead merge such names, or refuse them.
 - **Should more kinds of retyping be ignored?** These reset an age today, unless they're entered as
   `correct`: `-` to the minus sign `−`, `/` to the fraction slash `⁄`, `'` to the letter `ʼ`, `•` to
   a symbol font's bullet, and capitals that drop their accents, as Greek ones do. So can Greek with
@@ -51,8 +48,10 @@
   sections may already use the numbers that it gives.
 - Ordinances of one day take effect in the order of the numbers in their names, where `1,000` is
   one number.
-- Two names are two ordinances, however alike they are. If they have the same date and numbers,
-  they go in the order of their spelling, with a warning if they affect the same section.
+- A history is refused if two names of one date have the same numbers, differ only in whitespace,
+  letter case or punctuation, and affect the same section number, as `section` or `new_section`.
+- Any other two names are two ordinances, such as `12` and `12-A`. If they have the same date and
+  numbers, they go in the order of their spelling, with a warning if they affect the same section.
 - A number that first appears in any row but `enact` is taken for a section older than the history.
 - An enacted section gets at most one warning about its text, which gives both doubts if it has two.
   If several repealed sections have its wording, the first is named, and one that's also re-enacted

@@ -55,7 +55,8 @@ and `new_text`. It has a row for each thing that an ordinance did to a section, 
 
 `section` is the number from **before** the ordinance, except in an `enact` row. Rows with the same
 date and ordinance take effect together, so sections can swap numbers. Spell the ordinance's name
-the same way in each of them. A section that's both amended and renumbered takes two rows.
+the same way in each of them: `Ord. 7` and `Ord.7` are refused if they affect one section on one
+day. A section that's both amended and renumbered takes two rows.
 
 **Repealed and re-enacted.** When one ordinance repeals a number and enacts it again, the `repeal`
 row's `old_text` is compared with the `enact` row's `new_text`. These rows need the section's whole

@@ -10,6 +10,7 @@ import ./ordinances
 import ./picture
 import ./report
 import ./sheet { Mistake }
+import ./spellings
 import ./survey
 import ./warnings
 
@@ -78,7 +79,7 @@ fn run(options: Options) {
     entries = history.parse(text, as_of)
     found = warnings.changed_figures(entries)
       + warnings.doubtful_enactments(entries)
-      + warnings.split_ordinances(entries)
+      + spellings.check_names(entries)
     (found, ordinances.replay(entries))
   })
 

@@ -237,18 +237,18 @@ test "a number that's been given up, and isn't listed, gets no warning" with sce
   })
 }
 
-test "an ordinance whose name is spelled in two ways is warned of" with scenarios {
+test "two names that have the same numbers and different words are warned of" with scenarios {
   with_tool(() => {
     write_file("sections.csv", "chapter,section\nA,1\nA,2\n")
     write_file("history.csv", history_file([
       "2020-01-01,Ord. 7,1,renumber,2,,",
       "2020-01-01,Ord. 7,2,renumber,1,,",
-      "2020-01-01,Ord.7,1,amend,,may,shall",
+      "2020-01-01,Ordinance 7,1,amend,,may,shall",
     ]))
     run = run_command(command)
     expect run.exit_code == 0
     expect run.stderr
-      == "staleness: warning: Ord. 7 (line 2) and Ord.7 (line 4) may be one ordinance, "
+      == "staleness: warning: Ord. 7 (line 2) and Ordinance 7 (line 4) may be one ordinance, "
         + "but are taken as two, and both affect section 1\n"
   })
 }
@@ -281,6 +281,27 @@ test "an ordinance that's spelled in two ways is refused, and saves no map" with
   })
 }
 
+test "12 and 12-A are two ordinances, and so are spellings that share no section" with scenarios {
+  with_tool(() => {
+    write_file("sections.csv", animals_csv + "Animals,6.30,Hens\n")
+    write_file("history.csv", animals_history([
+      "1950-08-07,Ord. 40,6.10,amend,,one dog,two dogs",
+      "1950-08-07,Ord. 40-A,6.10,amend,,two dogs,three dogs",
+      "1975-09-08,Ord. 70,6.20,amend,,iron post,steel post",
+      "1975-09-08,ORD 70,6.30,enact,,,",
+    ]))
+    expect run_command(command) == CommandResult {
+      stdout: animals_report(3, [
+        "6.10  76 years  1950-08-07  Ord. 40-A  Dogs",
+        "6.20  51 years  1975-09-08  Ord. 70    Hitching posts",
+        "6.30  51 years  1975-09-08  ORD 70     Hens",
+      ]),
+      stderr: "staleness: warning: Ord. 40 (line 4) and Ord. 40-A (line 5) may be one ordinance, "
+        + "but are taken as two, and both affect section 6.10\n",
+    }
+  })
+}
+
 test "ordinances that differ in date, number or sections get no warning" with scenarios {
   with_tool(() => {
     write_file("sections.csv", "chapter,section\nA,1\nA,2\n")
@@ -297,7 +318,7 @@ test "ordinances that differ in date, number or sections get no warning" with sc
 type Spelling = Int where 0 <= it <= 5
 type Fate = kept | reworded | replaced
 
-const spellings: List<Text> = ["Ord. 7", "ord. 7", "Ord.7", "Ord.\u{a0}7", "Ordinance 07", "7"]
+const ways_to_spell: List<Text> = ["Ord. 7", "ord. 7", "Ord.7", "Ord.\u{a0}7", "Ordinance 07", "7"]
 
 test "how an ordinance's name is spelled never changes the map without a word" (
   fates: [Fate; 3],
@@ -319,7 +340,7 @@ test "how an ordinance's name is spelled never changes the map without a word" (
   var untidy = copy tidy
   for at, deed in deeds {
     tidy.add("2020-01-01,7,{deed}\n")
-    untidy.add("2020-01-01,{spellings[choices[at]]},{deed}\n")
+    untidy.add("2020-01-01,{ways_to_spell[choices[at]]},{deed}\n")
   }
 
   with_tool(() => {

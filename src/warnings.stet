@@ -1,6 +1,5 @@
 // Things in the input that are allowed, but may mean that an age is wrong.
 import time { Date }
-import ./chronology
 import ./code { Chapter }
 import ./history { Entry }
 import ./ordinances { Outcome }
@@ -98,38 +97,6 @@ fn uncompared(earlier: Passage, section: Passage) -> Text? {
   "ordinance {section.row.ordinance} repeals section {section.row.number} (line "
     + "{earlier.row.line}) and enacts it again (line {section.row.line}), but a text is missing, "
     + "so its age was reset without comparing them"
-}
-
-// Finds ordinances of one day whose names have the same numbers, as when one is spelled in two
-// ways. Only spelling decides which goes first, and that matters if they affect the same section.
-pub fn split_ordinances(entries: [Entry]) -> List<Text> {
-  var groups = Map<(Date, List<chronology.Number>), List<Int>>()
-  for at, entry in entries {
-    groups.get_or_insert((entry.date, chronology.numbers_in(entry.ordinance)), []).push(at)
-  }
-
-  groups.filter_map((_, rows) => first_overlap(entries, rows))
-}
-
-// `rows` has positions in `entries`.
-fn first_overlap(entries: [Entry], rows: [Int]) -> Text? {
-  var first_rows = Map<Text, Int>()
-  for at in rows {
-    entry = entries[at]
-    for number in numbers_named(entry) {
-      first = entries[first_rows.get_or_insert(number, at)]
-      if first.ordinance != entry.ordinance {
-        return "{first.ordinance} (line {first.line}) and {entry.ordinance} (line {entry.line}) "
-          + "may be one ordinance, but are taken as two, and both affect section {number}"
-      }
-    }
-  }
-
-  none
-}
-
-fn numbers_named(entry: Entry) -> List<Text> {
-  if entry.action is :renumber(to) { [entry.number, to] } else { [entry.number] }
 }
 
 // Finds where the two files disagree, as they do after a mistyped number or a missing renumbering.
