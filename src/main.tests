@@ -516,6 +516,27 @@ test "text links no two numbers or ordinances, but a likely renumbering is warne
   })
 }
 
+test "a minus sign, a fraction slash or a letter apostrophe resets no age" with scenarios {
+  with_tool(() => {
+    write_file("sections.csv", animals_csv + "Animals,6.30,Hens\n")
+    write_file("history.csv", animals_history([
+      "1931-05-04,Ord. 12,6.30,enact,,,",
+      "2020-03-02,Ord. 900,6.10,amend,,the owner's 1-3 days,the owner\u{2bc}s 1\u{2212}3 days",
+      "2020-03-02,Ord. 900,6.20,amend,,a 1/2 inch ring,a 1\u{2044}2 inch ring",
+      "2020-03-02,Ord. 900,6.30,amend,,below \u{2212}5 degrees,below 5 degrees",
+    ]))
+    expect run_command(command) == CommandResult {
+      stdout: animals_report(3, [
+        "6.10  95 years  1931-05-04  Ord. 12  Dogs",
+        "6.20  95 years  1931-05-04  Ord. 12  Hitching posts",
+        "6.30  95 years  1931-05-04  Ord. 12  Hens",
+      ]),
+      stderr: "staleness: warning: ordinance Ord. 900 (line 7) may change a number in section "
+        + "6.30, but only by punctuation or spacing, so it isn't counted\n",
+    }
+  })
+}
+
 test "each failure has its message and exit code" with scenarios {
   with_tool(() => {
     expect run_command("sections.csv nothing.csv -o map.ppm")
