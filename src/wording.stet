@@ -62,7 +62,7 @@ spec fn is_filler(char: Char) -> Bool {
   char.is_space()
     or unicode.is_default_ignorable(char)
     or unicode.category(char) is :control
-    or char is '`' | '´'
+    or char is '`' | '´' | '\u{2212}' | '\u{2044}' | '\u{2bc}'
     or (char is not '%' | '‰'
       and unicode.category(char) is :connector_punctuation | :dash_punctuation | :open_punctuation
         | :close_punctuation | :initial_punctuation | :final_punctuation | :other_punctuation)

@@ -145,3 +145,24 @@ test "figures keep the punctuation that changes how they're read" {
   expect figures("1/2 inch at -5, days 1-3, lots 1,2") == ["1/2", "-5", "1-3", "1,2"]
   expect figures("No figures.") == []
 }
+
+// Each piece of a text, as it's typed plainly and as it may be retyped.
+table Piece  | plain: Str | retyped: Str {
+  minus      | "-"        | "\u{2212}"
+  slash      | "/"        | "\u{2044}"
+  apostrophe | "'"        | "\u{2bc}"
+  digit      | "5"        | "5"
+  thousands  | ",000"     | ",000"
+  letter     | "n"        | "n"
+  space      | " "        | " "
+}
+
+test "a look-alike is its plain mark, anywhere in the wording or the figures" (
+  pieces: List<(Piece, Bool)>,
+) {
+  plain = pieces.map(((piece, _)) => piece.plain).join("")
+  mixed = pieces.map(((piece, is_retyped)) => if is_retyped { piece.retyped } else { piece.plain })
+  retyped = mixed.join("")
+  expect is_same_wording(plain, retyped) and has_wording(plain) == has_wording(retyped)
+  expect figures(plain) == figures(retyped)
+}
