@@ -7,10 +7,8 @@
   Adding or dropping a thousands comma gets no warning. Nor do `5'` to `5"`, `–5` (with a dash) to
   `5`, `A & B` to `A / B`, or `mW` to `MW`, though each changes the meaning.
 - **Should more kinds of retyping be ignored?** These reset an age today, unless they're entered as
-  `correct`: `-` to the minus sign `−`, `/` to the fraction slash `⁄`, `'` to the letter `ʼ`, `•` to
-  a symbol font's bullet, and capitals that drop their accents, as Greek ones do. So can Greek with
-  iota subscripts, if its accents are reordered and only some of its letters are recased. Ignoring
-  them would also hide some real changes, such as a minus sign that's dropped.
+  `correct`: `•` to a symbol font's bullet, and capitals that drop their accents, as Greek ones do. So can Greek with
+  iota subscripts, if its accents are reordered and only some of its letters are recased.
 - **How old is a section that was never substantively amended?** The spec doesn't say. Its
   enactment counts as its first substantive amendment. If the history has neither, the section is
   shown as undated, and no age is guessed.
@@ -34,6 +32,8 @@
 - An amendment of February 29 has its anniversary on March 1 in a common year.
 - Punctuation is what Unicode calls so, with `` ` `` and `´`, and without `%` and `‰`. Accents and
   symbols such as `$` and `<` are part of the wording.
+- The minus sign `−`, the fraction slash `⁄` and the letter `ʼ` are `-`, `/` and `'`, both in the
+  wording and in the warning about figures. So `ŉ`, whose capital is `ʼN`, is `'n`.
 - Invisible characters, such as soft hyphens and control characters, count as whitespace.
 - An accented letter is the same whether it's typed as one character or as two. The dot on an `i` or
   a `j` isn't an accent, so `i`, `ı`, `I` and `İ` are one letter.

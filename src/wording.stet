@@ -109,19 +109,20 @@ fn fold_case(text: Str) -> Text {
 fn normalize(text: Str) -> Text {
   claim if is_ascii(text) { is_lower_case_of(result, text) }
 
-  undot(unicode.nfd(fold_case(text)))
+  drop_case_marks(unicode.nfd(fold_case(text)))
 }
 
 // In Turkish the capital of i is İ, and Lithuanian adds a dot to a small i or j that has an accent.
+// The capital of ŉ is ʼN, whose apostrophe is punctuation.
 // `text` is in small letters, with each accent as a character of its own.
-fn undot(text: Str) -> Text {
+fn drop_case_marks(text: Str) -> Text {
   claim if is_ascii(text) { result == text }
 
   if text.is_ascii() { return text }
   var kept = "", has_own_dot = false
   for char in text.chars {
     if unicode.category(char) is not :nonspacing_mark { has_own_dot = char is 'i' | 'j' }
-    if not (has_own_dot and char == '\u{307}') { kept.push_char(char) }
+    if not (has_own_dot and char == '\u{307}') and char != '\u{2bc}' { kept.push_char(char) }
   }
 
   kept
@@ -137,11 +138,21 @@ pub fn is_spacing(char: Char) -> Bool {
 }
 
 fn is_punctuation(char: Char) -> Bool {
-  match char {
+  claim is_spacing(char) or result == is_filler(char)
+
+  match plain_form(char) {
     '%' | '‰' => false  // Unicode calls these punctuation, but they're part of an amount.
     '`' | '´' => true   // Unicode calls these symbols, but old typescripts quote with them.
-    else => unicode.category(char).label.starts_with("P")
+    other => unicode.category(other).label.starts_with("P")
   }
+}
+
+// Unicode calls these two symbols and a letter, but typesetters use them for plain marks.
+table plain_form(char: Char) -> Char {
+  '\u{2212}' => '-'   // minus sign
+  '\u{2044}' => '/'   // fraction slash
+  '\u{2bc}'  => '\''  // modifier letter apostrophe
+  else       => char
 }
 
 // Returns the numbers in a text as they'd be read, such as 1.00, -5 and 1/2. A change of
@@ -149,7 +160,8 @@ fn is_punctuation(char: Char) -> Bool {
 pub fn figures(text: Str) -> List<Text> {
   chars = text.char_list()
   var kept = ""
-  for at, char in chars {
+  for at, typed in chars {
+    char = plain_form(typed)
     digits_ahead = leading_digits(chars[at + 1..])
     if char == ',' and digits_ahead == 3 { continue }  // 1,000 is 1000.
     is_in_figure = char.is_digit() or (digits_ahead > 0 and char is '.' | ',' | '/' | ':' | '-')

@@ -128,11 +128,15 @@ test "Turkish is the same in capitals, where an i keeps its dot" {
   expect not is_same_wording("Zary", "Żary")
 }
 
+test "a letter whose capital has an apostrophe is the same however that's typed" {
+  expect is_same_wording("\u{149} boom", each("\u{2bc}N BOOM", "'n boom"))
+}
+
 test "no script's letters, digits or accents are dropped" {
   wordy = chars_where(char => unicode.category(char).label[0] is 'L' | 'M' | 'N' | 'S')
   lost =
     wordy.filter(char => is_same_wording("{char}", "") and not unicode.is_default_ignorable(char))
-  expect lost == ['`', '´']
+  expect lost == ['`', '´', '\u{2bc}', '\u{2044}', '\u{2212}']
 }
 
 test "one more letter or digit always rewords a text" (before: Text, after: Text) {
