@@ -569,6 +569,24 @@ test "a refused input leaves the last map as it was" with scenarios {
   })
 }
 
+test "a repeated header is refused, and leaves the last map as it was" with scenarios {
+  with_tool(() => {
+    write_file("map.ppm", "the last map")
+    write_file(
+      "sections.csv",
+      """
+        chapter,section,heading
+        Animals,6.10,Dogs
+        chapter,section,heading
+        Streets,6.20,Hitching posts
+        """,
+    )
+    write_file("history.csv", animals_history([]))
+    expect run_command(command) == failure(1, "sections.csv:3: this row repeats the header")
+    expect read_file("map.ppm") == "the last map"
+  })
+}
+
 test "a history with no header is refused, and leaves the last map as it was" with scenarios {
   with_tool(() => {
     write_file("map.ppm", "the last map")
