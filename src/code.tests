@@ -31,3 +31,21 @@ test "a mistake is reported with its line" {
   expect mistake_in("chapter,section\nA,1,x\n")
     == "2: a row has a different number of cells than the header"
 }
+
+// The ways that an export may write a column's name, all of which the header accepts.
+fn styled(name: Str) -> Text {
+  each("{name}", name.upper_ascii(), "\u{feff}{name}", " {name}\u{a0}", "\"{name}\"")
+}
+
+test "two lists that are joined are refused at the second header, however it's written" {
+  first = each("chapter,section,heading", "Chapter,Section,Remarks")
+  second = "{styled("chapter")},{styled("section")},{each("heading", "")}"
+  row_count = each(0, 1)
+  expect parse("{second}\nB,2,\n").size == 1
+  expect mistake_in("{first}\n{"A,1,\n".repeat(row_count)}{second}\nB,2,\n")
+    == "{2 + row_count}: this row repeats the header"
+}
+
+test "a row that has just one of the header's names is a section" {
+  expect mistake_in("chapter,section,heading\nchapter,1,heading\nA,section,heading\n") == "none"
+}

@@ -59,6 +59,10 @@ test "a mistake is reported with its line" {
   expect mistake_in("1987-06-15,1,5,amend,6,a,b") == "2: only a renumber row can have a new_section"
 }
 
+test "a repeated header is refused" {
+  expect entries_of([history_file([])]) fails Mistake { line: 2, .. }
+}
+
 test "a misspelled text column is refused" {
   text = "date,ordinance,section,action,old_txt,new_text\n1987-06-15,1,5,amend,dogs,Dogs\n"
   expect parse(text, date("2027-01-07")) fails Mistake { line: 1, .. }
