@@ -41,7 +41,8 @@
   whitespace at either end.
 - A file is refused if its header lacks a column or names one twice, even one that's ignored. A
   history can have a header and no rows, but can't be an empty file.
-- A list of sections is refused if it's empty, repeats a number, or splits a chapter in two.
+- A list of sections is refused if it's empty, repeats a number, or splits a chapter in two. So
+  is one with a row whose `chapter` and `section` cells repeat those names, in any letter case.
 - A history row is refused if its date isn't a whole one, if it's an `amend` with neither text, or
   if it has a `new_section` and isn't a `renumber`. An `amend` with one text adds or strikes it.
 - A history row that's dated after the as-of date is refused, and not skipped, since the list of

@@ -24,6 +24,10 @@ pub fn parse(text: Str) -> List<Chapter> {
 
     name = sheet.required(row.chapter, "chapter", line)
     number = sheet.required(row.section, "section", line)
+    if sheet.column_name(name) == "chapter" and sheet.column_name(number) == "section" {
+      fail Mistake { line, message: "this row repeats the header" }
+    }
+
     if lines_by_number.get(number) is some(first) {
       fail Mistake { line, message: "section {number} is already on line {first}" }
     }

@@ -15,7 +15,7 @@ pub fn each_row<T: csv.Csv + Owned>(
   options = csv.RecordOptions { allow_missing: optional_columns, trim_cells: true }
   {
     var reader = csv.named_reader(text, ',')
-    reader.rename_columns(name => trim(name).lower_ascii().replace(" ", "_"))
+    reader.rename_columns(name => column_name(name))
     for column in csv.column_names<T>() {
       if not reader.names.has(column) and not optional_columns.has(column) {
         fail Mistake { line: reader.line, message: "the header has no {column} column" }
@@ -34,6 +34,9 @@ pub fn each_row<T: csv.Csv + Owned>(
     }
   }
 }
+
+// The column that a cell of the header names.
+pub fn column_name(cell: Str) -> Text { trim(cell).lower_ascii().replace(" ", "_") }
 
 // Drops the whitespace around a cell, including the invisible characters that get pasted with it.
 pub fn trim(cell: Str) -> Str { unicode.trim_where(cell, wording.is_spacing) }
