@@ -106,6 +106,7 @@ Only tested:
 - The report's text, which of several tied sections fit on a list, the warnings, the refusals'
   messages and the exit codes.
 - That a failed run leaves the old map or the whole new one, and that damaged files cause no crash.
-- A code of 50,000 sections with 300,000 rows of history, which takes about 3 seconds and 330 MB.
+- A code of 50,000 sections with 400,000 rows of history, in which one ordinance repeals and
+  re-enacts every section. It takes about 5 seconds and 450 MB.
 
 Checked as it runs: nothing is drawn outside the picture. A bug there would stop the program.

@@ -46,6 +46,18 @@ for ordinance in range(1, ORDINANCES):
                 rows.append([today, ordinance, *move, "", ""])
         dates[chapter], dates[other] = dates[other], dates[chapter]
 
+# A recodification repeals every section and enacts it again, and rewords one in ten.
+today += datetime.timedelta(days=1)
+for chapter, position in itertools.product(range(CHAPTERS), range(PER_CHAPTER)):
+    section = number(chapter, position)
+    old = TEXT.replace("{}", str(chapter * PER_CHAPTER + position))
+    is_reworded = rng.randrange(10) == 0
+    new = old.replace("shall", "may") if is_reworded else old.upper()
+    rows.append([today, ORDINANCES, section, "repeal", "", old, ""])
+    rows.append([today, ORDINANCES, section, "enact", "", "", new])
+    if is_reworded:
+        dates[chapter][position] = today
+
 rng.shuffle(rows)
 with open("history.csv", "w", newline="") as file:
     header = "date ordinance section action new_section old_text new_text".split()
