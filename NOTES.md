@@ -1,19 +1,9 @@
 # Notes
 
 ## Open questions
-- **Should `$1.00` to `$100` count as substantive?** The two differ only in punctuation, so by the
-  spec it never does, and the section keeps its old age. The tool follows the spec, and warns when
-  such a change splits or joins digits, or alters a `.`, `,`, `/`, `:` or `-` just before one.
-  Adding or dropping a thousands comma gets no warning. Nor do `5'` to `5"`, `–5` (with a dash) to
-  `5`, `A & B` to `A / B`, or `mW` to `MW`, though each changes the meaning.
-- **Should more kinds of retyping be ignored?** These reset an age today, unless they're entered as
-  `correct`: `•` to a symbol font's bullet, and capitals that drop their accents, as Greek ones do. So can Greek with
-  iota subscripts, if its accents are reordered and only some of its letters are recased.
-- **How old is a section that was never substantively amended?** The spec doesn't say. Its
-  enactment counts as its first substantive amendment. If the history has neither, the section is
-  shown as undated, and no age is guessed.
-- **Who classes an amendment?** The history's author does, as `amend` or `correct`, since no
-  program can tell a typo from a one-letter change in the law. The tool only ever overrules `amend`.
+- **Should a second header be refused if its columns are in another order?** Today only a row with
+  `chapter` under `chapter` and `section` under `section` is. A list that's joined on with its
+  columns swapped is read as it stands, so its header and its rows become the wrong sections.
 
 ## Rules that must always hold
 1. Only a substantive amendment changes a section's age. A typo correction never does.
@@ -29,6 +19,17 @@
 8. A refused run leaves the last map as it was.
 
 ## Other rules
+- The history's author classes an amendment, as `amend` or `correct`. The tool only ever overrules
+  `amend`.
+- Enactment starts an age. A section with no enactment or substantive amendment is undated, and no
+  age is guessed.
+- `$1.00` to `$100` isn't substantive, since only punctuation changes. There's a warning when such a
+  change splits or joins digits, or alters a `.`, `,`, `/`, `:` or `-` just before one. Adding or
+  dropping a thousands comma gets none. Nor do `5'` to `5"`, `–5` (with a dash) to `5`, `A & B` to
+  `A / B`, or `mW` to `MW`, which aren't substantive either.
+- Some retyping is substantive, unless it's entered as `correct`: `•` to a symbol font's bullet, and
+  capitals that drop their accents, as Greek ones do. So can Greek with iota subscripts be, if its
+  accents are reordered and only some of its letters are recased.
 - An amendment of February 29 has its anniversary on March 1 in a common year.
 - Punctuation is what Unicode calls so, with `` ` `` and `´`, and without `%` and `‰`. Accents and
   symbols such as `$` and `<` are part of the wording.

@@ -79,15 +79,19 @@ Proved:
   enactment, under whichever number it had then. It's undated only if the history has neither. No
   date comes from a correction, a renumbering, a repeal or another section, and an ordinance of only
   corrections and renumberings leaves every section's date as it was.
+- **Re-enactment.** A section that one ordinance repeals and enacts again, under its number and with
+  the same wording in both texts, keeps its date or stays undated, unless that ordinance also
+  rewords it. Any other enactment starts an age, as when either text has no wording.
 - **Order.** Every row is replayed once, along with the rest of its ordinance, and in date order.
   The order of one day's ordinances is only tested.
 - **Refusals.** The replay refuses a history just if it changes a number that's been given up,
   assigns one that stays in use, or gives up or assigns one twice in an ordinance. Otherwise it ends
-  with exactly the numbers that the history leaves in force.
+  with exactly the numbers that the history leaves in force. Refusing an ordinance that's spelled in
+  two ways comes before the replay, and is only tested.
 - **Wording.** An amendment isn't substantive if, without whitespace and punctuation, its two texts
-  are the same, or the same in capitals. Invisible characters count as whitespace. If what's left of
-  the texts is ASCII, any other change is substantive. Beyond ASCII, the proof takes Unicode's
-  tables from Stet's library as given.
+  are the same, or the same in capitals. Invisible characters count as whitespace, and `−`, `⁄` and
+  `ʼ` as punctuation. If what's left of the texts is ASCII, any other change is substantive. Beyond
+  ASCII, the proof takes Unicode's tables from Stet's library as given.
 - **Ages.** No section's date is after the as-of date, and its age is exactly the whole years
   between the two. Each section keeps its chapter, its place and its heading.
 - **Lists.** A chapter's list has as many of its dated sections as were asked for, or all of them.

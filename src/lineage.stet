@@ -73,8 +73,8 @@ pub spec fn dated(row: Entry, number: Text) -> Amendment {
   Amendment { date: row.date, ordinance: row.ordinance, number }
 }
 
-// Every enactment and rewording of the section that ends up with `number`, under any of the numbers
-// that it has had.
+// The enactment and every rewording of the section that ends up with `number`, under any of the
+// numbers that it has had.
 pub spec fn amendments_of(ordinances: [List<Entry>], number: Text) -> [Amendment] {
   last = ordinances.last() else return []
   earlier = match former_number(last, number) {
