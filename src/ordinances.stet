@@ -254,6 +254,7 @@ fn record_changes(edit sections: Register, ordinance: [Entry]) {
   claim if succeeds { has_recorded(old sections, sections, ordinance) }
 
   for at, entry in ordinance {
+    // The sections that the rows so far reword have the ordinance's date, and no other has changed.
     invariant has_recorded(old sections, sections, ordinance[..at])
 
     if entry.action is :amend(_, _) | :correct { record(edit sections, entry) }
