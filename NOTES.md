@@ -1,9 +1,9 @@
 # Notes
 
 ## Open questions
-- **Should a second header be refused if its columns are in another order?** Today only a row with
-  `chapter` under `chapter` and `section` under `section` is. A list that's joined on with its
-  columns swapped is read as it stands, so its header and its rows become the wrong sections.
+- **Should the worklist be guarded against spreadsheets?** Its cells are written as they stand, and
+  quoted only for a comma or a quote. So a spreadsheet may run a heading that starts with `=` as a
+  formula, or show section `6.10` as `6.1`, unless the columns are imported as text.
 
 ## Rules that must always hold
 1. Only a substantive amendment changes a section's age. A typo correction never does.
@@ -17,6 +17,10 @@
 7. A section that one ordinance repeals and re-enacts, under its number and in the same words, is
    exactly as old as if neither row were there.
 8. A refused run leaves the last map as it was.
+9. A trace shows everything that was done to its section, once, and nothing that was done to
+   another.
+10. The starred line, the worklist, the report and the map always agree on a section's age.
+11. A worklist has each section that's old enough or undated exactly once, and no other.
 
 ## Other rules
 - The history's author classes an amendment, as `amend` or `correct`. The tool only ever overrules
@@ -39,7 +43,7 @@
 - An accented letter is the same whether it's typed as one character or as two. The dot on an `i` or
   a `j` isn't an accent, so `i`, `ı`, `I` and `İ` are one letter.
 - Section numbers and the names of chapters and ordinances are compared exactly, apart from
-  whitespace at either end.
+  whitespace at either end. So is the number that's given to `--trace`.
 - A file is refused if its header lacks a column or names one twice, even one that's ignored. A
   history can have a header and no rows, but can't be an empty file.
 - A list of sections is refused if it's empty, repeats a number, or splits a chapter in two. So
@@ -65,3 +69,8 @@
   mentions it. Then it's just undated. Warnings don't change the exit code.
 - The map's labels are in capitals without accents, and are cut at 32 characters. A character that
   the font lacks is drawn as `?`. The report has the names in full.
+- A mistake in a file is reported before an unlisted `--trace` number is, and so are the warnings.
+  The sections that formerly had that number are named in code order.
+- A renumbering to the same number has a line in a trace, and its ordinance counts in
+  `later_ordinances`. Two ordinances of one name and different dates count as two.
+- `--oldest` has to be at least 1, even where it has no effect.
