@@ -4,6 +4,7 @@ part proofs/ordinances
 
 import time { Date }
 import ./chronology { is_in_date_order, is_one_ordinance, ordinance_of }
+import ./events { Deed, Event }
 import ./history { Entry }
 import ./lineage {
   amendment_by, amendments_of, dated, enacts, former_number, is_latest, is_move_to, is_on_record,
@@ -13,15 +14,12 @@ import ./numbering {
   assigns, can_apply, can_follow, changes, clash, gives_up, is_consistent, is_in_force, is_older,
   is_used,
 }
-import ./register { Amendment, Conflict, Move, Register, is_unchanged }
+import ./register { Amendment, Conflict, Move, Register, is_unchanged, keeps_date }
 import ./sheet { Mistake }
 import ./wording
 
 // `register` has the sections that are left in force. `numbers_used` also has the numbers given up.
 pub data Outcome { register: Register, numbers_used: Set<Text> }
-
-// A section that the current ordinance has repealed, and may yet re-enact.
-data Repealed { text: Text, last_amendment: Amendment? }
 
 pub fn replay(take entries: List<Entry>) -> Outcome {
   spec ordinances = chronology.sort(old entries).chunks_by(ordinance_of)
@@ -201,7 +199,7 @@ fn apply(edit sections: Register, ordinance: [Entry]) {
   claim if succeeds and is_housekeeping(ordinance) {
     every number: Text {
       if (old sections).has(number) and not moves_away(ordinance, number) {
-        is_unchanged(old sections, sections, number)
+        keeps_date(old sections, sections, number)
       }
     }
   }
@@ -221,18 +219,30 @@ fn apply(edit sections: Register, ordinance: [Entry]) {
     }
   }
 
-  record_changes(edit sections, ordinance)
+  reenacted = reenacted_numbers(ordinance)
+  record_changes(edit sections, ordinance, reenacted)
   spec recorded = sections
-  ended = repeal_sections(edit sections, ordinance)
+  continuing = repeal_sections(edit sections, ordinance, reenacted)
   spec repealed = sections
   move_sections(edit sections, ordinance)
   spec moved = sections
-  enact_sections(edit sections, ordinance, ended)
+  spec carried = continuing
+  enact_sections(edit sections, ordinance, continuing)
 
   prove every number: Text {
     sections.last_amendment(number) == amendment_after(old sections, ordinance, number)
   } by {
-    steps_add_up(old sections, recorded, repealed, moved, sections, ended, ordinance, number)
+    steps_add_up(
+      old sections,
+      recorded,
+      repealed,
+      moved,
+      sections,
+      carried,
+      reenacted,
+      ordinance,
+      number,
+    )
   }
 }
 
@@ -247,7 +257,25 @@ spec fn is_housekeeping(ordinance: [Entry]) -> Bool {
   }
 }
 
-fn record_changes(edit sections: Register, ordinance: [Entry]) {
+// Finds the sections that the ordinance repeals and enacts again in the same words.
+fn reenacted_numbers(ordinance: [Entry]) -> Set<Text> {
+  var repealed_texts = Map<Text, Str>()
+  for entry in ordinance {
+    if entry.action is :repeal(text) { repealed_texts[entry.number] = text }
+  }
+
+  var numbers = Set<Text>()
+  for entry in ordinance {
+    :enact(new_text) = entry.action else continue
+    old_text = repealed_texts.get(entry.number) else continue
+    if wording.is_restatement(old_text, new_text) { numbers.add(entry.number) }
+  }
+
+  numbers
+}
+
+// Notes each row, in file order, on the section that had its number before the ordinance.
+fn record_changes(edit sections: Register, ordinance: [Entry], reenacted: Set<Text>) {
   proved require is_one_ordinance(ordinance), sections.has_no_date_after(ordinance[0].date)
 
   claim succeeds == can_record(old sections, ordinance)
@@ -257,27 +285,59 @@ fn record_changes(edit sections: Register, ordinance: [Entry]) {
     // The sections that the rows so far reword have the ordinance's date, and no other has changed.
     invariant has_recorded(old sections, sections, ordinance[..at])
 
-    if entry.action is :amend(_, _) | :correct { record(edit sections, entry) }
+    // A later step refuses the other kinds of row, if their section isn't there.
+    if entry.action is not :amend(_, _) | :correct and not sections.has(entry.number) { continue }
+    if deed_of(entry, reenacted) is some(deed) { sections.note(event_of(entry, deed)) }
   }
 }
 
-fn repeal_sections(edit sections: Register, ordinance: [Entry]) -> Map<Text, Repealed> {
+// What a row does to a section that's already there. A repeal either ends the record, or shares the
+// event of its re-enactment.
+fn deed_of(entry: Entry, reenacted: Set<Text>) -> Deed? {
+  match entry.action {
+    :amend(_, _) => if entry.action.is_substantive() { :amended } else { :restyled }
+    :correct => :corrected
+    :renumber(to) => :renumbered(to)
+    :enact(_) => if reenacted.has(entry.number) { :reenacted } else { none }
+    :repeal(_) => none
+  }
+}
+
+fn event_of(entry: Entry, deed: Deed) -> Event {
+  Event {
+    date: entry.date,
+    ordinance: entry.ordinance,
+    number: entry.number,
+    deed,
+    line: entry.line,
+  }
+}
+
+// The records of the sections that an ordinance has repealed, and is about to re-enact.
+type Continuing = Map<Text, List<Event>>
+
+fn repeal_sections(
+  edit sections: Register,
+  ordinance: [Entry],
+  reenacted: Set<Text>,
+) -> Continuing {
   claim succeeds == can_repeal(old sections, ordinance)
   claim if succeeds { has_repealed(old sections, sections, ordinance) }
-  claim if succeeds { are_repealed_from(old sections, result, ordinance) }
-
-  var ended = Map<Text, Repealed>()
-  for at, entry in ordinance {
-    invariant has_repealed(old sections, sections, ordinance[..at])
-    invariant are_repealed_from(old sections, ended, ordinance[..at])
-
-    if entry.action is :repeal(text) {
-      ended[entry.number] = Repealed { text, last_amendment: sections.last_amendment(entry.number) }
-      sections.repeal(entry.number)
-    }
+  claim if succeeds {
+    are_repealed_from(old sections, result, ordinance, reenacted)
   }
 
-  ended
+  var continuing = Map<Text, List<Event>>()
+  for at, entry in ordinance {
+    invariant has_repealed(old sections, sections, ordinance[..at])
+    invariant are_repealed_from(old sections, continuing, ordinance[..at], reenacted)
+
+    if entry.action is not :repeal(_) { continue }
+    record = sections.repeal(entry.number)
+    if reenacted.has(entry.number) { continuing[entry.number] = record }
+  }
+
+  continuing
 }
 
 fn move_sections(edit sections: Register, ordinance: [Entry]) {
@@ -308,44 +368,18 @@ fn move_sections(edit sections: Register, ordinance: [Entry]) {
   sections.renumber(moves)
 }
 
-fn enact_sections(edit sections: Register, ordinance: [Entry], ended: Map<Text, Repealed>) {
-  proved require is_one_ordinance(ordinance), sections.has_no_date_after(ordinance[0].date)
-  proved require every _, section in ended {
-    if section.last_amendment is some(amendment) { amendment.date <= ordinance[0].date }
-  }
-
+fn enact_sections(edit sections: Register, ordinance: [Entry], take continuing: Continuing) {
   claim succeeds == can_enact(old sections, ordinance)
-  claim if succeeds { has_enacted(old sections, sections, ordinance, ended) }
+  claim if succeeds {
+    has_enacted(old sections, sections, ordinance, old continuing)
+  }
 
   for at, entry in ordinance {
-    invariant has_enacted(old sections, sections, ordinance[..at], ended)
+    invariant has_enacted(old sections, sections, ordinance[..at], old continuing)
 
-    :enact(text) = entry.action else continue
-    if ended.get(entry.number) is some(section) and wording.is_restatement(section.text, text) {
-      sections.add(entry.number, section.last_amendment)
-    } else {
-      sections.add(entry.number)
-      record(edit sections, entry)
-    }
-  }
-}
-
-fn record(edit sections: Register, entry: Entry) {
-  proved require sections.has_no_date_after(entry.date)
-
-  claim succeeds == (old sections).has(entry.number)
-  claim if not entry.action.is_substantive() { identical(sections, old sections) }
-  claim if succeeds and entry.action.is_substantive() {
-    sections.last_amendment(entry.number) == dated(entry, entry.number)
-  }
-
-  claim every other: Text {
-    other == entry.number or is_unchanged(old sections, sections, other)
-  }
-
-  if not sections.has(entry.number) { fail Conflict.vacant(entry.number) }
-  if entry.action.is_substantive() {
-    sections.amend(Amendment { date: entry.date, ordinance: entry.ordinance, number: entry.number })
+    if entry.action is not :enact(_) { continue }
+    record = continuing.swap_remove(entry.number) else [event_of(entry, :enacted)]
+    sections.add(entry.number, record)
   }
 }
 

@@ -1,4 +1,5 @@
 import random
+import ./city { Bill, City }
 import ./helpers { date, history_file }
 import ./history
 
@@ -95,80 +96,51 @@ test "re-enacting a section excuses no contradiction" {
     == "{line}: ordinance 8 {problem}"
 }
 
-// The model is a city that passes ordinances. It knows each section's true date, and writes the
-// history down as it goes. A section's number is its position in a list.
-const numbers = 5
+test "a record has its own section's rows, by ordinance and then in file order" {
+  sections = replay_rows([
+    "1990-01-01,10,2,correct,,teh,the",
+    "1990-01-01,9,1,renumber,2,,",
+    "1990-01-01,9,1,enact,,,No bees.",
+    "1990-01-01,9,1,amend,,by law,By-Law.",
+    "1950-01-01,1,1,enact,,,No hens.",
+    "2000-01-01,11,2,enact,,,NO HENS",
+    "2000-01-01,11,2,amend,,may,shall",
+    "2000-01-01,11,2,repeal,,No hens.,",
+  ])
 
-type Change = untouched | reworded | restyled | corrected | repealed
-
-type Bill {
-  days_later: u8,
-  changes: [Change; numbers],
-  shuffle: u64?,
-  enacts: [Bool; numbers],
-  reenacts: [Bool; numbers],
+  expect sections.record("1").map(event => (event.line, event.deed)) == [(4, :enacted)]
+  expect sections.record("2").map(event => (event.line, event.deed)) == [
+    (6, :enacted),
+    (3, :renumbered("2")),
+    (5, :restyled),
+    (2, :corrected),
+    (7, :reenacted),
+    (8, :amended),
+  ]
+  expect sections.record("3").is_empty()
 }
 
-type Slot = empty | undated | dated(Date)
+test "of several missing sections, an ordinance is refused first for one that it amends" {
+  expect mistake_in([
+    "1950-01-01,7,1,repeal,,,",
+    "1950-01-01,7,2,repeal,,,",
+    "1960-01-01,8,1,renumber,3,,",
+    "1960-01-01,8,2,amend,,may,shall",
+  ]) == "5: ordinance 8 changes section 2, which has already been repealed or renumbered"
+}
 
 test "the replay finds what the city knows, in any order of rows" (
-  is_older: [Bool; numbers],
+  is_older: [Bool; city.numbers],
   bills: List<Bill>,
   seed: u64,
 ) {
-  var slots: List<Slot> = is_older.map(exists => if exists { Slot.undated } else { Slot.empty })
-  var rows = List<Text>(), today = date("1900-01-01")
-  for count, bill in bills {
-    today = today.plus_days(Int(bill.days_later) / 2) else panic("there are few bills")
-    ordinance = "{today},{count + 8}"
-    var targets = List.filled_by(numbers, number => number)
-    if bill.shuffle is some(shuffle) {
-      var rng = random.new(shuffle)
-      rng.shuffle(edit targets)
-    }
-
-    var next = List.filled(numbers, Slot.empty)
-    for number, slot in slots {
-      if slot is :empty { continue }
-      change = bill.changes[number]
-      match change {
-        :untouched => {}
-        :reworded => rows.push("{ordinance},{number},amend,,may,shall")
-        :restyled => rows.push("{ordinance},{number},amend,,by law,By-Law.")
-        :corrected => rows.push("{ordinance},{number},correct,,teh,the")
-        :repealed => rows.push("{ordinance},{number},repeal,,,")
-      }
-
-      if change is :repealed { continue }
-      target = targets[number]
-      next[target] = if change is :reworded { :dated(today) } else { slot }
-      if target != number {
-        rows.push("{ordinance},{number},renumber,{target},,")
-      } else if bill.reenacts[number] {
-        rows.push("{ordinance},{number},repeal,,by law,")
-        rows.push("{ordinance},{number},enact,,,By-Law.")
-      }
-    }
-
-    for number, edit slot in next {
-      if slot is :empty and bill.enacts[number] {
-        slot = :dated(today)
-        rows.push("{ordinance},{number},enact,,,")
-      }
-    }
-
-    slots = next
-  }
-
-  var rng = random.new(seed)
-  rng.shuffle(edit rows)
-  sections = replay_rows(rows.map(row => row[..]))
-  for number, slot in slots {
-    found = sections.last_amendment("{number}")?.date
-    match slot {
-      :empty => expect not sections.has("{number}")
-      :undated => expect found is none
-      :dated(truth) => expect found == truth
+  truth = City(is_older, bills, seed)
+  sections = replay(history.parse(truth.history, date("9999-12-31"))).register
+  for number, section in truth.sections {
+    expect sections.last_amendment("{number}")?.date == section?.date
+    match section {
+      none => expect not sections.has("{number}") and sections.record("{number}").is_empty()
+      some(known) => expect sections.record("{number}") == known.record
     }
   }
 }
@@ -193,7 +165,7 @@ test "a repeal and an enactment keep a date just if they have one ordinance, num
 
 // With so few numbers and ordinances, most of these histories contradict themselves.
 type Few = Int where 1 <= it <= 3
-type Deed = enact(has_text: Bool) | amend | correct | renumber(Few) | repeal(has_text: Bool)
+type Act = enact(has_text: Bool) | amend | correct | renumber(Few) | repeal(has_text: Bool)
 
 // Returns the years that a history leaves, or the ordinance that it's refused at.
 fn verdict_on(rows: [Text]) -> Text {
@@ -211,7 +183,7 @@ fn verdict_on(rows: [Text]) -> Text {
 }
 
 test "any rows get one verdict in any order, and a refusal names a row that's at fault" (
-  deeds: List<(Few, Few, Deed)>,
+  deeds: List<(Few, Few, Act)>,
   seed: u64,
 ) {
   var rows = deeds.map(((ordinance, number, deed)) => {

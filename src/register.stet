@@ -2,6 +2,7 @@
 // id that never changes, and its number only points to that id.
 import idmap { Id, IdMap }
 import time { Date }
+import ./events { Event }
 
 // A substantive amendment or an enactment. `number` is the one that the section had at the time.
 pub data Amendment { date: Date, ordinance: Text, number: Text }
@@ -10,7 +11,7 @@ pub data Move { from: Text, to: Text }
 
 pub type Conflict = vacant(number: Text) | taken(number: Text)
 
-type History { last_amendment: Amendment? }
+type History { record: List<Event> }
 
 pub type Register {
   histories: IdMap<History> = IdMap.new(),
@@ -30,10 +31,23 @@ pub fn Register.new() -> Register {
 
 pub fn Register.has(self, number: Str) -> Bool { @holders.has(number) }
 
+// What has been done to the section that has this number, earliest first. It's empty if none has.
+pub fn Register.record(self, number: Str) -> [Event] {
+  id = @holders.get(number) else return []
+  @histories.at(id).record
+}
+
 // Returns none if no section has this number, or if it has had no substantive amendment.
 pub fn Register.last_amendment(self, number: Str) -> Amendment? {
-  id = try @holders.get(number)
-  @histories.at(id).last_amendment
+  last_amendment_in(@record(number))
+}
+
+pub fn last_amendment_in(record: [Event]) -> Amendment? {
+  amendment_of(record[try events.find_dating(record)])
+}
+
+pub fn amendment_of(event: Event) -> Amendment {
+  Amendment { date: event.date, ordinance: event.ordinance, number: event.number }
 }
 
 pub spec fn Register.has_no_date_after(self, day: Date) -> Bool {
@@ -43,42 +57,60 @@ pub spec fn Register.has_no_date_after(self, day: Date) -> Bool {
 }
 
 pub spec fn is_unchanged(before: Register, after: Register, number: Text) -> Bool {
+  after.has(number) == before.has(number) and after.record(number) == before.record(number)
+}
+
+pub spec fn keeps_date(before: Register, after: Register, number: Text) -> Bool {
   after.has(number) == before.has(number)
     and after.last_amendment(number) == before.last_amendment(number)
 }
 
-// Starts a section, with no dates from any section that had its number before. One that's being
-// re-enacted brings its own `last_amendment`.
-pub fn Register.add(edit self, number: Text, last_amendment: Amendment? = none) {
+// Starts a section, with nothing from any section that had its number before. One that's being
+// re-enacted brings its own `record`.
+pub fn Register.add(edit self, number: Text, take record: List<Event> = []) {
   claim fails == (old self).has(number)
-  claim if succeeds { @has(number) and @last_amendment(number) == last_amendment }
+  claim if succeeds { @has(number) and @record(number) == old record }
   claim every other: Text { other == number or is_unchanged(old self, self, other) }
 
   if @has(number) { fail Conflict.taken(number) }
-  @holders[number] = @histories.add(History { last_amendment })
+  @holders[number] = @histories.add(History { record })
 }
 
-pub fn Register.amend(edit self, amendment: Amendment) {
-  // Amendments are recorded in the order that they took effect, so no date is ever moved back.
-  proved require @has_no_date_after(amendment.date)
+pub fn Register.note(edit self, take event: Event) {
+  // Events are noted in the order that they took effect, so no date is ever moved back.
+  proved require @has_no_date_after(event.date)
 
-  claim succeeds == (old self).has(amendment.number)
-  claim if succeeds { @last_amendment(amendment.number) == amendment }
-  claim every other: Text {
-    other == amendment.number or is_unchanged(old self, self, other)
+  spec number = (old event).number
+  claim succeeds == (old self).has(number)
+  claim if succeeds {
+    @has(number) and @record(number) == (old self).record(number) + [old event]
   }
 
-  id = @holders.get(amendment.number) else fail Conflict.vacant(amendment.number)
-  @histories.at(id).last_amendment = amendment
+  claim if succeeds {
+    @last_amendment(number)
+      == if (old event).deed.starts_age() {
+        amendment_of(old event)
+      } else {
+        (old self).last_amendment(number)
+      }
+  }
+
+  claim every other: Text { other == number or is_unchanged(old self, self, other) }
+
+  id = @holders.get(event.number) else fail Conflict.vacant(event.number)
+  @histories.at(id).record.push(event)
 }
 
-pub fn Register.repeal(edit self, number: Text) {
+// Ends a section, and returns its record.
+pub fn Register.repeal(edit self, number: Text) -> List<Event> {
   claim succeeds == (old self).has(number)
+  claim if succeeds { result == (old self).record(number) }
   claim not @has(number)
   claim every other: Text { other == number or is_unchanged(old self, self, other) }
 
   id = @holders.swap_remove(number) else fail Conflict.vacant(number)
-  _ = @histories.remove(id)
+  history = @histories.remove(id) else panic("every number has a history")
+  history.record
 }
 
 spec fn leaves(moves: [Move], number: Text) -> Bool {
@@ -104,7 +136,7 @@ pub fn Register.renumber(edit self, moves: [Move]) {
   // Each section takes its own history to its new number.
   claim if succeeds {
     every move in moves {
-      @has(move.to) and @last_amendment(move.to) == (old self).last_amendment(move.from)
+      @has(move.to) and @record(move.to) == (old self).record(move.from)
     }
   }
 

@@ -5,7 +5,8 @@ fn register_of(numbers: [Text]) -> Register {
   var register = Register.new()
   for number in numbers {
     register.add(number)
-    register.amend(Amendment { date: date("1970-01-01"), ordinance: "of {number}", number })
+    ordinance = "of {number}"
+    register.note(Event { date: date("1970-01-01"), ordinance, number, deed: :amended, line: 2 })
   }
 
   register
@@ -38,7 +39,7 @@ test "sections can swap numbers, or shift along by one" {
 test "a repealed section's dates go with it" {
   var register = register_of(["1"])
   register.add("2")
-  register.repeal("1")
+  expect register.repeal("1").map(event => event.ordinance) == ["of 1"]
   register.renumber([move("2", "1")])
   expect register.has("1") and register.last_amendment("1") is none
 }

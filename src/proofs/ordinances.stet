@@ -8,7 +8,7 @@ spec fn has_recorded(before: Register, after: Register, rows: [Entry]) -> Bool {
     if rewords(rows, number) {
       before.has(number) and after.last_amendment(number) == dated(rows[0], number)
     } else {
-      is_unchanged(before, after, number)
+      keeps_date(before, after, number)
     }
   }
 }
@@ -19,12 +19,17 @@ spec fn has_repealed(before: Register, after: Register, rows: [Entry]) -> Bool {
   }
 }
 
-// Whether `ended` has just the sections that the rows repeal, each with its own text and date.
-spec fn are_repealed_from(before: Register, ended: Map<Text, Repealed>, rows: [Entry]) -> Bool {
-  (every number: Text { ended.has(number) == repeals(rows, number) }) and every row in rows {
-    if row.action is :repeal(text) {
-      ended.get(row.number) == Repealed { text, last_amendment: before.last_amendment(row.number) }
-    }
+// Whether `continuing` has just the repealed sections that are re-enacted, each with its own
+// record.
+spec fn are_repealed_from(
+  before: Register,
+  continuing: Continuing,
+  rows: [Entry],
+  reenacted: Set<Text>,
+) -> Bool {
+  every number: Text {
+    continuing.has(number) == (repeals(rows, number) and reenacted.has(number))
+      and if continuing.get(number) is some(record) { record == before.record(number) }
   }
 }
 
@@ -34,7 +39,7 @@ spec fn has_moved(before: Register, after: Register, rows: [Entry]) -> Bool {
       before.has(row.number)
         and (not before.has(to) or moves_away(rows, to))
         and after.has(to)
-        and after.last_amendment(to) == before.last_amendment(row.number)
+        and after.record(to) == before.record(row.number)
     }
   })
     and every number: Text {
@@ -52,15 +57,12 @@ spec fn has_enacted(
   before: Register,
   after: Register,
   rows: [Entry],
-  ended: Map<Text, Repealed>,
+  continuing: Continuing,
 ) -> Bool {
   (every row in rows {
-    if row.action is :enact(text) {
+    if row.action is :enact(_) {
       after.has(row.number)
-        and after.last_amendment(row.number) == match ended.get(row.number) {
-          some(section) if wording.is_restatement(section.text, text) => section.last_amendment
-          else => dated(rows[0], row.number)
-        }
+        and after.record(row.number) == (continuing.get(row.number) else [event_of(row, :enacted)])
     }
   }) and every number: Text { enacts(rows, number) or is_unchanged(before, after, number) }
 }
@@ -118,14 +120,15 @@ proof fn steps_add_up(
   repealed: Register,
   moved: Register,
   after: Register,
-  ended: Map<Text, Repealed>,
+  continuing: Continuing,
+  reenacted: Set<Text>,
   ordinance: [Entry],
   number: Text,
 ) {
   require is_one_ordinance(ordinance)
   require has_recorded(before, recorded, ordinance), has_repealed(recorded, repealed, ordinance)
-  require has_moved(repealed, moved, ordinance), has_enacted(moved, after, ordinance, ended)
-  require are_repealed_from(recorded, ended, ordinance)
+  require has_moved(repealed, moved, ordinance), has_enacted(moved, after, ordinance, continuing)
+  require are_repealed_from(recorded, continuing, ordinance, reenacted)
 
   claim after.last_amendment(number) == amendment_after(before, ordinance, number)
 
