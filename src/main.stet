@@ -1,4 +1,4 @@
-// The command: it reads the two files, saves the map and prints the report.
+// The command: it reads the two files, saves the map and prints the report or a trace.
 import cli
 import io
 import system
@@ -8,29 +8,33 @@ import ./code
 import ./history
 import ./ordinances
 import ./picture
+import ./register { Register }
 import ./report
 import ./sheet { Mistake }
 import ./spellings
 import ./survey
+import ./tracing
 import ./warnings
 
 // Maps the years since each section of a municipal code was substantively amended.
 data Options {
   sections: cli.File,     // CSV of the sections, in code order
   history: cli.File,      // CSV of what each ordinance did to them
-  out: cli.File,          // where to save the map, as a PPM
+  out: cli.File?,         // where to save the map, as a PPM (required for the report)
   as_of: Date?,           // the day to measure ages on, if not today
   oldest: Count = 3,      // how many sections to list for each chapter
   columns: Count = 30,    // the most cells in a row
   ancient: Horizon = 60,  // the age that gets the darkest color
-}
+  trace: Text?,           // print this section's record, and not the report
+} where out is not none or trace is not none, "--out is needed"
 
 Options is cli.Cli {
   sections as "SECTIONS",
   history as "HISTORY",
   out as "-o --out",
   as_of as "--as-of DATE",
-  ancient as "--ancient YEARS"
+  ancient as "--ancient YEARS",
+  trace as "--trace NUMBER"
 }
 
 type Count = Int where it >= 1
@@ -70,9 +74,23 @@ fn refuse_to_overwrite(input: cli.File, out: cli.File) {
   }
 }
 
+fn printout(options: Options, chapters: [survey.Chapter], register: Register, as_of: Date) -> Text {
+  if options.trace is some(given) {
+    number = sheet.trim(given)
+    section = survey.find(chapters, number)
+      else fail Failure { exit_code: exit_cannot_start, message: "section {number} isn't listed" }
+    return tracing.text(section, register.record(number), as_of)
+  }
+
+  report.text(chapters, as_of, options.oldest)
+}
+
 fn run(options: Options) {
-  refuse_to_overwrite(options.sections, options.out)
-  refuse_to_overwrite(options.history, options.out)
+  if options.out is some(out) {
+    refuse_to_overwrite(options.sections, out)
+    refuse_to_overwrite(options.history, out)
+  }
+
   as_of = options.as_of else today()
   listed = load(options.sections, text => code.parse(text))
   (doubts, outcome) = load(options.history, text => {
@@ -88,12 +106,17 @@ fn run(options: Options) {
   }
 
   chapters = survey.measure(listed, outcome.register, as_of)
-  style = picture.Style { columns: options.columns, ancient: options.ancient }
-  io.save_or_print(options.out.path(), add => picture.write(chapters, as_of, style, add)) catch e {
-    fail Failure { exit_code: exit_output_lost, message: "the map wasn't saved: {e}" }
+
+  // This comes before the map, so that a trace that's refused saves nothing.
+  printed = printout(options, chapters, outcome.register, as_of)
+  if options.out is some(out) {
+    style = picture.Style { columns: options.columns, ancient: options.ancient }
+    io.save_or_print(out.path(), add => picture.write(chapters, as_of, style, add)) catch e {
+      fail Failure { exit_code: exit_output_lost, message: "the map wasn't saved: {e}" }
+    }
   }
 
-  io.with_stdout(add => add(report.text(chapters, as_of, options.oldest))) catch e {
+  io.with_stdout(add => add(printed)) catch e {
     fail Failure { exit_code: exit_output_lost, message: "the report is incomplete: {e}" }
   }
 }

@@ -629,3 +629,129 @@ test "a damaged file is mapped or refused, and never crashes the program" (
     expect (read_file_bytes("map.ppm") is not none) == (exit_code == 0)
   })
 }
+
+const without_map = "sections.csv history.csv --as-of 2027-01-07"
+
+test "the report needs a map" with scenarios {
+  with_tool(() => {
+    expect run_command(without_map) == failure(2, "--out is needed (see --help)")
+  })
+}
+
+fn write_swapped_sections() {
+  write_file(
+    "sections.csv",
+    "chapter,section,heading\n6 Animals,6.10,Dog licenses\n6 Animals,6.20,Hitching posts\n",
+  )
+  write_file("history.csv", history_file([
+    "2020-03-02,Ord. 10,6.20,correct,,hiching,hitching",
+    "2020-03-02,Ord. 9,6.10,renumber,6.20,,",
+    "2020-03-02,Ord. 9,6.20,renumber,6.10,,",
+    "2020-03-02,Ord. 9,6.20,amend,,The fee is $1.,The fee is $8.",
+    "2020-03-02,Ord. 9,6.10,amend,,hitching post,Hitching-Post",
+    "1931-05-04,Ord. 1,6.10,enact,,,\"Posts\nshall be oak.\"",
+    "1931-05-04,Ord. 1,6.20,enact,,,",
+    "1960-02-01,Ord. 4,6.10,amend,,oak,iron",
+    "2024-06-03,Ord. 15,6.20,repeal,,Posts shall be iron.,",
+    "2024-06-03,Ord. 15,6.20,enact,,,POSTS SHALL BE IRON",
+  ]))
+}
+
+test "a trace follows its section through a swap and a re-enactment" with scenarios {
+  stdout = """
+    6.20 Hitching posts: 66 years as of 2027-01-07
+      1931-05-04  Ord. 1   6.10  enacted             line 7
+    * 1960-02-01  Ord. 4   6.10  amended             line 10
+      2020-03-02  Ord. 9   6.10  renumbered to 6.20  line 3
+      2020-03-02  Ord. 9   6.10  restyled            line 6
+      2020-03-02  Ord. 10  6.20  corrected           line 2
+      2024-06-03  Ord. 15  6.20  re-enacted          line 12
+
+    """
+
+  with_tool(() => {
+    write_swapped_sections()
+    expect run_command("{without_map} --trace 6.20") == CommandResult { stdout }
+  })
+}
+
+test "a new section's trace starts at its enactment" with scenarios {
+  stdout = """
+    8.30: 1 year as of 2027-01-07
+    * 2025-11-03  Ord. 950  8.30  enacted    line 5
+      2026-04-06  Ord. 961  8.30  corrected  line 6
+
+    """
+
+  with_tool(() => {
+    write_file("sections.csv", "chapter,section,heading\n8 Noise,8.30,\n")
+    write_file("history.csv", history_file([
+      "1948-10-11,Ord. 95,8.30,enact,,,No bells.",
+      "2025-11-03,Ord. 950,8.30,amend,,bells,horns",
+      "2025-11-03,Ord. 950,8.30,repeal,,No bells.,",
+      "2025-11-03,Ord. 950,8.30,enact,,,No leaf blowers.",
+      "2026-04-06,Ord. 961,8.30,correct,,blowrs,blowers",
+    ]))
+    expect run_command("{command} --trace 8.30") == CommandResult { stdout }
+  })
+}
+
+test "a number that the history never names, or gives up, has no history" with scenarios {
+  stdout = "6.40 Strays: undated as of 2027-01-07\n  no history\n"
+  stderr = "staleness: warning: section 6.40 is listed, but the history repeals or renumbers it\n"
+  with_tool(() => {
+    expect run_command("{without_map} --trace 6.40") == CommandResult { stdout }
+    write_file(
+      "sections.csv",
+      "chapter,section,heading\n6 Animals,6.40,Strays\n6 Animals,6.50,Hens\n",
+    )
+    write_file("history.csv", history_file([
+      "1931-05-04,Ord. 12,6.40,enact,,,",
+      "1999-06-21,Ord. 488,6.40,renumber,6.50,,",
+    ]))
+    expect run_command("{without_map} --trace 6.40") == CommandResult { stdout, stderr }
+  })
+}
+
+test "a trace keeps each name on one line, and its columns straight" with scenarios {
+  with_tool(() => {
+    write_file("sections.csv", "chapter,section,heading\nA,2\u{7}b,\"Dogs,\ncats\"\n")
+    write_file("history.csv", history_file([
+      "1950-01-01,\"Ord.\n7\",\"§\t1\",renumber,2\u{7}b,,",
+      "1960-01-01,条例8,2\u{7}b,correct,,,",
+    ]))
+    expect run_command("{without_map} --trace 2\u{7}b\u{a0}").stdout.lines() == [
+      "2\u{fffd}b Dogs, cats: undated as of 2027-01-07",
+      "  1950-01-01  Ord. 7  § 1  renumbered to 2\u{fffd}b  line 2",
+      "  1960-01-01  条例8   2\u{fffd}b  corrected          line 4",
+    ]
+  })
+}
+
+test "in place of the report, the same map is saved, and the same files are refused"
+    with scenarios {
+  option = "--trace 6.30"
+  with_tool(() => {
+    printed = run_command("{without_map} {option}")
+    expect printed.exit_code == 0 and read_file("map.ppm") is none
+    expect run_command("{command} --columns 30 --ancient 40").exit_code == 0
+    map = read_file_bytes("map.ppm")
+    write_file("map.ppm", "the last map")
+    expect run_command("{command} {option} --ancient 40 --oldest 1") == printed
+    expect read_file_bytes("map.ppm") == map
+    expect run_command("{without_map} {option} -o history.csv")
+      == failure(2, "--out is one of the inputs")
+
+    write_file("history.csv", history_file(["1950-01-01,7,1,enact,,,", "1960-01-01,8,1,enact,,,"]))
+    expect run_command("{without_map} {option}")
+      == failure(1, "history.csv:3: ordinance 8 assigns the number 1, which is still in use")
+  })
+}
+
+test "a trace of a number that isn't listed prints and saves nothing" with scenarios {
+  with_tool(() => {
+    write_file("map.ppm", "the last map")
+    expect run_command("{command} --trace 6.3") == failure(2, "section 6.3 isn't listed")
+    expect read_file("map.ppm") == "the last map"
+  })
+}

@@ -52,4 +52,4 @@ fn cells_of(section: Section) -> List<Text> {
 }
 
 // A spreadsheet's cell may hold line breaks, or anything else that would upset a terminal.
-fn one_line(cell: Str) -> Text { printf.replace_control_chars(unicode.words(cell).join(" ")) }
+pub fn one_line(cell: Str) -> Text { printf.replace_control_chars(unicode.words(cell).join(" ")) }

@@ -46,6 +46,16 @@ fn age_of(number: Str, register: Register, as_of: Date) -> Age? {
   Age { years: age.whole_years(since.date, as_of), since }
 }
 
+pub fn find(chapters: [Chapter], number: Str) -> read Section? {
+  for chapter in chapters {
+    if chapter.sections.first_where(section => section.number == number) is some(section) {
+      return section
+    }
+  }
+
+  none
+}
+
 // Returns the `count` oldest of the sections that have an age, oldest first. Ties stay in code
 // order.
 pub fn oldest(sections: [Section], count: Int) -> List<Section> {

@@ -1,0 +1,41 @@
+// The printed record of one section.
+import time { Date }
+import unicode
+import ./events { Deed, Event }
+import ./report { one_line }
+import ./survey { Section }
+
+pub fn text(section: Section, record: [Event], as_of: Date) -> Text {
+  name = one_line("{section.number} {section.heading}")
+  age = if section.age is some(known) { known.years.with_noun("year") } else { "undated" }
+  "{name}: {age} as of {as_of}\n{lines_of(record)}"
+}
+
+fn lines_of(record: [Event]) -> Text {
+  if record.is_empty() { return "  no history\n" }
+
+  starred = events.find_dating(record)
+  var rows = List<List<Text>>()
+  for at, event in record {
+    rows.push([
+      "{if at == starred { "*" } else { " " }} {event.date}",
+      one_line(event.ordinance),
+      one_line(event.number),
+      describe(event.deed),
+      "line {event.line}",
+    ])
+  }
+
+  unicode.format_table(rows, [])
+}
+
+fn describe(deed: Deed) -> Text {
+  match deed {
+    :enacted => "enacted"
+    :amended => "amended"
+    :restyled => "restyled"
+    :corrected => "corrected"
+    :renumbered(to) => "renumbered to {one_line(to)}"
+    :reenacted => "re-enacted"
+  }
+}
