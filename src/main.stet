@@ -77,8 +77,11 @@ fn refuse_to_overwrite(input: cli.File, out: cli.File) {
 fn printout(options: Options, chapters: [survey.Chapter], register: Register, as_of: Date) -> Text {
   if options.trace is some(given) {
     number = sheet.trim(given)
-    section = survey.find(chapters, number)
-      else fail Failure { exit_code: exit_cannot_start, message: "section {number} isn't listed" }
+    section = survey.find(chapters, number) else fail Failure {
+      exit_code: exit_cannot_start,
+      message: tracing.unlisted(number, chapters, register),
+    }
+
     return tracing.text(section, register.record(number), as_of)
   }
 

@@ -755,3 +755,44 @@ test "a trace of a number that isn't listed prints and saves nothing" with scena
     expect read_file("map.ppm") == "the last map"
   })
 }
+
+test "an old citation leads to the section's number today" with scenarios {
+  with_tool(() => {
+    write_file(
+      "sections.csv",
+      "chapter,section,heading\n6 Animals,6.10,Dog licenses\n6 Animals,6.35,Hitching posts\n",
+    )
+    write_file("history.csv", history_file([
+      "1931-05-04,Ord. 12,4-2,enact,,,",
+      "1994-03-07,Ord. 400,4-2,renumber,6.20,,",
+      "2015-09-14,Ord. 700,6.20,renumber,6.35,,",
+    ]))
+    number = each("4-2", "6.20")
+    expect run_command("{without_map} --trace {number}")
+      == failure(2, "section {number} isn't listed, but section 6.35 formerly had that number")
+  })
+}
+
+test "every listed section that had a number is named once, and no other" with scenarios {
+  with_tool(() => {
+    write_file("sections.csv", "chapter,section\nA,4\nA,3\nB,2\n")
+    write_file("history.csv", history_file([
+      "1950-01-01,7,1,renumber,2,,",
+      "1960-01-01,8,2,renumber,1,,",
+      "1970-01-01,9,1,renumber,2,,",
+      "1970-01-01,9,1,enact,,,",
+      "1980-01-01,10,1,renumber,3,,",
+      "1980-01-01,10,1,enact,,,",
+      "1990-01-01,11,1,renumber,4,,",
+      "2000-01-01,12,3,repeal,,,",
+      "2000-01-01,12,3,enact,,,",
+    ]))
+    run = run_command("{without_map} --trace 1")
+    expect run.exit_code == 2 and run.stdout == ""
+    expect run.stderr.lines() == [
+      "staleness: warning: ordinance 12 repeals section 3 (line 9) and enacts it again (line 10), "
+        + "but a text is missing, so its age was reset without comparing them",
+      "staleness: section 1 isn't listed, but sections 4, 2 formerly had that number",
+    ]
+  })
+}

@@ -2,8 +2,9 @@
 import time { Date }
 import unicode
 import ./events { Deed, Event }
+import ./register { Register }
 import ./report { one_line }
-import ./survey { Section }
+import ./survey { Chapter, Section }
 
 pub fn text(section: Section, record: [Event], as_of: Date) -> Text {
   name = one_line("{section.number} {section.heading}")
@@ -38,4 +39,17 @@ fn describe(deed: Deed) -> Text {
     :renumbered(to) => "renumbered to {one_line(to)}"
     :reenacted => "re-enacted"
   }
+}
+
+// Says that no section has the number, and which had it before, since readers hold old citations.
+pub fn unlisted(number: Str, chapters: [Chapter], register: Register) -> Text {
+  holders = chapters
+    .flat_map(chapter => chapter.sections.map(section => section.number))
+    .filter(listed => register.record(listed).any(event => event.number == number))
+  message = "section {number} isn't listed"
+  one_line(match holders {
+    [] => message
+    [holder] => "{message}, but section {holder} formerly had that number"
+    else => "{message}, but sections {holders.join(", ")} formerly had that number"
+  })
 }
