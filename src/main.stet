@@ -1,4 +1,4 @@
-// The command: it reads the two files, saves the map and prints the report or a trace.
+// The command: it reads the two files, saves the map, and prints a report, a trace or a worklist.
 import cli
 import io
 import system
@@ -15,6 +15,7 @@ import ./spellings
 import ./survey
 import ./tracing
 import ./warnings
+import ./worklist
 
 // Maps the years since each section of a municipal code was substantively amended.
 data Options {
@@ -26,7 +27,10 @@ data Options {
   columns: Count = 30,    // the most cells in a row
   ancient: Horizon = 60,  // the age that gets the darkest color
   trace: Text?,           // print this section's record, and not the report
-} where out is not none or trace is not none, "--out is needed"
+  worklist: MinYears?,    // print the sections this old or undated as CSV, and not the report
+}
+  where trace is none or worklist is none, "--trace and --worklist can't be given together",
+    out is not none or trace is not none or worklist is not none, "--out is needed"
 
 Options is cli.Cli {
   sections as "SECTIONS",
@@ -34,10 +38,12 @@ Options is cli.Cli {
   out as "-o --out",
   as_of as "--as-of DATE",
   ancient as "--ancient YEARS",
-  trace as "--trace NUMBER"
+  trace as "--trace NUMBER",
+  worklist as "--worklist YEARS"
 }
 
 type Count = Int where it >= 1
+type MinYears = Int where it >= 0
 type Horizon = Int where 1 <= it <= 9999
 
 type Failure { exit_code: u8, message: Text }
@@ -83,6 +89,10 @@ fn printout(options: Options, chapters: [survey.Chapter], register: Register, as
     }
 
     return tracing.text(section, register.record(number), as_of)
+  }
+
+  if options.worklist is some(min_years) {
+    return worklist.text(chapters, register, min_years, options.columns)
   }
 
   report.text(chapters, as_of, options.oldest)

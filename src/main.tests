@@ -730,11 +730,11 @@ test "a trace keeps each name on one line, and its columns straight" with scenar
 
 test "in place of the report, the same map is saved, and the same files are refused"
     with scenarios {
-  option = "--trace 6.30"
+  option = each("--trace 6.30", "--worklist 40")
   with_tool(() => {
     printed = run_command("{without_map} {option}")
     expect printed.exit_code == 0 and read_file("map.ppm") is none
-    expect run_command("{command} --columns 30 --ancient 40").exit_code == 0
+    expect run_command("{command} --ancient 40").exit_code == 0
     map = read_file_bytes("map.ppm")
     write_file("map.ppm", "the last map")
     expect run_command("{command} {option} --ancient 40 --oldest 1") == printed
@@ -794,5 +794,113 @@ test "every listed section that had a number is named once, and no other" with s
         + "but a text is missing, so its age was reset without comparing them",
       "staleness: section 1 isn't listed, but sections 4, 2 formerly had that number",
     ]
+  })
+}
+
+const worklist_header =
+  "chapter,section,heading,years,date,ordinance,formerly,later_ordinances,row,column\n"
+
+test "a worklist is oldest first across the code, and ends with the undated" with scenarios {
+  rows = """
+    8 Noise,8.30,Bells,78,1948-02-02,Ord. 90,,0,2,1
+    6 Animals,6.30,"Posts, ""hitching\""",78,1948-10-11,Ord. 95,4-2; 6.25,2,2,1
+    8 Noise,8.20,Steam whistles,78,1948-10-11,Ord. 95,,0,1,2
+    6 Animals,6.10,Dog licenses,40,1987-01-07,Ord. 340,,0,1,1
+    6 Animals,6.20,Strays,,,,,1,1,2
+
+    """
+
+  with_tool(() => {
+    write_file(
+      "sections.csv",
+      """
+        chapter,section,heading
+        6 Animals,6.10,Dog licenses
+        6 Animals,6.20,Strays
+        6 Animals,6.30,"Posts, ""hitching\"""
+        6 Animals,6.40,Hens
+        8 Noise,8.10,Quiet hours
+        8 Noise,8.20,"Steam
+        whistles"
+        8 Noise,8.30,Bells
+        """,
+    )
+    write_file("history.csv", history_file([
+      "1987-01-07,Ord. 340,6.10,amend,,$1,$8",
+      "1987-01-08,Ord. 341,6.40,amend,,four,six",
+      "1948-10-11,Ord. 95,8.20,enact,,,",
+      "1948-10-11,Ord. 95,4-2,enact,,,",
+      "1948-02-02,Ord. 90,8.30,enact,,,",
+      "1994-03-07,Ord. 400,4-2,renumber,6.25,,",
+      "2015-09-14,\"Ord. 1,700\",6.25,renumber,6.30,,",
+      "2015-09-14,\"Ord. 1,700\",6.25,correct,,hiching,hitching",
+      "2020-03-02,\"Ord. 1,801\",6.20,correct,,stary,stray",
+      "2025-11-03,\"Ord. 1,950\",8.10,amend,,11 p.m.,10 p.m.",
+    ]))
+    expect run_command("{without_map} --worklist 40 --columns 2 --oldest 1")
+      == CommandResult { stdout: worklist_header + rows }
+  })
+}
+
+test "a worklist gives each former number, and counts each later ordinance once" with scenarios {
+  rows = """
+    6 Animals,6.20,Hitching posts,95,1931-05-04,Ord. 12,6.20; 6.30,4,1,2
+    6 Animals,6.10,Dog licenses,0,2027-01-07,"Ord. 1,000",6.10; 6.15,1,1,1
+
+    """
+
+  with_tool(() => {
+    write_file(
+      "sections.csv",
+      "chapter,section,heading\n6 Animals,6.10,Dog licenses\n6 Animals,6.20,Hitching posts\n",
+    )
+    write_file("history.csv", history_file([
+      "1931-05-04,Ord. 12,6.20,enact,,,Posts shall be oak.",
+      "1950-01-02,Ord. 100,6.20,renumber,6.30,,",
+      "1960-01-04,Ord. 200,6.30,renumber,6.30,,",
+      "1970-01-05,Ord. 300,6.30,renumber,6.20,,",
+      "1980-01-07,Ord. 400,6.20,repeal,,Posts shall be oak.,",
+      "1980-01-07,Ord. 400,6.20,enact,,,Posts shall be oak",
+      "2027-01-07,Ord. 999,6.10,correct,,lisense,license",
+      "2027-01-07,\"Ord. 1,000\",6.10,amend,,$1,$8",
+      "2027-01-07,\"Ord. 1,000\",6.10,renumber,6.15,,",
+      "2027-01-07,\"Ord. 1,001\",6.15,renumber,6.10,,",
+    ]))
+    expect run_command("{command} --worklist 0") == CommandResult { stdout: worklist_header + rows }
+  })
+}
+
+test "a worklist's cells are on one line, and are quoted only for a comma or a quote"
+    with scenarios {
+  with_tool(() => {
+    write_file("sections.csv", "chapter,section,heading\n\"A\r\nB\",2\u{7}b,\u{feff}=It's; 1\n")
+    write_file("history.csv", history_file([
+      "1001-01-01,\"Ord.\n7\",\"1,\t1\",enact,,,",
+      "1960-01-01,\"Ord.\n7\",\"1,\t1\",renumber,2\u{7}b,,",
+    ]))
+    expect run_command("{without_map} --worklist 0").stdout
+      == "{worklist_header}A B,2\u{fffd}b,=It's; 1,1026,1001-01-01,Ord. 7,\"1, 1\",1,1,1\n"
+  })
+}
+
+test "a worklist of no sections still has its header" with scenarios {
+  with_tool(() => {
+    write_swapped_sections()
+    expect run_command("{without_map} --worklist {each(67, Int.max_value())}")
+      == CommandResult { stdout: worklist_header }
+  })
+}
+
+test "a worklist needs a whole number of years, and can't go with a trace" with scenarios {
+  (options, message) = each(
+    ("-1", "--worklist must be at least 0"),
+    ("1.5", "--worklist has to be an integer"),
+    ("40 --trace 6.20", "--trace and --worklist can't be given together"),
+  )
+
+  with_tool(() => {
+    write_swapped_sections()
+    expect run_command("{command} --worklist {options}") == failure(2, "{message} (see --help)")
+    expect read_file("map.ppm") is none
   })
 }
