@@ -2,6 +2,7 @@
 import server/scenarios {
   CommandResult, check_all_or_nothing, read_file, read_file_bytes, run_command, write_file,
 }
+import ./city { Bill, City }
 import ./helpers { date, history_file }
 import ./register { Amendment }
 
@@ -902,5 +903,128 @@ test "a worklist needs a whole number of years, and can't go with a trace" with 
     write_swapped_sections()
     expect run_command("{command} --worklist {options}") == failure(2, "{message} (see --help)")
     expect read_file("map.ppm") is none
+  })
+}
+
+// The city's numbers, out of order and in two chapters.
+const city_chapters: List<(Text, List<Int>)> = [("B", [3, 0, 4]), ("A", [2, 1])]
+
+// The city's history starts in 1900, so a section's age on this day is 1999 less its year.
+const city_command = "sections.csv history.csv -o map.ppm --as-of 1999-12-31 --columns 2"
+
+type FewBills = List<Bill> where it.size <= 12
+type CityYears = Int where 96 <= it <= 100
+
+fn with_city(truth: City, scene: fn()) {
+  rows = city_chapters.flat_map(((name, numbers)) => numbers.map(number => "{name},{number}\n"))
+  with_tool(() => {
+    write_file("sections.csv", "chapter,section\n{rows.join("")}")
+    write_file("history.csv", truth.history)
+    scene()
+  })
+}
+
+fn known_section(truth: City, number: Int) -> city.Section {
+  truth.sections[number] else city.Section {}
+}
+
+// The worklist's row for a section, up to its cell's place.
+fn known_row(chapter: Str, number: Int, section: city.Section) -> Text {
+  var dating = ",,", formerly = List<Text>(), seen = Set<Text>(), later = 0
+  for event in section.record {
+    if seen.add(event.ordinance) { later += 1 }
+    if event.deed is :renumbered(to) and to != event.number { formerly.push(event.number) }
+    if event.deed is :enacted | :amended {
+      dating = "{1999 - event.date.year},{event.date},{event.ordinance}"
+      later = 0
+    }
+  }
+
+  "{chapter},{number},,{dating},{formerly.join("; ")},{later}"
+}
+
+test "the worklist has just what the city knows, in its order" (
+  is_older: [Bool; city.numbers],
+  bills: FewBills,
+  seed: u64,
+  min_years: CityYears,
+) with scenarios {
+  truth = City(is_older, bills, seed)
+  var rows = List<(Date, Text)>()
+  for (chapter, numbers) in city_chapters {
+    for at, number in numbers {
+      section = known_section(truth, number)
+      if section.date is some(day) and 1999 - day.year < min_years { continue }
+      place = ["1,1", "1,2", "2,1"][at]
+      rows.push(
+        (section.date else date("9999-12-31"), "{known_row(chapter, number, section)},{place}\n")
+      )
+    }
+  }
+
+  expected = worklist_header + rows.sorted_by(row => row.0).map(row => row.1).join("")
+  with_city(truth, () => {
+    expect run_command("{city_command} --worklist {min_years}").stdout == expected
+  })
+}
+
+test "the starred line, the worklist, the report and the map agree on a section's age" (
+  is_older: [Bool; city.numbers],
+  bills: FewBills,
+  seed: u64,
+) with scenarios {
+  truth = City(is_older, bills, seed)
+  var map = List<u8>()
+  chapters = city_chapters.map(
+    ((name, numbers)) => chapter_of(
+      name,
+      numbers.map(number => known_section(truth, number).date.map(day => 1999 - day.year)),
+    )
+  )
+  style = picture.Style { columns: 2, ancient: 60 }
+  picture.write(chapters, date("1999-12-31"), style, bytes => map.extend(bytes))
+
+  section = known_section(truth, 0)
+  with_city(truth, () => {
+    traced = run_command("{city_command} --trace 0").stdout
+    expect read_file_bytes("map.ppm") == map
+    listed = run_command("{city_command} --worklist 0").stdout
+    reported = run_command(city_command).stdout
+
+    lines = traced.lines()[1..].map(line => line.words().map(word => "{word}"))
+    if not section.record.is_empty() {
+      expect lines.map(words => words.last()?.to_int())
+        == section.record.map(event => some(event.line))
+    }
+
+    stars = lines.filter(words => words[0] == "*")
+    if section.date is some(day) {
+      years = 1999 - day.year
+      expect traced.starts_with("0: {years} years as of 1999-12-31\n")
+      expect stars.size == 1 and stars[0][1] == "{day}"
+      ordinance = stars[0][2]
+      expect listed.contains("\nB,0,,{years},{day},{ordinance},")
+      expect reported.contains("\n  0  {years} years  {day}  {ordinance}")
+    } else {
+      expect traced.starts_with("0: undated as of 1999-12-31\n") and stars.is_empty()
+      expect listed.contains("\nB,0,,,,,")
+      expect reported.lines().any(line => line.starts_with("  undated:") and line.has('0'))
+    }
+  })
+}
+
+test "of two amendments in one ordinance, the one that's last in the file is starred"
+    with scenarios {
+  with_tool(() => {
+    write_file("history.csv", history_file([
+      "1950-01-01,7,6.10,amend,,may,shall",
+      "1950-01-01,7,6.10,amend,,$1,$8",
+      "1950-01-01,7,6.10,renumber,6.10,,",
+    ]))
+    expect run_command("{without_map} --trace 6.10").stdout.lines()[1..] == [
+      "  1950-01-01  7  6.10  amended             line 2",
+      "* 1950-01-01  7  6.10  amended             line 3",
+      "  1950-01-01  7  6.10  renumbered to 6.10  line 4",
+    ]
   })
 }
