@@ -1,6 +1,6 @@
 #!/usr/bin/env python3
 # Runs the built program on a code that's larger than any city's, and checks every cell and every
-# line of the report against dates that are kept here as the history is made up.
+# line of the report and the worklist against dates that are kept here as the history is made up.
 import csv, datetime, itertools, os, random, subprocess
 
 CHAPTERS, PER_CHAPTER, ORDINANCES, COLUMNS = 1000, 50, 10_000, 25
@@ -67,12 +67,17 @@ with open("sections.csv", "w") as file:
     for chapter, position in itertools.product(range(CHAPTERS), range(PER_CHAPTER)):
         file.write(f"{chapter:03},{number(chapter, position)}\n")
 
-options = f"-o map.ppm --as-of {AS_OF} --columns {COLUMNS} --oldest {PER_CHAPTER} --ancient 90"
-command = [os.environ["PROGRAM"], "sections.csv", "history.csv", *options.split()]
-run = subprocess.run(command, capture_output=True, text=True)
-assert (run.returncode, run.stderr) == (0, ""), run.stderr
 
-for chapter, block in zip(range(CHAPTERS), run.stdout.split("\n\n")[1:], strict=True):
+def output_of(options):
+    common = f"sections.csv history.csv --as-of {AS_OF} --columns {COLUMNS}"
+    command = [os.environ["PROGRAM"], *common.split(), *options.split()]
+    run = subprocess.run(command, capture_output=True, text=True)
+    assert (run.returncode, run.stderr) == (0, ""), run.stderr
+    return run.stdout
+
+
+report = output_of(f"-o map.ppm --oldest {PER_CHAPTER} --ancient 90")
+for chapter, block in zip(range(CHAPTERS), report.split("\n\n")[1:], strict=True):
     listed = [line.split() for line in block.splitlines()[1:]]
     oldest_first = sorted(enumerate(dates[chapter]), key=lambda pair: pair[1])
     assert [(words[0], int(words[1]), words[3]) for words in listed] == [
@@ -95,3 +100,27 @@ for chapter, position in itertools.product(range(CHAPTERS), range(PER_CHAPTER)):
 
 brightness = [sum(colors[age]) for age in sorted(colors)]
 assert len(brightness) > 50 and all(a > b for a, b in itertools.pairwise(brightness))
+
+# The worklist has every section, and points to a cell of its age's color.
+worklist = list(csv.DictReader(output_of("--worklist 0").splitlines()))
+places = itertools.product(range(CHAPTERS), range(PER_CHAPTER))
+oldest_first = sorted(places, key=lambda place: dates[place[0]][place[1]])
+for item, (chapter, position) in zip(worklist, oldest_first, strict=True):
+    day = dates[chapter][position]
+    assert (item["section"], item["date"]) == (number(chapter, position), str(day)), item
+    row, column = int(item["row"]) - 1, int(item["column"]) - 1
+    assert row * COLUMNS + column == position and int(item["years"]) == years_since(day), item
+    at = ((TOP + chapter * CHAPTER_PITCH + row * PITCH) * width + LEFT + column * PITCH) * 3
+    assert pixels[at:at + 3] == colors[years_since(day)], item
+
+# The busiest section's trace cites the rows that it shows, and agrees with the worklist.
+item = max(worklist, key=lambda item: int(item["later_ordinances"]))
+title, *trace = output_of(f"--trace {item['section']}").splitlines()
+assert title == f"{item['section']}: {item['years']} years as of {AS_OF}", title
+for line in trace:
+    words = line[2:].split()
+    assert words[:3] == [str(cell) for cell in rows[int(words[-1]) - 2][:3]], line
+[starred] = [at for at, line in enumerate(trace) if line.startswith("*")]
+assert trace[starred].split()[1:3] == [item["date"], item["ordinance"]], trace
+ordinances = {line[2:].split()[1] for line in trace[starred:]}
+assert len(ordinances) - 1 == int(item["later_ordinances"]), trace
