@@ -10,5 +10,12 @@ pub fn Deed.starts_age(self) -> Bool { self is :enacted | :amended }
 
 // Finds the event that a section's age is measured from.
 pub fn find_dating(record: [Event]) -> Int? {
+  claim (result is none) == every event in record { event.deed is not :enacted | :amended }
+  claim if result is some(at) {
+    0 <= at < record.size
+      and record[at].deed is :enacted | :amended
+      and every later in at + 1..record.size { record[later].deed is not :enacted | :amended }
+  }
+
   record.find_last_where(event => event.deed.starts_age())
 }

@@ -1,5 +1,6 @@
 // What a history says about each number, for the claims of the replay. The replay works forward
 // through a register, and these work backward through the rows, as a librarian would.
+import ./events { Deed, Event }
 import ./history { Entry }
 import ./register { Amendment }
 import ./wording
@@ -100,4 +101,37 @@ pub spec fn is_on_record(amendment: Amendment, rows: [Entry]) -> Bool {
   any row in rows {
     (row.action is :enact(_) or is_rewording(row)) and amendment == dated(row, row.number)
   }
+}
+
+// The record of the section that ends up with `number`. It has an event for each row that named the
+// section, under the number that it had then. A new section has only its enactment.
+pub spec fn record_of(ordinances: [List<Entry>], number: Text) -> [Event] {
+  last = ordinances.last() else return []
+  former = former_number(last, number) else return enactment_in(last, number)
+  record_of(ordinances[..ordinances.size - 1], former)
+    + events_in(last, former, reenacts(last, former))
+}
+
+pub spec fn enactment_in(ordinance: [Entry], number: Text) -> [Event] {
+  at = ordinance.find_where(row => row.number == number and row.action is :enact(_)) else return []
+  [as_event(ordinance[at], :enacted)]
+}
+
+// What some of an ordinance's rows do to the section that had `number` before it.
+pub spec fn events_in(rows: [Entry], number: Text, is_reenacted: Bool) -> [Event] {
+  row = rows.last() else return []
+  earlier = events_in(rows[..rows.size - 1], number, is_reenacted)
+  if row.number != number { return earlier }
+  match row.action {
+    :amend(_, _) if is_rewording(row) => earlier + [as_event(row, :amended)]
+    :amend(_, _) => earlier + [as_event(row, :restyled)]
+    :correct => earlier + [as_event(row, :corrected)]
+    :renumber(to) => earlier + [as_event(row, :renumbered(to))]
+    :enact(_) if is_reenacted => earlier + [as_event(row, :reenacted)]
+    :enact(_) | :repeal(_) => earlier
+  }
+}
+
+pub spec fn as_event(row: Entry, deed: Deed) -> Event {
+  Event { date: row.date, ordinance: row.ordinance, number: row.number, deed, line: row.line }
 }

@@ -7,8 +7,9 @@ import ./chronology { is_in_date_order, is_one_ordinance, ordinance_of }
 import ./events { Deed, Event }
 import ./history { Entry }
 import ./lineage {
-  amendment_by, amendments_of, dated, enacts, former_number, is_latest, is_move_to, is_on_record,
-  is_rewording, moves_away, moves_to, reenacts, repeals, rewords,
+  amendment_by, amendments_of, as_event, dated, enactment_in, enacts, events_in, record_of,
+  former_number, is_latest, is_move_to, is_on_record, is_rewording, moves_away, moves_to, reenacts,
+  repeals, rewords,
 }
 import ./numbering {
   assigns, can_apply, can_follow, changes, clash, gives_up, is_consistent, is_in_force, is_older,
@@ -35,6 +36,13 @@ pub fn replay(take entries: List<Entry>) -> Outcome {
   claim if succeeds {
     every number: Text {
       is_latest(result.register.last_amendment(number), amendments_of(ordinances, number))
+    }
+  }
+
+  // Each section's record has all that was done to it, once and in order, and nothing else.
+  claim if succeeds {
+    every number: Text {
+      result.register.record(number) == record_of(ordinances, number)
     }
   }
 
@@ -92,11 +100,21 @@ fn replay_in_order(ordinances: [[Entry]]) -> Outcome {
     }
   }
 
+  claim if succeeds {
+    every number: Text {
+      result.register.record(number) == record_of(ordinances, number)
+    }
+  }
+
   var sections = Register.new(), seen = Set<Text>()
   for at, ordinance in ordinances {
     // The register agrees with the ordinances so far, and all of those were consistent.
     invariant every i in 0..at { can_follow(ordinances[..i], ordinances[i]) }
     invariant has_numbers_of(sections, seen, ordinances[..at])
+    invariant every number: Text {
+      sections.record(number) == record_of(ordinances[..at], number)
+    }
+
     invariant every number: Text {
       sections.last_amendment(number) == amendments_of(ordinances[..at], number).last()
     }
@@ -127,6 +145,7 @@ fn replay_in_order(ordinances: [[Entry]]) -> Outcome {
 
 // A number that's first seen being changed belongs to a section that's older than the history.
 fn add_older_sections(edit sections: Register, edit seen: Set<Text>, ordinance: [Entry]) {
+  claim every number: Text { sections.record(number) == (old sections).record(number) }
   claim every number: Text {
     sections.last_amendment(number) == (old sections).last_amendment(number)
   }
@@ -176,6 +195,13 @@ fn apply(edit sections: Register, ordinance: [Entry]) {
       sections.has(number)
         == (assigns(ordinance, number)
           or ((old sections).has(number) and not gives_up(ordinance, number)))
+    }
+  }
+
+  // A section takes its record with it, and adds the rows for the number that it had.
+  claim if succeeds {
+    every number: Text {
+      sections.record(number) == record_after(old sections, ordinance, number)
     }
   }
 
@@ -231,6 +257,7 @@ fn apply(edit sections: Register, ordinance: [Entry]) {
 
   prove every number: Text {
     sections.last_amendment(number) == amendment_after(old sections, ordinance, number)
+      and sections.record(number) == record_after(old sections, ordinance, number)
   } by {
     steps_add_up(
       old sections,
@@ -251,6 +278,11 @@ spec fn amendment_after(before: Register, ordinance: [Entry], number: Text) -> A
   before.last_amendment(try former_number(ordinance, number))
 }
 
+spec fn record_after(before: Register, ordinance: [Entry], number: Text) -> [Event] {
+  former = former_number(ordinance, number) else return enactment_in(ordinance, number)
+  before.record(former) + events_in(ordinance, former, reenacts(ordinance, former))
+}
+
 spec fn is_housekeeping(ordinance: [Entry]) -> Bool {
   every row in ordinance {
     row.action is :correct | :renumber(_) or (row.action is :amend(_, _) and not is_rewording(row))
@@ -259,13 +291,35 @@ spec fn is_housekeeping(ordinance: [Entry]) -> Bool {
 
 // Finds the sections that the ordinance repeals and enacts again in the same words.
 fn reenacted_numbers(ordinance: [Entry]) -> Set<Text> {
+  claim if repeals_none_twice(ordinance) {
+    every number: Text { result.has(number) == reenacts(ordinance, number) }
+  }
+
   var repealed_texts = Map<Text, Str>()
-  for entry in ordinance {
+  for at, entry in ordinance {
+    invariant every number: Text {
+      repealed_texts.has(number) == repeals(ordinance[..at], number)
+    }
+
+    invariant if repeals_none_twice(ordinance) {
+      every i in 0..at {
+        if ordinance[i].action is :repeal(text) { repealed_texts.get(ordinance[i].number) == text }
+      }
+    }
+
     if entry.action is :repeal(text) { repealed_texts[entry.number] = text }
   }
 
   var numbers = Set<Text>()
-  for entry in ordinance {
+  for at, entry in ordinance {
+    invariant if repeals_none_twice(ordinance) {
+      every number: Text {
+        numbers.has(number) == any row in ordinance[..at] {
+          row.number == number and any earlier in ordinance { lineage.restates(row, earlier) }
+        }
+      }
+    }
+
     :enact(new_text) = entry.action else continue
     old_text = repealed_texts.get(entry.number) else continue
     if wording.is_restatement(old_text, new_text) { numbers.add(entry.number) }
@@ -280,10 +334,12 @@ fn record_changes(edit sections: Register, ordinance: [Entry], reenacted: Set<Te
 
   claim succeeds == can_record(old sections, ordinance)
   claim if succeeds { has_recorded(old sections, sections, ordinance) }
+  claim if succeeds { has_noted(old sections, sections, ordinance, reenacted) }
 
   for at, entry in ordinance {
     // The sections that the rows so far reword have the ordinance's date, and no other has changed.
     invariant has_recorded(old sections, sections, ordinance[..at])
+    invariant has_noted(old sections, sections, ordinance[..at], reenacted)
 
     // A later step refuses the other kinds of row, if their section isn't there.
     if entry.action is not :amend(_, _) | :correct and not sections.has(entry.number) { continue }
@@ -376,6 +432,9 @@ fn enact_sections(edit sections: Register, ordinance: [Entry], take continuing: 
 
   for at, entry in ordinance {
     invariant has_enacted(old sections, sections, ordinance[..at], old continuing)
+    invariant every number: Text {
+      enacts(ordinance[..at], number) or continuing.get(number) == (old continuing).get(number)
+    }
 
     if entry.action is not :enact(_) { continue }
     record = continuing.swap_remove(entry.number) else [event_of(entry, :enacted)]

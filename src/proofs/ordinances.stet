@@ -13,6 +13,16 @@ spec fn has_recorded(before: Register, after: Register, rows: [Entry]) -> Bool {
   }
 }
 
+spec fn has_noted(before: Register, after: Register, rows: [Entry], reenacted: Set<Text>) -> Bool {
+  every number: Text {
+    after.has(number) == before.has(number)
+      and if before.has(number) {
+        after.record(number)
+          == before.record(number) + events_in(rows, number, reenacted.has(number))
+      }
+  }
+}
+
 spec fn has_repealed(before: Register, after: Register, rows: [Entry]) -> Bool {
   every number: Text {
     if repeals(rows, number) { not after.has(number) } else { is_unchanged(before, after, number) }
@@ -62,7 +72,7 @@ spec fn has_enacted(
   (every row in rows {
     if row.action is :enact(_) {
       after.has(row.number)
-        and after.record(row.number) == (continuing.get(row.number) else [event_of(row, :enacted)])
+        and after.record(row.number) == (continuing.get(row.number) else [as_event(row, :enacted)])
     }
   }) and every number: Text { enacts(rows, number) or is_unchanged(before, after, number) }
 }
@@ -78,6 +88,16 @@ spec fn can_repeal(before: Register, rows: [Entry]) -> Bool {
     if row.action is :repeal(_) {
       before.has(row.number)
         and every i in 0..j { not (rows[i].action is :repeal(_) and clash(rows[i], row)) }
+    }
+  }
+}
+
+spec fn repeals_none_twice(rows: [Entry]) -> Bool {
+  every j in 0..rows.size {
+    every i in 0..j {
+      not (rows[i].action is :repeal(_)
+        and rows[j].action is :repeal(_)
+        and rows[i].number == rows[j].number)
     }
   }
 }
@@ -129,20 +149,39 @@ proof fn steps_add_up(
   require has_recorded(before, recorded, ordinance), has_repealed(recorded, repealed, ordinance)
   require has_moved(repealed, moved, ordinance), has_enacted(moved, after, ordinance, continuing)
   require are_repealed_from(recorded, continuing, ordinance, reenacted)
+  require has_noted(before, recorded, ordinance, reenacted), can_record(before, ordinance)
+  require can_repeal(recorded, ordinance)
+  require every other: Text { reenacted.has(other) == reenacts(ordinance, other) }
 
   claim after.last_amendment(number) == amendment_after(before, ordinance, number)
+  claim after.record(number) == record_after(before, ordinance, number)
 
   if reenacts(ordinance, number) {
+    prove before.has(number)
+    prove after.record(number) == recorded.record(number)
     prove after.last_amendment(number) == recorded.last_amendment(number)
   } else if enacts(ordinance, number) {
+    prove after.record(number) == enactment_in(ordinance, number)
     prove after.last_amendment(number) == dated(ordinance[0], number)
   } else if ordinance.find_where(row => is_move_to(row, number)) is some(at) {
-    prove moved.last_amendment(number) == recorded.last_amendment(ordinance[at].number)
-    prove after.last_amendment(number) == moved.last_amendment(number)
+    prove moved.record(number) == recorded.record(ordinance[at].number)
+    prove after.record(number) == moved.record(number)
+    prove after.last_amendment(number) == recorded.last_amendment(ordinance[at].number)
     prove former_number(ordinance, number) == ordinance[at].number
   } else {
     prove not moves_to(ordinance, number)
+    if not before.has(number)
+        and not repeals(ordinance, number)
+        and not moves_away(ordinance, number) {
+      unnamed_has_no_events(ordinance, number)
+    }
   }
+}
+
+proof fn unnamed_has_no_events(rows: [Entry], number: Text) {
+  require not changes(rows, number)
+
+  claim events_in(rows, number, false).size == 0
 }
 
 proof fn last_is_latest(ordinances: [List<Entry>], number: Text) {
