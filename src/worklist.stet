@@ -1,4 +1,6 @@
 // The committee's worklist: the old and the undated sections of the whole code, as CSV.
+part proofs/worklist
+
 import csv
 import time { Date }
 import ./events { Event }
@@ -43,19 +45,62 @@ pub fn text(chapters: [Chapter], register: Register, min_years: Int, columns: In
 }
 
 fn select(chapters: [Chapter], min_years: Int) -> List<Item> {
-  var dated = List<Item>(), undated = List<Item>()
+  // The list has each section that's old enough or undated, and no other.
+  claim every item in result { is_due(item, chapters, min_years) }
+  claim every item: Item {
+    if is_due(item, chapters, min_years) { result.has(item) }
+  }
+
+  // The oldest come first and the undated last, with ties in code order.
+  claim every j in 0..result.size {
+    every i in 0..j { goes_before(result[i], result[j]) }
+  }
+
+  // No section is on it twice.
+  claim result.all_distinct(item => (item.chapter, item.position))
+
+  var due = List<Item>()
   for at, chapter in chapters {
+    invariant are_due_before(due, chapters, min_years, at, 0)
+
     for position, section in chapter.sections {
-      item = Item { chapter: at, position, date: section.age?.since.date }
-      match section.age {
-        some(age) => if age.years >= min_years { dated.push(item) }
-        none => undated.push(item)
-      }
+      invariant are_due_before(due, chapters, min_years, at, position)
+
+      if section.age is some(age) and age.years < min_years { continue }
+      due.push(Item { chapter: at, position, date: section.age?.since.date })
     }
   }
 
-  dated.sort_by(item => item.date else panic("the undated are kept apart"))
+  var dated = due.filter(item => item.date is not none)
+  spec unsorted = dated
+  prove is_in_code_order(unsorted)
+  dated.sort_by(item => item.date else panic("the undated were left out"))
+  prove every j in 0..dated.size {
+    every i in 0..j { goes_before(dated[i], dated[j]) }
+  }
+
+  undated = due.filter(item => item.date is none)
+  prove is_in_code_order(undated)
   dated + undated
+}
+
+// Whether the item is one of the code's sections, with its own date, and belongs on the worklist.
+spec fn is_due(item: Item, chapters: [Chapter], min_years: Int) -> Bool {
+  0 <= item.chapter < chapters.size
+    and 0 <= item.position < chapters[item.chapter].sections.size
+    and match chapters[item.chapter].sections[item.position].age {
+      some(age) => item.date == age.since.date and age.years >= min_years
+      none => item.date is none
+    }
+}
+
+spec fn goes_before(a: Item, b: Item) -> Bool {
+  if a.date == b.date { return is_before_place(a, b.chapter, b.position) }
+  a.date is some(earlier) and if b.date is some(later) { earlier < later }
+}
+
+spec fn is_before_place(item: Item, chapter: Int, position: Int) -> Bool {
+  item.chapter < chapter or (item.chapter == chapter and item.position < position)
 }
 
 fn former_numbers(record: [Event]) -> List<Text> {
