@@ -1,6 +1,6 @@
 // Replays the history, one ordinance at a time, to find what each number's section has been
 // through.
-part proofs/ordinances
+part proofs/ordinances, proofs/records
 
 import time { Date }
 import ./chronology { is_in_date_order, is_one_ordinance, ordinance_of }
@@ -46,6 +46,13 @@ pub fn replay(take entries: List<Entry>) -> Outcome {
     }
   }
 
+  // However the numbers were moved and reused, no two sections are shown the same event.
+  claim if succeeds {
+    every a: Text, b: Text {
+      a == b or share_nothing(result.register.record(a), result.register.record(b))
+    }
+  }
+
   // No date comes from a correction, a restyling, a renumbering or a repeal.
   claim if succeeds {
     every number: Text {
@@ -76,7 +83,17 @@ pub fn replay(take entries: List<Entry>) -> Outcome {
     amendments_are_on_record(ordinances, old entries, number)
   }
 
+  prove every a: Text, b: Text {
+    a == b or share_nothing(outcome.register.record(a), outcome.register.record(b))
+  } by {
+    records_are_apart(ordinances, a, b)
+  }
+
   outcome
+}
+
+spec fn share_nothing(record: [Event], other: [Event]) -> Bool {
+  every event in record { not other.has(event) }
 }
 
 spec fn has_numbers_of(sections: Register, used: Set<Text>, ordinances: [List<Entry>]) -> Bool {
