@@ -33,8 +33,6 @@ proof fn events_are_of_their_ordinances(ordinances: [List<Entry>], number: Text)
       events_are_of_their_ordinances(ordinances[..ordinances.size - 1], former)
       events_are_of_their_rows(last, former, reenacts(last, former))
       prove every event in events_in(last, former, reenacts(last, former)) { is_from(event, last) }
-    } else {
-      prove every event in enactment_in(last, number) { is_from(event, last) }
     }
   }
 }
