@@ -73,4 +73,5 @@
   The sections that formerly had that number are named in code order.
 - A renumbering to the same number has a line in a trace, and its ordinance counts in
   `later_ordinances`. Two ordinances of one name and different dates count as two.
+- The worklist's `years` has no thousands comma, as the report has from 1,000 years on.
 - `--oldest` has to be at least 1, even where it has no effect.

@@ -2,7 +2,8 @@
 
 Shows which parts of a municipal code have gone untouched for decades. It saves a PPM picture with
 one cell for each section, in code order, colored by the years since the section's last substantive
-amendment. It also prints the oldest sections of each chapter.
+amendment. It also prints the oldest sections of each chapter, or else a worklist for the whole code
+or the record of one section.
 
     stet build -o tmp/staleness
     tmp/staleness example/sections.csv example/history.csv -o tmp/map.ppm --as-of 2027-01-07
@@ -27,20 +28,74 @@ plum for ancient. A section with no enactment or substantive amendment on record
 
 | Option | Sets | Default |
 |-|-|-|
-| `-o`, `--out PATH` | where the map is saved | required |
+| `-o`, `--out PATH` | where the map is saved | required for the report |
 | `--as-of DATE` | the day that ages are measured on | today |
 | `--oldest N` | how many sections are listed for each chapter | 3 |
 | `--columns N` | the most cells in a row | 30 |
 | `--ancient YEARS` | the age that gets the darkest color | 60 |
+| `--trace NUMBER` | prints a section's record in place of the report | |
+| `--worklist YEARS` | prints the sections that are at least this old in place of the report | |
 
 It exits with 1 for a mistake in a file, which it names by line, with 2 for a wrong option or a
 file that can't be read, and with 3 if it can't write. Warnings go to standard error.
+
+`--trace` and `--worklist` can't be given together. With either, `-o` is optional and saves the same
+map, and `--oldest` has no effect.
+
+## The record behind an age
+    tmp/staleness example/sections.csv example/history.csv --as-of 2027-01-07 --trace 6.30
+
+```text
+6.30 Hitching posts: 95 years as of 2027-01-07
+* 1931-05-04  Ord. 12   6.20  enacted             line 3
+  2001-02-05  Ord. 512  6.20  restyled            line 10
+  2015-09-14  Ord. 700  6.20  renumbered to 6.30  line 12
+```
+
+Each of the section's history rows has a line, with the number that it had then and where the row
+starts in the file. Ordinances go in the order that they took effect, and one ordinance's rows in
+file order. The star marks the last `enacted` or `amended` line, which the age is measured from.
+- `restyled` is an `amend` that isn't substantive, and `corrected` is a `correct`.
+- `re-enacted` is a repeal and an enactment that continue the section. They share the `enact` row's
+  line.
+- A new section's record starts at its enactment. That ordinance's other rows for the number belong
+  to the section that had it before.
+- A section has `no history` if it has no rows, or if it's listed although the history gave its
+  number up.
+
+A number that isn't listed exits with 2, and nothing is printed or saved. The message names the
+listed sections that formerly had that number.
+
+## The worklist
+    tmp/staleness example/sections.csv example/history.csv --as-of 2027-01-07 --worklist 40
+
+```text
+chapter,section,heading,years,date,ordinance,formerly,later_ordinances,row,column
+6 Animals,6.30,Hitching posts,95,1931-05-04,Ord. 12,6.20,2,1,3
+8 Noise,8.20,Steam whistles,78,1948-10-11,Ord. 95,,1,1,2
+8 Noise,8.40,Sound trucks,52,1974-07-01,Ord. 260,,0,1,4
+6 Animals,6.40,Strays,,,,,0,1,4
+```
+
+This CSV has every section that's at least that old, oldest first across the whole code, with ties
+in code order. All the undated sections follow. `--worklist 0` has the whole code.
+- `years`, `date` and `ordinance` are the report's, and are empty for an undated section.
+- `formerly` has the number that each renumbering took the section from, earliest first. A
+  renumbering to the same number adds none.
+- `later_ordinances` counts the ordinances in its trace after the one that dates it, or all of them
+  if it's undated.
+- `row` and `column` locate its cell among its own chapter's cells on the map, counting from 1 and
+  following `--columns`.
+
+In a spreadsheet, import the columns as text, or section `6.10` may become `6.1`.
 
 ## The two files
 Both are UTF-8 CSV with a header row. Other columns are ignored, but no two can have the same name.
 
 **Sections** has `chapter`, `section` and optionally `heading`. It lists the code in order, as it
-stands after the last ordinance in the history.
+stands after the last ordinance in the history. Lists that are joined into one file need the same
+column order, and just the first one's header. A second header with its columns in another order
+may not be noticed, and then it and its rows are read as the wrong sections.
 
 **History** has `date` (as 1987-06-15), `ordinance`, `section`, `action`, `new_section`, `old_text`
 and `new_text`. It has a row for each thing that an ordinance did to a section, in any order.
@@ -71,8 +126,8 @@ under another number or by another ordinance, is new, whatever its wording. If o
 both, there's a warning that it may be a renumbering. Enter it as `renumber` to keep its age.
 
 ## What's proved and what's tested
-The proofs start from the rows as they were read, and end at the ages and the lists, before those
-are drawn or printed. They cover every input, in any run that doesn't crash.
+The proofs start from the rows as they were read, and end at the ages, the records and the lists,
+before those are drawn or printed. They cover every input, in any run that doesn't crash.
 
 Proved:
 - **Dates.** Each section gets the date of its own most recent substantive amendment or its
@@ -97,6 +152,12 @@ Proved:
 - **Lists.** A chapter's list has as many of its dated sections as were asked for, or all of them.
   It's oldest first, with those of one date in code order and none twice, and no section that's
   left out is older than one that's on it.
+- **Records.** A section's record has each row that was for it, under whichever number it had then,
+  once, and as the right kind of event, with a re-enactment's two rows as one. It has nothing else,
+  and no two sections share an event. The section's date is that of its record's last enactment or
+  substantive amendment. That one ordinance's rows stay in file order is only tested.
+- **Worklist.** It has each section that's old enough or undated exactly once, and no other. It's
+  oldest first, with ties in code order, and then the undated in code order.
 
 Only tested:
 - Reading the two files, and passing the options and the results from one step to the next. A
@@ -109,8 +170,11 @@ Only tested:
   `--ancient`. That older is never lighter is tried for every age up to every `--ancient`.
 - The report's text, which of several tied sections fit on a list, the warnings, the refusals'
   messages and the exit codes.
+- The text of a trace and of a worklist, with its `formerly`, `later_ordinances`, `row` and
+  `column`, and the message for a number that isn't listed. On generated histories, the starred
+  line, the worklist, the report and the map are checked to show the same age.
 - That a failed run leaves the old map or the whole new one, and that damaged files cause no crash.
 - A code of 50,000 sections with 400,000 rows of history, in which one ordinance repeals and
-  re-enacts every section. It takes about 5 seconds and 450 MB.
+  re-enacts every section. Its report, its worklist or a trace takes about 5 seconds and 450 MB.
 
 Checked as it runs: nothing is drawn outside the picture. A bug there would stop the program.
