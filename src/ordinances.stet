@@ -7,9 +7,9 @@ import ./chronology { is_in_date_order, is_one_ordinance, ordinance_of }
 import ./events { Deed, Event }
 import ./history { Entry }
 import ./lineage {
-  amendment_by, amendments_of, as_event, dated, enactment_in, enacts, events_in, record_of,
-  former_number, is_latest, is_move_to, is_on_record, is_rewording, moves_away, moves_to, reenacts,
-  repeals, rewords,
+  amendment_by, amendments_of, as_event, dated, enactment_in, enacts, events_in, former_number,
+  is_latest, is_move_to, is_on_record, is_rewording, moves_away, moves_to, record_of, reenacts,
+  repeals, restates, rewords,
 }
 import ./numbering {
   assigns, can_apply, can_follow, changes, clash, gives_up, is_consistent, is_in_force, is_older,
@@ -332,7 +332,7 @@ fn reenacted_numbers(ordinance: [Entry]) -> Set<Text> {
     invariant if repeals_none_twice(ordinance) {
       every number: Text {
         numbers.has(number) == any row in ordinance[..at] {
-          row.number == number and any earlier in ordinance { lineage.restates(row, earlier) }
+          row.number == number and any earlier in ordinance { restates(row, earlier) }
         }
       }
     }

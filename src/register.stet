@@ -39,14 +39,11 @@ pub fn Register.record(self, number: Str) -> [Event] {
 
 // Returns none if no section has this number, or if it has had no substantive amendment.
 pub fn Register.last_amendment(self, number: Str) -> Amendment? {
-  last_amendment_in(@record(number))
-}
-
-pub fn last_amendment_in(record: [Event]) -> Amendment? {
+  record = @record(number)
   amendment_of(record[try events.find_dating(record)])
 }
 
-pub fn amendment_of(event: Event) -> Amendment {
+fn amendment_of(event: Event) -> Amendment {
   Amendment { date: event.date, ordinance: event.ordinance, number: event.number }
 }
 
