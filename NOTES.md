@@ -1,17 +1,22 @@
 # Notes
 
 ## Open questions
-- **Should the worklist be guarded against spreadsheets?** Its cells are written as they stand, and
-  quoted only for a comma or a quote. So a spreadsheet may run a heading that starts with `=` as a
-  formula, or show section `6.10` as `6.1`, unless the columns are imported as text.
+- **Should the list of sections be allowed to lag behind pending ordinances?** It's still read as
+  the code stands after the last ordinance in the history, pending or not. So a section that's
+  listed despite a pending repeal, or under the number that a pending renumbering takes from it, is
+  undated, with the usual warning. If that ordinance gives the number to another section, as in a
+  swap, the listed number is that other section, and nothing can tell that the list is behind.
+- **Should a pending replacement show the age of the section that it replaces?** When a pending
+  ordinance repeals a number and enacts it in other words, the listed section is the new one. So
+  it's undated until that day, by rule 3, although the old text is still in force.
 
 ## Rules that must always hold
 1. Only a substantive amendment changes a section's age. A typo correction never does.
 2. An amendment that changes only whitespace, letter case or punctuation is never substantive,
    however it was classed.
 3. A renumbered section keeps its own history, and no number inherits another section's dates.
-4. A section's age is the whole years since its most recent substantive amendment: never fewer,
-   and never more.
+4. A section's age is the whole years since its most recent substantive amendment on or before the
+   as-of date: never fewer, and never more.
 5. The map has one cell for each section, in code order, and an older section never looks fresher.
 6. No section that a chapter's list leaves out is older than one that it shows.
 7. A section that one ordinance repeals and re-enacts, under its number and in the same words, is
@@ -21,6 +26,11 @@
    another.
 10. The starred line, the worklist, the report and the map always agree on a section's age.
 11. A worklist has each section that's old enough or undated exactly once, and no other.
+12. An amendment never changes an age before its date, and counts from that day on.
+13. A row that's dated after the as-of date is pending. It counts toward no age, is never starred,
+    and never passes without a warning.
+14. A history with no pending rows gives the same output, warnings and map as it did before pending
+    rows were allowed.
 
 ## Other rules
 - The history's author classes an amendment, as `amend` or `correct`. The tool only ever overrules
@@ -50,8 +60,12 @@
   is one with a row whose `chapter` and `section` cells repeat those names, in any letter case.
 - A history row is refused if its date isn't a whole one, if it's an `amend` with neither text, or
   if it has a `new_section` and isn't a `renumber`. An `amend` with one text adds or strikes it.
-- A history row that's dated after the as-of date is refused, and not skipped, since the list of
-  sections may already use the numbers that it gives.
+- A pending row is refused for the same mistakes as any other, and gets the same warnings about its
+  text. A trace marks it `(pending)`, and `later_ordinances` leaves its ordinance out.
+- The one warning about pending rows comes before the others, and a refused history gets none. It
+  counts every pending row in the file, even one of an unlisted section, and a re-enactment as two.
+- A pending renumbering is in `formerly`, in the report's `(as 6.20)` and in the message for an
+  unlisted `--trace` number, as any other is.
 - Ordinances of one day take effect in the order of the numbers in their names, where `1,000` is
   one number.
 - A history is refused if two names of one date have the same numbers, differ only in whitespace,
@@ -74,4 +88,6 @@
 - A renumbering to the same number has a line in a trace, and its ordinance counts in
   `later_ordinances`. Two ordinances of one name and different dates count as two.
 - The worklist's `years` has no thousands comma, as the report has from 1,000 years on.
+- The worklist's cells aren't guarded against spreadsheets, and are quoted only for a comma or a
+  quote.
 - `--oldest` has to be at least 1, even where it has no effect.
