@@ -1,6 +1,6 @@
-// A model for tests: a city that passes ordinances. It knows each section's true date and all that
-// was done to it, and writes the history down as it goes. A section's number is its position in a
-// list.
+// A model for tests: a city that passes ordinances. It knows each section's true dates and all
+// that was done to it, and writes the history down as it goes. A section's number is its position
+// in a list.
 import random
 import time { Date }
 import ./events { Deed, Event }
@@ -20,7 +20,10 @@ pub data Bill {
   renumbers_in_place: [Bool; numbers],
 }
 
-pub data Section { date: Date? = none, record: List<Event> = [] }
+// `dates` has the days that the section was enacted or reworded.
+pub data Section { dates: List<Date> = [], record: List<Event> = [] }
+
+pub fn Section.date_on(self, as_of: Date) -> Date? { @dates.filter(day => day <= as_of).max() }
 
 // `sections` has none for a number that's vacant.
 pub data City { history: Text, sections: List<Section?> }
@@ -52,7 +55,7 @@ fn Clerk.change(edit self, edit section: Section, number: Int, change: Change) {
     :corrected => @enter(edit section, number, :corrected, "correct,,teh,the")
   }
 
-  if change is :reworded { section.date = @today }
+  if change is :reworded { section.dates.push(@today) }
 }
 
 fn Clerk.pass(edit self, bill: Bill, sections: [Section?]) -> List<Section?> {
@@ -87,7 +90,7 @@ fn Clerk.pass(edit self, bill: Bill, sections: [Section?]) -> List<Section?> {
 
   for number, edit slot in next {
     if slot is none and bill.enacts[number] {
-      var section = Section { date: @today }
+      var section = Section { dates: [@today] }
       @enter(edit section, number, :enacted, "enact,,,")
       slot = section
     }

@@ -8,14 +8,20 @@ pub data Event { date: Date, ordinance: Text, number: Text, deed: Deed, line: In
 
 pub fn Deed.starts_age(self) -> Bool { self is :enacted | :amended }
 
+pub fn Event.is_pending(self, as_of: Date) -> Bool { @date > as_of }
+
 // Finds the event that a section's age is measured from.
-pub fn find_dating(record: [Event]) -> Int? {
-  claim (result is none) == every event in record { event.deed is not :enacted | :amended }
+pub fn find_dating(record: [Event], as_of: Date) -> Int? {
+  claim (result is none) == every event in record { not can_date(event, as_of) }
   claim if result is some(at) {
     0 <= at < record.size
-      and record[at].deed is :enacted | :amended
-      and every later in at + 1..record.size { record[later].deed is not :enacted | :amended }
+      and can_date(record[at], as_of)
+      and every later in at + 1..record.size { not can_date(record[later], as_of) }
   }
 
-  record.find_last_where(event => event.deed.starts_age())
+  record.find_last_where(event => event.deed.starts_age() and not event.is_pending(as_of))
+}
+
+spec fn can_date(event: Event, as_of: Date) -> Bool {
+  event.deed is :enacted | :amended and event.date <= as_of
 }

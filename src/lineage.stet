@@ -1,5 +1,6 @@
 // What a history says about each number, for the claims of the replay. The replay works forward
 // through a register, and these work backward through the rows, as a librarian would.
+import time { Date }
 import ./events { Deed, Event }
 import ./history { Entry }
 import ./register { Amendment }
@@ -86,12 +87,14 @@ pub spec fn amendments_of(ordinances: [List<Entry>], number: Text) -> [Amendment
   if amendment_by(last, number) is some(amendment) { earlier + [amendment] } else { earlier }
 }
 
-// Whether `found` is the most recent of the amendments, or is none because there aren't any.
-pub spec fn is_latest(found: Amendment?, amendments: [Amendment]) -> Bool {
+// Whether `found` is the most recent of the amendments on or before `as_of`, or is none because
+// there aren't any.
+pub spec fn is_latest(found: Amendment?, amendments: [Amendment], as_of: Date) -> Bool {
   match found {
     some(latest) => amendments.has(latest)
-      and every other in amendments { other.date <= latest.date }
-    none => amendments.size == 0
+      and latest.date <= as_of
+      and every other in amendments { other.date <= latest.date or other.date > as_of }
+    none => every other in amendments { other.date > as_of }
   }
 }
 

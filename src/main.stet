@@ -92,7 +92,7 @@ fn printout(options: Options, chapters: [survey.Chapter], register: Register, as
   }
 
   if options.worklist is some(min_years) {
-    return worklist.text(chapters, register, min_years, options.columns)
+    return worklist.text(chapters, register, as_of, min_years, options.columns)
   }
 
   report.text(chapters, as_of, options.oldest)

@@ -910,6 +910,7 @@ test "a worklist needs a whole number of years, and can't go with a trace" with 
 const city_chapters: List<(Text, List<Int>)> = [("B", [3, 0, 4]), ("A", [2, 1])]
 
 // The city's history starts in 1900, so a section's age on this day is 1999 less its year.
+const city_day = date("1999-12-31")
 const city_command = "sections.csv history.csv -o map.ppm --as-of 1999-12-31 --columns 2"
 
 type FewBills = List<Bill> where it.size <= 12
@@ -954,10 +955,13 @@ test "the worklist has just what the city knows, in its order" (
   for (chapter, numbers) in city_chapters {
     for at, number in numbers {
       section = known_section(truth, number)
-      if section.date is some(day) and 1999 - day.year < min_years { continue }
+      if section.date_on(city_day) is some(day) and 1999 - day.year < min_years { continue }
       place = ["1,1", "1,2", "2,1"][at]
       rows.push(
-        (section.date else date("9999-12-31"), "{known_row(chapter, number, section)},{place}\n")
+        (
+          section.date_on(city_day) else date("9999-12-31"),
+          "{known_row(chapter, number, section)},{place}\n",
+        )
       )
     }
   }
@@ -978,7 +982,9 @@ test "the starred line, the worklist, the report and the map agree on a section'
   chapters = city_chapters.map(
     ((name, numbers)) => chapter_of(
       name,
-      numbers.map(number => known_section(truth, number).date.map(day => 1999 - day.year)),
+      numbers.map(
+        number => known_section(truth, number).date_on(city_day).map(day => 1999 - day.year)
+      ),
     )
   )
   style = picture.Style { columns: 2, ancient: 60 }
@@ -998,7 +1004,7 @@ test "the starred line, the worklist, the report and the map agree on a section'
     }
 
     stars = lines.filter(words => words[0] == "*")
-    if section.date is some(day) {
+    if section.date_on(city_day) is some(day) {
       years = 1999 - day.year
       expect traced.starts_with("0: {years} years as of 1999-12-31\n")
       expect stars.size == 1 and stars[0][1] == "{day}"

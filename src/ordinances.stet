@@ -31,11 +31,15 @@ pub fn replay(take entries: List<Entry>) -> Outcome {
     has_numbers_of(result.register, result.numbers_used, ordinances)
   }
 
-  // Each section has the date of its own most recent substantive amendment, or else of its
-  // enactment, and is undated only if the history has neither.
+  // On any day, each section has the date of its own most recent substantive amendment by then, or
+  // else of its enactment, and is undated only if it has had neither.
   claim if succeeds {
-    every number: Text {
-      is_latest(result.register.last_amendment(number), amendments_of(ordinances, number))
+    every number: Text, as_of: Date {
+      is_latest(
+        result.register.last_amendment(number, as_of),
+        amendments_of(ordinances, number),
+        as_of,
+      )
     }
   }
 
@@ -55,17 +59,10 @@ pub fn replay(take entries: List<Entry>) -> Outcome {
 
   // No date comes from a correction, a restyling, a renumbering or a repeal.
   claim if succeeds {
-    every number: Text {
-      if result.register.last_amendment(number) is some(amendment) {
+    every number: Text, as_of: Date {
+      if result.register.last_amendment(number, as_of) is some(amendment) {
         is_on_record(amendment, old entries)
       }
-    }
-  }
-
-  // So if no row is after the as-of date, no section's date is.
-  claim every day: Date {
-    if succeeds and (every entry in old entries { entry.date <= day }) {
-      result.register.has_no_date_after(day)
     }
   }
 
@@ -75,8 +72,8 @@ pub fn replay(take entries: List<Entry>) -> Outcome {
   }
 
   outcome = replay_in_order(sorted.chunks_by(ordinance_of))
-  prove every number: Text {
-    if outcome.register.last_amendment(number) is some(amendment) {
+  prove every number: Text, as_of: Date {
+    if outcome.register.last_amendment(number, as_of) is some(amendment) {
       is_on_record(amendment, old entries)
     }
   } by {
@@ -112,8 +109,12 @@ fn replay_in_order(ordinances: [[Entry]]) -> Outcome {
   }
 
   claim if succeeds {
-    every number: Text {
-      is_latest(result.register.last_amendment(number), amendments_of(ordinances, number))
+    every number: Text, as_of: Date {
+      is_latest(
+        result.register.last_amendment(number, as_of),
+        amendments_of(ordinances, number),
+        as_of,
+      )
     }
   }
 
@@ -132,14 +133,20 @@ fn replay_in_order(ordinances: [[Entry]]) -> Outcome {
       sections.record(number) == record_of(ordinances[..at], number)
     }
 
-    invariant every number: Text {
-      sections.last_amendment(number) == amendments_of(ordinances[..at], number).last()
+    invariant every number: Text, as_of: Date {
+      is_latest(
+        sections.last_amendment(number, as_of),
+        amendments_of(ordinances[..at], number),
+        as_of,
+      )
     }
 
     prove every number: Text {
-      if sections.last_amendment(number) is some(amendment) { amendment.date <= ordinance[0].date }
+      every amendment in amendments_of(ordinances[..at], number) {
+        amendment.date <= ordinance[0].date
+      }
     } by {
-      last_is_latest(ordinances[..at], number)
+      none_is_after_the_last(ordinances[..at], number)
     }
 
     add_older_sections(edit sections, edit seen, ordinance)
@@ -151,20 +158,14 @@ fn replay_in_order(ordinances: [[Entry]]) -> Outcome {
     apply(edit sections, ordinance) catch conflict { fail explain(conflict, ordinance) }
   }
 
-  prove every number: Text {
-    is_latest(sections.last_amendment(number), amendments_of(ordinances, number))
-  } by {
-    last_is_latest(ordinances, number)
-  }
-
   Outcome { register: sections, numbers_used: seen }
 }
 
 // A number that's first seen being changed belongs to a section that's older than the history.
 fn add_older_sections(edit sections: Register, edit seen: Set<Text>, ordinance: [Entry]) {
   claim every number: Text { sections.record(number) == (old sections).record(number) }
-  claim every number: Text {
-    sections.last_amendment(number) == (old sections).last_amendment(number)
+  claim every number: Text, as_of: Date {
+    sections.last_amendment(number, as_of) == (old sections).last_amendment(number, as_of)
   }
 
   claim every number: Text {
@@ -222,10 +223,12 @@ fn apply(edit sections: Register, ordinance: [Entry]) {
     }
   }
 
-  // A section gets the ordinance's date if it's new or reworded, and otherwise keeps its own.
+  // From the ordinance's date on, a section has that date if it's new or reworded. Otherwise it
+  // keeps its own.
   claim if succeeds {
-    every number: Text {
-      sections.last_amendment(number) == amendment_after(old sections, ordinance, number)
+    every number: Text, as_of: Date {
+      sections.last_amendment(number, as_of)
+        == amendment_after(old sections, ordinance, number, as_of)
     }
   }
 
@@ -234,7 +237,9 @@ fn apply(edit sections: Register, ordinance: [Entry]) {
   claim if succeeds and is_housekeeping(ordinance) {
     every row in ordinance {
       if row.action is :renumber(to) {
-        sections.last_amendment(to) == (old sections).last_amendment(row.number)
+        every as_of: Date {
+          sections.last_amendment(to, as_of) == (old sections).last_amendment(row.number, as_of)
+        }
       }
     }
   }
@@ -250,13 +255,13 @@ fn apply(edit sections: Register, ordinance: [Entry]) {
   // A section that's repealed and re-enacted in the same words is exactly as old as if neither row
   // were there.
   claim if succeeds {
-    every number: Text {
+    every number: Text, as_of: Date {
       if reenacts(ordinance, number) {
-        sections.last_amendment(number)
-          == if rewords(ordinance, number) {
+        sections.last_amendment(number, as_of)
+          == if rewords(ordinance, number) and ordinance[0].date <= as_of {
             dated(ordinance[0], number)
           } else {
-            (old sections).last_amendment(number)
+            (old sections).last_amendment(number, as_of)
           }
       }
     }
@@ -272,8 +277,9 @@ fn apply(edit sections: Register, ordinance: [Entry]) {
   spec carried = continuing
   enact_sections(edit sections, ordinance, continuing)
 
-  prove every number: Text {
-    sections.last_amendment(number) == amendment_after(old sections, ordinance, number)
+  prove every number: Text, as_of: Date {
+    sections.last_amendment(number, as_of)
+        == amendment_after(old sections, ordinance, number, as_of)
       and sections.record(number) == record_after(old sections, ordinance, number)
   } by {
     steps_add_up(
@@ -286,13 +292,22 @@ fn apply(edit sections: Register, ordinance: [Entry]) {
       reenacted,
       ordinance,
       number,
+      as_of,
     )
   }
 }
 
-spec fn amendment_after(before: Register, ordinance: [Entry], number: Text) -> Amendment? {
-  if amendment_by(ordinance, number) is some(amendment) { return amendment }
-  before.last_amendment(try former_number(ordinance, number))
+spec fn amendment_after(
+  before: Register,
+  ordinance: [Entry],
+  number: Text,
+  as_of: Date,
+) -> Amendment? {
+  if amendment_by(ordinance, number) is some(amendment) and amendment.date <= as_of {
+    return amendment
+  }
+
+  before.last_amendment(try former_number(ordinance, number), as_of)
 }
 
 spec fn record_after(before: Register, ordinance: [Entry], number: Text) -> [Event] {
@@ -354,7 +369,8 @@ fn record_changes(edit sections: Register, ordinance: [Entry], reenacted: Set<Te
   claim if succeeds { has_noted(old sections, sections, ordinance, reenacted) }
 
   for at, entry in ordinance {
-    // The sections that the rows so far reword have the ordinance's date, and no other has changed.
+    // The sections that the rows so far reword have the ordinance's date from then on, and no other
+    // date has changed.
     invariant has_recorded(old sections, sections, ordinance[..at])
     invariant has_noted(old sections, sections, ordinance[..at], reenacted)
 

@@ -8,9 +8,9 @@ fn replay_rows(rows: [Str]) -> Register {
 }
 
 // The year of the last substantive amendment, for each of the numbers 1 to 3.
-fn years_after(rows: [Str]) -> List<Int?> {
+fn years_after(rows: [Str], as_of: Str = "9999-12-31") -> List<Int?> {
   sections = replay_rows(rows)
-  ["1", "2", "3"].map(number => sections.last_amendment(number)?.date.year)
+  ["1", "2", "3"].map(number => sections.last_amendment(number, date(as_of))?.date.year)
 }
 
 fn mistake_in(rows: [Str]) -> Text {
@@ -28,6 +28,19 @@ test "only the latest substantive amendment counts, wherever its row is" {
     "1950-01-01,1,2,enact,,,",
     "2020-01-01,5,3,correct,,teh,the",
   ]) == [1980, 1950, none]
+}
+
+test "an amendment or an enactment counts from its date on, and not before" {
+  rows = [
+    "1950-01-01,1,1,enact,,,",
+    "1990-06-15,2,1,amend,,may,shall",
+    "1990-06-15,2,2,amend,,may,shall",
+    "1990-06-15,2,3,enact,,,",
+  ]
+
+  expect years_after(rows, "1949-12-31") == [none, none, none]
+  expect years_after(rows, "1990-06-14") == [1950, none, none]
+  expect years_after(rows, each("1990-06-15", "1990-06-16")) == [1990, 1990, 1990]
 }
 
 test "an ordinance can amend and move a section, and give its number to a new one" {
@@ -137,7 +150,12 @@ test "the replay finds what the city knows, in any order of rows" (
   truth = City(is_older, bills, seed)
   sections = replay(history.parse(truth.history, date("9999-12-31"))).register
   for number, section in truth.sections {
-    expect sections.last_amendment("{number}")?.date == section?.date
+    known_dates = section?.dates else []
+    eves = known_dates.map(day => day.plus_days(-1) else panic("the city starts in 1900"))
+    for as_of in known_dates + eves + [date("9999-12-31")] {
+      expect sections.last_amendment("{number}", as_of)?.date == section?.date_on(as_of)
+    }
+
     match section {
       none => expect not sections.has("{number}") and sections.record("{number}").is_empty()
       some(known) => expect sections.record("{number}") == known.record

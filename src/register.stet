@@ -37,10 +37,12 @@ pub fn Register.record(self, number: Str) -> [Event] {
   @histories.at(id).record
 }
 
-// Returns none if no section has this number, or if it has had no substantive amendment.
-pub fn Register.last_amendment(self, number: Str) -> Amendment? {
+// Returns none if no section has this number, or if it has had no substantive amendment by `as_of`.
+pub fn Register.last_amendment(self, number: Str, as_of: Date) -> Amendment? {
+  claim if result is some(amendment) { amendment.date <= as_of }
+
   record = @record(number)
-  amendment_of(record[try events.find_dating(record)])
+  amendment_of(record[try events.find_dating(record, as_of)])
 }
 
 fn amendment_of(event: Event) -> Amendment {
@@ -48,8 +50,8 @@ fn amendment_of(event: Event) -> Amendment {
 }
 
 pub spec fn Register.has_no_date_after(self, day: Date) -> Bool {
-  every number: Text {
-    if @last_amendment(number) is some(amendment) { amendment.date <= day }
+  every number: Text, as_of: Date {
+    if @last_amendment(number, as_of) is some(amendment) { amendment.date <= day }
   }
 }
 
@@ -58,8 +60,9 @@ pub spec fn is_unchanged(before: Register, after: Register, number: Text) -> Boo
 }
 
 pub spec fn keeps_date(before: Register, after: Register, number: Text) -> Bool {
-  after.has(number) == before.has(number)
-    and after.last_amendment(number) == before.last_amendment(number)
+  after.has(number) == before.has(number) and every as_of: Date {
+    after.last_amendment(number, as_of) == before.last_amendment(number, as_of)
+  }
 }
 
 // Starts a section, with nothing from any section that had its number before. One that's being
@@ -84,12 +87,14 @@ pub fn Register.note(edit self, take event: Event) {
   }
 
   claim if succeeds {
-    @last_amendment(number)
-      == if (old event).deed.starts_age() {
-        amendment_of(old event)
-      } else {
-        (old self).last_amendment(number)
-      }
+    every as_of: Date {
+      @last_amendment(number, as_of)
+        == if (old event).deed.starts_age() and (old event).date <= as_of {
+          amendment_of(old event)
+        } else {
+          (old self).last_amendment(number, as_of)
+        }
+    }
   }
 
   claim every other: Text { other == number or is_unchanged(old self, self, other) }

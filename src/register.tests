@@ -1,5 +1,7 @@
 import ./helpers { date }
 
+const today = date("2027-01-07")
+
 // Each section is amended by an ordinance that's named after the section's first number.
 fn register_of(numbers: [Text]) -> Register {
   var register = Register.new()
@@ -12,7 +14,7 @@ fn register_of(numbers: [Text]) -> Register {
   register
 }
 
-fn Register.ordinance_at(self, number: Str) -> Text? { @last_amendment(number)?.ordinance }
+fn Register.ordinance_at(self, number: Str) -> Text? { @last_amendment(number, today)?.ordinance }
 
 fn move(from: Text, to: Text) -> Move { Move { from, to } }
 
@@ -23,7 +25,7 @@ test "a section takes its history to its new number, and leaves none behind" {
   expect not register.has("1")
 
   register.add("1")
-  expect register.last_amendment("1") is none
+  expect register.last_amendment("1", today) is none
 }
 
 test "sections can swap numbers, or shift along by one" {
@@ -41,7 +43,7 @@ test "a repealed section's dates go with it" {
   register.add("2")
   expect register.repeal("1").map(event => event.ordinance) == ["of 1"]
   register.renumber([move("2", "1")])
-  expect register.has("1") and register.last_amendment("1") is none
+  expect register.has("1") and register.last_amendment("1", today) is none
 }
 
 test "two sections can't have one number, nor one section two" {

@@ -4,14 +4,12 @@ import ./age { Years }
 import ./code
 import ./register { Amendment, Register }
 
-// `age` is none if the history has no substantive amendment of the section, and no enactment.
+// `age` is none if the section has had no enactment or substantive amendment by the as-of date.
 pub data Section { number: Text, heading: Text, age: Age? }
 pub data Age { years: Years, since: Amendment }
 pub data Chapter { name: Text, sections: List<Section> }
 
 pub fn measure(chapters: [code.Chapter], register: Register, as_of: Date) -> List<Chapter> {
-  proved require register.has_no_date_after(as_of)
-
   // Every section keeps its place, and gets the age that goes with its own number.
   claim result.size == chapters.size
   claim every i, chapter in chapters {
@@ -36,13 +34,13 @@ pub fn measure(chapters: [code.Chapter], register: Register, as_of: Date) -> Lis
 }
 
 fn age_of(number: Str, register: Register, as_of: Date) -> Age? {
-  claim result?.since == register.last_amendment(number)
+  claim result?.since == register.last_amendment(number, as_of)
   claim if result is some(Age { years, since }) {
     age.has_reached_anniversary(since.date, years, as_of)
       and not age.has_reached_anniversary(since.date, years + 1, as_of)
   }
 
-  since = try register.last_amendment(number)
+  since = try register.last_amendment(number, as_of)
   Age { years: age.whole_years(since.date, as_of), since }
 }
 

@@ -9,13 +9,13 @@ import ./survey { Chapter, Section }
 pub fn text(section: Section, record: [Event], as_of: Date) -> Text {
   name = one_line("{section.number} {section.heading}")
   age = if section.age is some(known) { known.years.with_noun("year") } else { "undated" }
-  "{name}: {age} as of {as_of}\n{lines_of(record)}"
+  "{name}: {age} as of {as_of}\n{lines_of(record, as_of)}"
 }
 
-fn lines_of(record: [Event]) -> Text {
+fn lines_of(record: [Event], as_of: Date) -> Text {
   if record.is_empty() { return "  no history\n" }
 
-  starred = events.find_dating(record)
+  starred = events.find_dating(record, as_of)
   var rows = List<List<Text>>()
   for at, event in record {
     rows.push([

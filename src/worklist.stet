@@ -14,7 +14,13 @@ const header = "chapter,section,heading,years,date,ordinance,formerly,later_ordi
 data Item { chapter: Int, position: Int, date: Date? }
 
 // `columns` is the most cells in a row of the map.
-pub fn text(chapters: [Chapter], register: Register, min_years: Int, columns: Int) -> Text {
+pub fn text(
+  chapters: [Chapter],
+  register: Register,
+  as_of: Date,
+  min_years: Int,
+  columns: Int,
+) -> Text {
   var worklist: Text = header
   for item in select(chapters, min_years) {
     chapter = chapters[item.chapter]
@@ -33,7 +39,7 @@ pub fn text(chapters: [Chapter], register: Register, min_years: Int, columns: In
       date,
       ordinance,
       former_numbers(record).join("; "),
-      "{count_later_ordinances(record)}",
+      "{count_later_ordinances(record, as_of)}",
       "{item.position / columns + 1}",
       "{item.position % columns + 1}",
     ]
@@ -110,8 +116,8 @@ fn former_numbers(record: [Event]) -> List<Text> {
 }
 
 // Counts the ordinances after the one that dates the section, or all of them if none does.
-fn count_later_ordinances(record: [Event]) -> Int {
-  match events.find_dating(record) {
+fn count_later_ordinances(record: [Event], as_of: Date) -> Int {
+  match events.find_dating(record, as_of) {
     some(at) => count_ordinances(record[at..]) - 1
     none => count_ordinances(record)
   }

@@ -4,12 +4,13 @@ part of ordinances
 // join the steps into an ordinance and the ordinances into a history.
 
 spec fn has_recorded(before: Register, after: Register, rows: [Entry]) -> Bool {
-  every number: Text {
-    if rewords(rows, number) {
-      before.has(number) and after.last_amendment(number) == dated(rows[0], number)
-    } else {
-      keeps_date(before, after, number)
-    }
+  every number: Text, as_of: Date {
+    after.last_amendment(number, as_of)
+      == if rewords(rows, number) and rows[0].date <= as_of {
+        dated(rows[0], number)
+      } else {
+        before.last_amendment(number, as_of)
+      }
   }
 }
 
@@ -144,6 +145,7 @@ proof fn steps_add_up(
   reenacted: Set<Text>,
   ordinance: [Entry],
   number: Text,
+  as_of: Date,
 ) {
   require is_one_ordinance(ordinance)
   require has_recorded(before, recorded, ordinance), has_repealed(recorded, repealed, ordinance)
@@ -153,20 +155,22 @@ proof fn steps_add_up(
   require can_repeal(recorded, ordinance)
   require every other: Text { reenacted.has(other) == reenacts(ordinance, other) }
 
-  claim after.last_amendment(number) == amendment_after(before, ordinance, number)
+  claim after.last_amendment(number, as_of) == amendment_after(before, ordinance, number, as_of)
   claim after.record(number) == record_after(before, ordinance, number)
 
   if reenacts(ordinance, number) {
     prove before.has(number)
     prove after.record(number) == recorded.record(number)
-    prove after.last_amendment(number) == recorded.last_amendment(number)
+    prove after.last_amendment(number, as_of) == recorded.last_amendment(number, as_of)
   } else if enacts(ordinance, number) {
     prove after.record(number) == enactment_in(ordinance, number)
-    prove after.last_amendment(number) == dated(ordinance[0], number)
+    prove after.last_amendment(number, as_of)
+      == if ordinance[0].date <= as_of { dated(ordinance[0], number) } else { none }
   } else if ordinance.find_where(row => is_move_to(row, number)) is some(at) {
     prove moved.record(number) == recorded.record(ordinance[at].number)
     prove after.record(number) == moved.record(number)
-    prove after.last_amendment(number) == recorded.last_amendment(ordinance[at].number)
+    prove after.last_amendment(number, as_of)
+      == recorded.last_amendment(ordinance[at].number, as_of)
     prove former_number(ordinance, number) == ordinance[at].number
   } else {
     prove not moves_to(ordinance, number)
@@ -184,15 +188,15 @@ proof fn unnamed_has_no_events(rows: [Entry], number: Text) {
   claim events_in(rows, number, false).size == 0
 }
 
-proof fn last_is_latest(ordinances: [List<Entry>], number: Text) {
+proof fn none_is_after_the_last(ordinances: [List<Entry>], number: Text) {
   require is_in_date_order(ordinances)
 
-  spec amendments = amendments_of(ordinances, number)
-  claim is_latest(amendments.last(), amendments)
-  claim every amendment in amendments { amendment.date <= ordinances[ordinances.size - 1][0].date }
+  claim every amendment in amendments_of(ordinances, number) {
+    amendment.date <= ordinances[ordinances.size - 1][0].date
+  }
 
   if ordinances.last() is some(last) and former_number(last, number) is some(former) {
-    last_is_latest(ordinances[..ordinances.size - 1], former)
+    none_is_after_the_last(ordinances[..ordinances.size - 1], former)
   }
 }
 
