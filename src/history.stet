@@ -43,16 +43,12 @@ data Row {
 
 Row is csv.Csv
 
-pub fn parse(text: Str, as_of: Date) -> List<Entry> {
-  claim if succeeds {
-    every entry in result { entry.date <= as_of }
-  }
-
+pub fn parse(text: Str) -> List<Entry> {
   var entries = List<Entry>()
   sheet.each_row<Row>(text, ["new_section"], (row, line) => {
     entries.push(Entry {
       line,
-      date: parse_date(row.date, as_of, line),
+      date: parse_date(row.date, line),
       ordinance: sheet.required(row.ordinance, "ordinance", line),
       number: sheet.required(row.section, "section", line),
       action: parse_action(row, line),
@@ -62,15 +58,9 @@ pub fn parse(text: Str, as_of: Date) -> List<Entry> {
   entries
 }
 
-// A later row is refused and not skipped, since the list of sections may use its new numbers.
-fn parse_date(cell: Str, as_of: Date, line: Int) -> Date {
-  date = Date.parse(sheet.trim(cell))
+fn parse_date(cell: Str, line: Int) -> Date {
+  Date.parse(sheet.trim(cell))
     else fail Mistake { line, message: "\"{cell}\" isn't a whole date, such as 1987-06-15" }
-  if date > as_of {
-    fail Mistake { line, message: "{date} is after the as-of date, {as_of}" }
-  }
-
-  date
 }
 
 fn parse_action(row: Row, line: Int) -> Action {

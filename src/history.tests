@@ -1,6 +1,6 @@
 import ./helpers { date, history_file }
 
-fn entries_of(rows: [Str]) -> List<Entry> { parse(history_file(rows), date("2027-01-07")) }
+fn entries_of(rows: [Str]) -> List<Entry> { parse(history_file(rows)) }
 
 fn mistake_in(row: Str) -> Text {
   _ = entries_of([row]) catch e { return "{e.line}: {e.message}" }
@@ -48,8 +48,7 @@ test "a mistake is reported with its line" {
   expect mistake_in("1987,1,5,enact,,,") == "2: \"1987\" isn't a whole date, such as 1987-06-15"
   expect mistake_in("1987-02-29,1,5,enact,,,")
     == "2: \"1987-02-29\" isn't a whole date, such as 1987-06-15"
-  expect mistake_in("2027-01-08,1,5,enact,,,")
-    == "2: 2027-01-08 is after the as-of date, 2027-01-07"
+  expect mistake_in("2027-01-08,1,5,enact,,,") == "none"
   expect mistake_in("1987-06-15,,5,enact,,,") == "2: ordinance is blank"
   expect mistake_in("1987-06-15,1,,enact,,,") == "2: section is blank"
   expect mistake_in("1987-06-15,1,5,fix,,,")
@@ -65,5 +64,5 @@ test "a repeated header is refused" {
 
 test "a misspelled text column is refused" {
   text = "date,ordinance,section,action,old_txt,new_text\n1987-06-15,1,5,amend,dogs,Dogs\n"
-  expect parse(text, date("2027-01-07")) fails Mistake { line: 1, .. }
+  expect parse(text) fails Mistake { line: 1, .. }
 }

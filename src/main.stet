@@ -107,10 +107,13 @@ fn run(options: Options) {
   as_of = options.as_of else today()
   listed = load(options.sections, text => code.parse(text))
   (doubts, outcome) = load(options.history, text => {
-    entries = history.parse(text, as_of)
-    found = warnings.changed_figures(entries)
+    entries = history.parse(text)
+    found = warnings.pending_rows(entries, as_of)
+      + warnings.changed_figures(entries)
       + warnings.doubtful_enactments(entries)
       + spellings.check_names(entries)
+
+    // Pending rows are replayed too, since the list of sections has the numbers that they give.
     (found, ordinances.replay(entries))
   })
 

@@ -542,8 +542,6 @@ test "each failure has its message and exit code" with scenarios {
   with_tool(() => {
     expect run_command("sections.csv nothing.csv -o map.ppm")
       == failure(2, "\"nothing.csv\": no such file or folder")
-    expect run_command("sections.csv history.csv -o map.ppm --as-of 2025-11-02")
-      == failure(1, "history.csv:9: 2025-11-03 is after the as-of date, 2025-11-02")
     expect run_command("sections.csv history.csv -o nowhere/map.ppm --as-of 2027-01-07")
       == failure(3, "the map wasn't saved: \"nowhere/map.ppm\": no such file or folder")
     expect run_command("{command} --oldest 0").exit_code == 2
@@ -1032,5 +1030,130 @@ test "of two amendments in one ordinance, the one that's last in the file is sta
       "* 1950-01-01  7  6.10  amended             line 3",
       "  1950-01-01  7  6.10  renumbered to 6.10  line 4",
     ]
+  })
+}
+
+fn pending_warning(count: Int, line: Int) -> Text {
+  "staleness: warning: the history has {count} pending {if count == 1 { "row" } else { "rows" }}, "
+    + "dated after the as-of date, starting at line {line}\n"
+}
+
+// On 2027-01-07, five of these rows are pending. `more_rows` start on line 13.
+fn with_pending_rows(more_rows: [Str], scene: fn()) {
+  rows = [
+    "1931-05-04,Ord. 12,6.10,enact,,,",
+    "1931-05-04,Ord. 12,6.20,enact,,,",
+    "2027-07-01,Ord. 990,6.10,amend,,The fee is $8.,The fee is $20.",
+    "1948-10-11,Ord. 95,8.10,enact,,,",
+    "1948-10-11,Ord. 95,8.20,enact,,,",
+    "1988-01-08,Ord. 340,6.10,amend,,The fee is $1.,The fee is $8.",
+    "2020-03-02,Ord. 801,6.10,correct,,licence,license",
+    "2027-07-01,Ord. 990,6.30,amend,,three days,five days",
+    "2027-01-08,Ord. 985,8.10,amend,,after 11 p.m.,after 10 p.m.",
+    "2027-01-08,Ord. 985,6.10,correct,,onwer,owner",
+    "2027-01-08,Ord. 985,8.20,amend,,steam whistle,Steam-Whistle",
+  ]
+
+  with_tool(() => {
+    write_file(
+      "sections.csv",
+      """
+        chapter,section,heading
+        6 Animals,6.10,Dog licenses
+        6 Animals,6.20,Hitching posts
+        6 Animals,6.30,Strays
+        8 Noise,8.10,Quiet hours
+        8 Noise,8.20,Steam whistles
+        """,
+    )
+    write_file("history.csv", history_file(rows + more_rows))
+    scene()
+  })
+}
+
+test "pending rows count toward no age, and get one warning" with scenarios {
+  stdout = """
+    Oldest sections in each chapter, as of 2027-01-07
+
+    6 Animals (3 sections)
+      6.20  95 years  1931-05-04  Ord. 12   Hitching posts
+      6.10  38 years  1988-01-08  Ord. 340  Dog licenses
+      undated: 6.30
+
+    8 Noise (2 sections)
+      8.10  78 years  1948-10-11  Ord. 95  Quiet hours
+      8.20  78 years  1948-10-11  Ord. 95  Steam whistles
+
+    """
+
+  with_pending_rows([], () => {
+    expect run_command(command) == CommandResult { stdout, stderr: pending_warning(5, 4) }
+  })
+}
+
+test "a row that's dated on the as-of date isn't pending" with scenarios {
+  stdout = """
+    Oldest sections in each chapter, as of 2027-01-08
+
+    6 Animals (3 sections)
+      6.20  95 years  1931-05-04  Ord. 12   Hitching posts
+      6.10  39 years  1988-01-08  Ord. 340  Dog licenses
+      undated: 6.30
+
+    8 Noise (2 sections)
+      8.20  78 years  1948-10-11  Ord. 95   Steam whistles
+      8.10   0 years  2027-01-08  Ord. 985  Quiet hours
+
+    """
+
+  with_pending_rows([], () => {
+    expect run_command("sections.csv history.csv -o map.ppm --as-of 2027-01-08")
+      == CommandResult { stdout, stderr: pending_warning(2, 4) }
+  })
+}
+
+test "a section's only amendment leaves it undated until its day" with scenarios {
+  with_tool(() => {
+    run = run_command("sections.csv history.csv -o map.ppm --as-of 2025-11-02")
+    expect run.exit_code == 0 and run.stderr == pending_warning(1, 9)
+    expect run.stdout.ends_with("8 Noise (1 section)\n  undated: 8.10\n")
+  })
+}
+
+test "a mistake in a pending row is refused, and leaves the last map as it was" with scenarios {
+  (row, message) = each(
+    ("2027-09-01,Ord. 999,6.20,amend,,,", "an amendment needs its old_text and new_text"),
+    (
+      "2027-09-01,Ord. 999,6.20,enact,,,",
+      "ordinance Ord. 999 assigns the number 6.20, which is still in use",
+    ),
+    (
+      "2027-07-01,Ord.990,6.30,correct,,,",
+      "Ord. 990 (line 9) and Ord.990 (line 13) look like one ordinance spelled in two ways, and "
+        + "both affect section 6.30",
+    ),
+  )
+
+  with_pending_rows([row], () => {
+    write_file("map.ppm", "the last map")
+    expect run_command(command) == failure(1, "history.csv:13: {message}")
+    expect read_file("map.ppm") == "the last map"
+  })
+}
+
+test "pending rows get the usual warnings too, as when the list lags behind them" with scenarios {
+  with_tool(() => {
+    write_file("sections.csv", animals_csv)
+    write_file("history.csv", animals_history([
+      "2027-07-01,Ord. 990,6.10,amend,,$1.00,$100",
+      "2027-07-01,Ord. 990,6.20,repeal,,,",
+    ]))
+    expect run_command(command) == CommandResult {
+      stdout: animals_report(2, ["6.10  95 years  1931-05-04  Ord. 12  Dogs", "undated: 6.20"]),
+      stderr: pending_warning(2, 4)
+        + "staleness: warning: ordinance Ord. 990 (line 4) may change a number in section 6.10, "
+        + "but only by punctuation or spacing, so it isn't counted\n"
+        + "staleness: warning: section 6.20 is listed, but the history repeals or renumbers it\n",
+    }
   })
 }

@@ -3,9 +3,7 @@ import ./city { Bill, City }
 import ./helpers { date, history_file }
 import ./history
 
-fn replay_rows(rows: [Str]) -> Register {
-  replay(history.parse(history_file(rows), date("9999-12-31"))).register
-}
+fn replay_rows(rows: [Str]) -> Register { replay(history.parse(history_file(rows))).register }
 
 // The year of the last substantive amendment, for each of the numbers 1 to 3.
 fn years_after(rows: [Str], as_of: Str = "9999-12-31") -> List<Int?> {
@@ -148,7 +146,7 @@ test "the replay finds what the city knows, in any order of rows" (
   seed: u64,
 ) {
   truth = City(is_older, bills, seed)
-  sections = replay(history.parse(truth.history, date("9999-12-31"))).register
+  sections = replay(history.parse(truth.history)).register
   for number, section in truth.sections {
     known_dates = section?.dates else []
     eves = known_dates.map(day => day.plus_days(-1) else panic("the city starts in 1900"))

@@ -5,6 +5,16 @@ import ./history { Entry }
 import ./ordinances { Outcome }
 import ./wording
 
+// Gives one warning for all the rows that are dated after `as_of`, since a year may be mistyped.
+pub fn pending_rows(entries: [Entry], as_of: Date) -> List<Text> {
+  first = entries.first_where(entry => entry.date > as_of) else return []
+  count = entries.count(entry => entry.date > as_of)
+  rows = if count == 1 { "row" } else { "rows" }
+  [
+    "the history has {count} pending {rows}, dated after the as-of date, starting at line {first.line}",
+  ]
+}
+
 // Finds the amendments that don't count, although their punctuation changes a number.
 pub fn changed_figures(entries: [Entry]) -> List<Text> {
   var warnings = List<Text>()

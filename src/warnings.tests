@@ -1,9 +1,7 @@
 import ./helpers { date, history_file }
 import ./history
 
-fn entries_of(rows: [Text]) -> List<Entry> {
-  history.parse(history_file(rows.map(row => row[..])), date("2027-01-07"))
-}
+fn entries_of(rows: [Text]) -> List<Entry> { history.parse(history_file(rows.map(row => row[..]))) }
 
 // Each text is beside a number for its wording, which is 0 if it has none.
 const texts: List<(Text, Int)> = [
@@ -57,4 +55,20 @@ test "no warning links the texts of two ordinances" {
   text = each("", "No hens.")
   rows = ["2020-01-01,7,1,repeal,,{text},", "{ordinance},{number},enact,,,{text}"]
   expect doubtful_enactments(entries_of(rows)) == []
+}
+
+test "pending rows are counted, and the first in the file is named by the line that it starts on" {
+  entries = entries_of([
+    "1950-01-01,1,1,enact,,,\"No\nhens.\"",
+    "2091-01-01,9,1,amend,,hens,\"hens\nor bees\"",
+    "2027-01-07,7,1,correct,,,",
+    "2027-01-08,8,2,repeal,,No bells.,",
+    "2027-01-08,8,2,enact,,,No bells.",
+  ])
+
+  expect pending_rows(entries, date("2027-01-07"))
+    == ["the history has 3 pending rows, dated after the as-of date, starting at line 4"]
+  expect pending_rows(entries, date("2027-01-08"))
+    == ["the history has 1 pending row, dated after the as-of date, starting at line 4"]
+  expect pending_rows(entries, date("2091-01-01")) == []
 }
