@@ -1157,3 +1157,69 @@ test "pending rows get the usual warnings too, as when the list lags behind them
     }
   })
 }
+
+test "a trace marks the pending rows, and never stars one" with scenarios {
+  dated = """
+    6.10 Dog licenses: 38 years as of 2027-01-07
+      1931-05-04  Ord. 12   6.10  enacted              line 2
+    * 1988-01-08  Ord. 340  6.10  amended              line 7
+      2020-03-02  Ord. 801  6.10  corrected            line 8
+      2027-01-08  Ord. 985  6.10  corrected (pending)  line 11
+      2027-07-01  Ord. 990  6.10  amended (pending)    line 4
+
+    """
+
+  undated = """
+    6.30 Strays: undated as of 2027-01-07
+      2027-07-01  Ord. 990  6.30  amended (pending)  line 9
+
+    """
+
+  (number, stdout) = each(("6.10", dated), ("6.30", undated))
+  with_pending_rows([], () => {
+    expect run_command("{without_map} --trace {number}")
+      == CommandResult { stdout, stderr: pending_warning(5, 4) }
+  })
+}
+
+// A pending ordinance moves 6.20 and gives its number to a new section, re-enacts 6.10, and
+// replaces 6.40. The list has the numbers that it leaves.
+fn write_pending_recodification() {
+  write_file("sections.csv", "chapter,section\nA,6.10\nA,6.20\nA,6.30\nA,6.40\n")
+  write_file("history.csv", animals_history([
+    "1948-10-11,Ord. 95,6.40,enact,,,No hens.",
+    "2027-07-01,Ord. 990,6.20,renumber,6.30,,",
+    "2027-07-01,Ord. 990,6.20,amend,,hitching post,Hitching-Post",
+    "2027-07-01,Ord. 990,6.20,enact,,,No bees.",
+    "2027-07-01,Ord. 990,6.10,repeal,,No dogs.,",
+    "2027-07-01,Ord. 990,6.10,enact,,,NO DOGS",
+    "2027-07-01,Ord. 990,6.40,repeal,,No hens.,",
+    "2027-07-01,Ord. 990,6.40,enact,,,Four hens.",
+  ]))
+}
+
+test "a section keeps its own age through a pending ordinance, and a new one has none"
+    with scenarios {
+  traces = """
+    6.10: 95 years as of 2027-01-07
+    * 1931-05-04  Ord. 12   6.10  enacted               line 2
+      2027-07-01  Ord. 990  6.10  re-enacted (pending)  line 9
+    6.20: undated as of 2027-01-07
+      2027-07-01  Ord. 990  6.20  enacted (pending)  line 7
+    6.30: 95 years as of 2027-01-07
+    * 1931-05-04  Ord. 12   6.20  enacted                       line 3
+      2027-07-01  Ord. 990  6.20  renumbered to 6.30 (pending)  line 5
+      2027-07-01  Ord. 990  6.20  restyled (pending)            line 6
+    6.40: undated as of 2027-01-07
+      2027-07-01  Ord. 990  6.40  enacted (pending)  line 11
+
+    """
+
+  with_tool(() => {
+    write_pending_recodification()
+    runs =
+      ["6.10", "6.20", "6.30", "6.40"].map(number => run_command("{without_map} --trace {number}"))
+    expect runs.map(run => run.stdout).join("") == traces
+    expect runs.all(run => run.exit_code == 0 and run.stderr == pending_warning(7, 5))
+  })
+}

@@ -22,7 +22,7 @@ fn lines_of(record: [Event], as_of: Date) -> Text {
       "{if at == starred { "*" } else { " " }} {event.date}",
       one_line(event.ordinance),
       one_line(event.number),
-      describe(event.deed),
+      describe(event.deed) + if event.is_pending(as_of) { " (pending)" } else { "" },
       "line {event.line}",
     ])
   }
