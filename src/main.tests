@@ -1223,3 +1223,50 @@ test "a section keeps its own age through a pending ordinance, and a new one has
     expect runs.all(run => run.exit_code == 0 and run.stderr == pending_warning(7, 5))
   })
 }
+
+test "a worklist doesn't count pending ordinances" with scenarios {
+  rows = """
+    6 Animals,6.20,Hitching posts,95,1931-05-04,Ord. 12,,0,1,2
+    8 Noise,8.10,Quiet hours,78,1948-10-11,Ord. 95,,0,1,1
+    8 Noise,8.20,Steam whistles,78,1948-10-11,Ord. 95,,0,1,2
+    6 Animals,6.10,Dog licenses,38,1988-01-08,Ord. 340,,1,1,1
+    6 Animals,6.30,Strays,,,,,0,1,3
+
+    """
+
+  with_pending_rows([], () => {
+    expect run_command("{without_map} --worklist 30")
+      == CommandResult { stdout: worklist_header + rows, stderr: pending_warning(5, 4) }
+  })
+}
+
+test "on the last ordinance's day, every row counts and there's no warning" with scenarios {
+  rows = """
+    6 Animals,6.20,Hitching posts,96,1931-05-04,Ord. 12,,0,1,2
+    8 Noise,8.20,Steam whistles,78,1948-10-11,Ord. 95,,1,1,2
+    8 Noise,8.10,Quiet hours,0,2027-01-08,Ord. 985,,0,1,1
+    6 Animals,6.10,Dog licenses,0,2027-07-01,Ord. 990,,0,1,1
+    6 Animals,6.30,Strays,0,2027-07-01,Ord. 990,,0,1,3
+
+    """
+
+  with_pending_rows([], () => {
+    expect run_command("sections.csv history.csv --as-of 2027-07-01 --worklist 0")
+      == CommandResult { stdout: worklist_header + rows }
+  })
+}
+
+test "a worklist has the number that a pending renumbering takes a section from" with scenarios {
+  rows = """
+    A,6.10,,95,1931-05-04,Ord. 12,,0,1,1
+    A,6.30,,95,1931-05-04,Ord. 12,6.20,0,1,3
+    A,6.20,,,,,,0,1,2
+    A,6.40,,,,,,0,1,4
+
+    """
+
+  with_tool(() => {
+    write_pending_recodification()
+    expect run_command("{without_map} --worklist 0").stdout == worklist_header + rows
+  })
+}

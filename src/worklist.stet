@@ -115,11 +115,13 @@ fn former_numbers(record: [Event]) -> List<Text> {
     .map(event => event.number)
 }
 
-// Counts the ordinances after the one that dates the section, or all of them if none does.
+// Counts the ordinances after the one that dates the section, or all of them if none does, apart
+// from those that are pending.
 fn count_later_ordinances(record: [Event], as_of: Date) -> Int {
-  match events.find_dating(record, as_of) {
-    some(at) => count_ordinances(record[at..]) - 1
-    none => count_ordinances(record)
+  in_effect = record[..record.partition_point(event => not event.is_pending(as_of))]
+  match events.find_dating(in_effect, as_of) {
+    some(at) => count_ordinances(in_effect[at..]) - 1
+    none => count_ordinances(in_effect)
   }
 }
 
