@@ -909,7 +909,7 @@ const city_chapters: List<(Text, List<Int>)> = [("B", [3, 0, 4]), ("A", [2, 1])]
 
 // The city's history starts in 1900, so a section's age on this day is 1999 less its year.
 const city_day = date("1999-12-31")
-const city_command = "sections.csv history.csv -o map.ppm --as-of 1999-12-31 --columns 2"
+const city_command = "sections.csv history.csv -o map.ppm --columns 2"
 
 type FewBills = List<Bill> where it.size <= 12
 type CityYears = Int where 96 <= it <= 100
@@ -927,19 +927,43 @@ fn known_section(truth: City, number: Int) -> city.Section {
   truth.sections[number] else city.Section {}
 }
 
+fn known_years(since: Date, as_of: Date) -> Int {
+  is_early = (as_of.month, as_of.day) < (since.month, since.day)
+  as_of.year - since.year - if is_early { 1 } else { 0 }
+}
+
 // The worklist's row for a section, up to its cell's place.
-fn known_row(chapter: Str, number: Int, section: city.Section) -> Text {
+fn known_row(chapter: Str, number: Int, section: city.Section, as_of: Date) -> Text {
   var dating = ",,", formerly = List<Text>(), seen = Set<Text>(), later = 0
   for event in section.record {
-    if seen.add(event.ordinance) { later += 1 }
     if event.deed is :renumbered(to) and to != event.number { formerly.push(event.number) }
+    if event.date > as_of { continue }
+    if seen.add(event.ordinance) { later += 1 }
     if event.deed is :enacted | :amended {
-      dating = "{1999 - event.date.year},{event.date},{event.ordinance}"
+      dating = "{known_years(event.date, as_of)},{event.date},{event.ordinance}"
       later = 0
     }
   }
 
   "{chapter},{number},,{dating},{formerly.join("; ")},{later}"
+}
+
+fn check_worklist(truth: City, as_of: Date, min_years: Int) {
+  var rows = List<(Date, Text)>()
+  for (chapter, numbers) in city_chapters {
+    for at, number in numbers {
+      section = known_section(truth, number)
+      since = section.date_on(as_of)
+      if since is some(day) and known_years(day, as_of) < min_years { continue }
+      place = ["1,1", "1,2", "2,1"][at]
+      rows.push(
+        (since else date("9999-12-31"), "{known_row(chapter, number, section, as_of)},{place}\n")
+      )
+    }
+  }
+
+  expect run_command("{city_command} --as-of {as_of} --worklist {min_years}").stdout
+    == worklist_header + rows.sorted_by(row => row.0).map(row => row.1).join("")
 }
 
 test "the worklist has just what the city knows, in its order" (
@@ -949,25 +973,52 @@ test "the worklist has just what the city knows, in its order" (
   min_years: CityYears,
 ) with scenarios {
   truth = City(is_older, bills, seed)
-  var rows = List<(Date, Text)>()
-  for (chapter, numbers) in city_chapters {
-    for at, number in numbers {
-      section = known_section(truth, number)
-      if section.date_on(city_day) is some(day) and 1999 - day.year < min_years { continue }
-      place = ["1,1", "1,2", "2,1"][at]
-      rows.push(
-        (
-          section.date_on(city_day) else date("9999-12-31"),
-          "{known_row(chapter, number, section)},{place}\n",
-        )
-      )
-    }
+  with_city(truth, () => check_worklist(truth, city_day, min_years))
+}
+
+fn check_ages_agree(truth: City, as_of: Date) {
+  var map = List<u8>()
+  chapters = city_chapters.map(
+    ((name, numbers)) => chapter_of(
+      name,
+      numbers.map(
+        number => known_section(truth, number).date_on(as_of).map(day => known_years(day, as_of))
+      ),
+    )
+  )
+  style = picture.Style { columns: 2, ancient: 60 }
+  picture.write(chapters, as_of, style, bytes => map.extend(bytes))
+
+  section = known_section(truth, 0)
+  traced = run_command("{city_command} --as-of {as_of} --trace 0").stdout
+  expect read_file_bytes("map.ppm") == map
+  listed = run_command("{city_command} --as-of {as_of} --worklist 0").stdout
+  reported = run_command("{city_command} --as-of {as_of}").stdout
+
+  lines = traced.lines()[1..].map(line => line.words().map(word => "{word}"))
+  if not section.record.is_empty() {
+    expect lines.map(words => (words.last()?.to_int(), words.has("(pending)")))
+      == section.record.map(event => (some(event.line), event.date > as_of))
   }
 
-  expected = worklist_header + rows.sorted_by(row => row.0).map(row => row.1).join("")
-  with_city(truth, () => {
-    expect run_command("{city_command} --worklist {min_years}").stdout == expected
-  })
+  stars = lines.filter(words => words[0] == "*")
+  if section.date_on(as_of) is some(day) {
+    years = known_years(day, as_of)
+    age = years.with_noun("year")
+    expect traced.starts_with("0: {age} as of {as_of}\n")
+    expect stars.size == 1 and stars[0][1] == "{day}"
+    ordinance = stars[0][2]
+    expect listed.contains("\nB,0,,{years},{day},{ordinance},")
+
+    // The report lines its ages up on the right.
+    widths = chapters[0].sections.filter_map(other => other.age?.years.with_noun("year").size)
+    width = widths.max() else panic("section 0 has an age")
+    expect reported.contains("\n  0  {age.pad_start(width)}  {day}  {ordinance}")
+  } else {
+    expect traced.starts_with("0: undated as of {as_of}\n") and stars.is_empty()
+    expect listed.contains("\nB,0,,,,,")
+    expect reported.lines().any(line => line.starts_with("  undated:") and line.has('0'))
+  }
 }
 
 test "the starred line, the worklist, the report and the map agree on a section's age" (
@@ -976,44 +1027,29 @@ test "the starred line, the worklist, the report and the map agree on a section'
   seed: u64,
 ) with scenarios {
   truth = City(is_older, bills, seed)
-  var map = List<u8>()
-  chapters = city_chapters.map(
-    ((name, numbers)) => chapter_of(
-      name,
-      numbers.map(
-        number => known_section(truth, number).date_on(city_day).map(day => 1999 - day.year)
-      ),
-    )
-  )
-  style = picture.Style { columns: 2, ancient: 60 }
-  picture.write(chapters, date("1999-12-31"), style, bytes => map.extend(bytes))
+  with_city(truth, () => check_ages_agree(truth, city_day))
+}
 
-  section = known_section(truth, 0)
+test "on the day of any row, or the day before, each output has what the city knew then" (
+  is_older: [Bool; city.numbers],
+  bills: FewBills,
+  seed: u64,
+  is_eve: Bool,
+) with scenarios {
+  truth = City(is_older, bills, seed)
+  days = truth.history.lines()[1..].map(row => date(row.cut(',').0))
+
+  // The rows are shuffled, so the last may have any of the history's dates.
+  as_of = (days.last() else city_day).plus_days(if is_eve { -1 } else { 0 })
+    else panic("the city starts in 1900")
+  count = days.count(day => day > as_of)
+  warning = days.find_where(day => day > as_of).map(at => pending_warning(count, at + 2)) else ""
   with_city(truth, () => {
-    traced = run_command("{city_command} --trace 0").stdout
-    expect read_file_bytes("map.ppm") == map
-    listed = run_command("{city_command} --worklist 0").stdout
-    reported = run_command(city_command).stdout
-
-    lines = traced.lines()[1..].map(line => line.words().map(word => "{word}"))
-    if not section.record.is_empty() {
-      expect lines.map(words => words.last()?.to_int())
-        == section.record.map(event => some(event.line))
-    }
-
-    stars = lines.filter(words => words[0] == "*")
-    if section.date_on(city_day) is some(day) {
-      years = 1999 - day.year
-      expect traced.starts_with("0: {years} years as of 1999-12-31\n")
-      expect stars.size == 1 and stars[0][1] == "{day}"
-      ordinance = stars[0][2]
-      expect listed.contains("\nB,0,,{years},{day},{ordinance},")
-      expect reported.contains("\n  0  {years} years  {day}  {ordinance}")
-    } else {
-      expect traced.starts_with("0: undated as of 1999-12-31\n") and stars.is_empty()
-      expect listed.contains("\nB,0,,,,,")
-      expect reported.lines().any(line => line.starts_with("  undated:") and line.has('0'))
-    }
+    check_worklist(truth, as_of, each(0, 1))
+    check_ages_agree(truth, as_of)
+    run = run_command("{city_command} --as-of {as_of}")
+    expect run.exit_code == 0
+    expect run.stderr.lines().filter(line => line.contains("pending")) == warning.lines()
   })
 }
 
@@ -1268,5 +1304,29 @@ test "a worklist has the number that a pending renumbering takes a section from"
   with_tool(() => {
     write_pending_recodification()
     expect run_command("{without_map} --worklist 0").stdout == worklist_header + rows
+  })
+}
+
+data PendingChange { days_later: u8, number: Few, is_substantive: Bool }
+
+test "pending amendments give the report, the worklist and the map of a copy without them" (
+  changes: [PendingChange; 3],
+) with scenarios {
+  var full = copy history_csv
+  for change in changes {
+    day = date("2027-01-08").plus_days(Int(change.days_later)) else panic("that's within a year")
+    new_text = if change.is_substantive { "shall" } else { "May" }
+    full.add("{day},Ord. 990,6.{change.number + 1}0,amend,,may,{new_text}\n")
+  }
+
+  option = each("", " --worklist 0")
+  with_tool(() => {
+    trimmed = run_command("{command}{option}")
+    map = read_file_bytes("map.ppm")
+    write_file("map.ppm", "the last map")
+    write_file("history.csv", full)
+    expect run_command("{command}{option}")
+      == CommandResult { stdout: trimmed.stdout, stderr: pending_warning(3, 10) }
+    expect read_file_bytes("map.ppm") == map
   })
 }
