@@ -5,6 +5,7 @@ import csv, datetime, itertools, os, random, subprocess
 
 CHAPTERS, PER_CHAPTER, ORDINANCES, COLUMNS = 1000, 50, 10_000, 25
 AS_OF = datetime.date(2027, 1, 7)
+EARLIER = datetime.date(1985, 1, 7)  # On this day, about half of the rows are pending.
 TEXT = "No person shall keep more than {} hens, or any rooster, within the city limits. " * 5
 rng = random.Random(1)
 
@@ -19,6 +20,7 @@ def years_since(day):
 
 today = datetime.date(1940, 1, 1)
 dates = [[today] * PER_CHAPTER for _ in range(CHAPTERS)]
+earlier_dates = [[today] * PER_CHAPTER for _ in range(CHAPTERS)]
 rows = [
     [today, 0, number(chapter, position), "enact", "", "", ""]
     for chapter in range(CHAPTERS)
@@ -37,6 +39,8 @@ for ordinance in range(1, ORDINANCES):
         rows.append([today, ordinance, number(chapter, position), action, "", old, new])
         if counts:
             dates[chapter][position] = today
+            if today <= EARLIER:
+                earlier_dates[chapter][position] = today
 
     if ordinance % 10 == 0:  # This chapter and another trade all their numbers.
         other = rng.randrange(CHAPTERS)
@@ -44,7 +48,8 @@ for ordinance in range(1, ORDINANCES):
             for position in range(PER_CHAPTER):
                 move = [number(source, position), "renumber", number(target, position)]
                 rows.append([today, ordinance, *move, "", ""])
-        dates[chapter], dates[other] = dates[other], dates[chapter]
+        for known in (dates, earlier_dates):
+            known[chapter], known[other] = known[other], known[chapter]
 
 # A recodification repeals every section and enacts it again, and rewords one in ten.
 today += datetime.timedelta(days=1)
@@ -57,6 +62,7 @@ for chapter, position in itertools.product(range(CHAPTERS), range(PER_CHAPTER)):
     rows.append([today, ORDINANCES, section, "enact", "", "", new])
     if is_reworded:
         dates[chapter][position] = today
+        earlier_dates[chapter][position] = None
 
 rng.shuffle(rows)
 with open("history.csv", "w", newline="") as file:
@@ -68,11 +74,11 @@ with open("sections.csv", "w") as file:
         file.write(f"{chapter:03},{number(chapter, position)}\n")
 
 
-def output_of(options):
-    common = f"sections.csv history.csv --as-of {AS_OF} --columns {COLUMNS}"
+def output_of(options, as_of=AS_OF, stderr=""):
+    common = f"sections.csv history.csv --as-of {as_of} --columns {COLUMNS}"
     command = [os.environ["PROGRAM"], *common.split(), *options.split()]
     run = subprocess.run(command, capture_output=True, text=True)
-    assert (run.returncode, run.stderr) == (0, ""), run.stderr
+    assert (run.returncode, run.stderr) == (0, stderr), run.stderr
     return run.stdout
 
 
@@ -124,3 +130,15 @@ for line in trace:
 assert trace[starred].split()[1:3] == [item["date"], item["ordinance"]], trace
 ordinances = {line[2:].split()[1] for line in trace[starred:]}
 assert len(ordinances) - 1 == int(item["later_ordinances"]), trace
+
+# Pending rows date no section, and get one warning.
+pending = [line for line, row in enumerate(rows, 2) if row[0] > EARLIER]
+warning = (
+    f"staleness: warning: the history has {len(pending)} pending rows, dated after the as-of date, "
+    f"starting at line {pending[0]}\n"
+)
+worklist = csv.DictReader(output_of("--worklist 0", EARLIER, warning).splitlines())
+assert {item["section"]: item["date"] for item in worklist} == {
+    number(chapter, position): str(earlier_dates[chapter][position] or "")
+    for chapter, position in itertools.product(range(CHAPTERS), range(PER_CHAPTER))
+}
