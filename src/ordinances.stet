@@ -43,6 +43,18 @@ pub fn replay(take entries: List<Entry>) -> Outcome {
     }
   }
 
+  // From an amendment's own day on, its section is never undated, or older than that amendment.
+  claim if succeeds {
+    every number: Text, as_of: Date {
+      every amendment in amendments_of(ordinances, number) {
+        if amendment.date <= as_of {
+          result.register.last_amendment(number, as_of) is some(found)
+            and found.date >= amendment.date
+        }
+      }
+    }
+  }
+
   // Each section's record has all that was done to it, once and in order, and nothing else.
   claim if succeeds {
     every number: Text {
@@ -252,6 +264,15 @@ fn apply(edit sections: Register, ordinance: [Entry]) {
     }
   }
 
+  // Before its date, an ordinance changes no section's age, whatever it does to the section.
+  claim if succeeds {
+    every number: Text, as_of: Date {
+      if as_of < ordinance[0].date and former_number(ordinance, number) is some(former) {
+        sections.last_amendment(number, as_of) == (old sections).last_amendment(former, as_of)
+      }
+    }
+  }
+
   // A section that's repealed and re-enacted in the same words is exactly as old as if neither row
   // were there.
   claim if succeeds {
@@ -292,8 +313,8 @@ fn apply(edit sections: Register, ordinance: [Entry]) {
       reenacted,
       ordinance,
       number,
-      as_of,
     )
+    date_follows_record(old sections, recorded, sections, ordinance, number, as_of)
   }
 }
 

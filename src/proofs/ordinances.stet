@@ -145,32 +145,25 @@ proof fn steps_add_up(
   reenacted: Set<Text>,
   ordinance: [Entry],
   number: Text,
-  as_of: Date,
 ) {
-  require is_one_ordinance(ordinance)
-  require has_recorded(before, recorded, ordinance), has_repealed(recorded, repealed, ordinance)
+  require is_one_ordinance(ordinance), has_repealed(recorded, repealed, ordinance)
   require has_moved(repealed, moved, ordinance), has_enacted(moved, after, ordinance, continuing)
   require are_repealed_from(recorded, continuing, ordinance, reenacted)
   require has_noted(before, recorded, ordinance, reenacted), can_record(before, ordinance)
   require can_repeal(recorded, ordinance)
   require every other: Text { reenacted.has(other) == reenacts(ordinance, other) }
 
-  claim after.last_amendment(number, as_of) == amendment_after(before, ordinance, number, as_of)
+  claim is_carried(recorded, after, ordinance, number)
   claim after.record(number) == record_after(before, ordinance, number)
 
   if reenacts(ordinance, number) {
     prove before.has(number)
     prove after.record(number) == recorded.record(number)
-    prove after.last_amendment(number, as_of) == recorded.last_amendment(number, as_of)
   } else if enacts(ordinance, number) {
     prove after.record(number) == enactment_in(ordinance, number)
-    prove after.last_amendment(number, as_of)
-      == if ordinance[0].date <= as_of { dated(ordinance[0], number) } else { none }
   } else if ordinance.find_where(row => is_move_to(row, number)) is some(at) {
     prove moved.record(number) == recorded.record(ordinance[at].number)
     prove after.record(number) == moved.record(number)
-    prove after.last_amendment(number, as_of)
-      == recorded.last_amendment(ordinance[at].number, as_of)
     prove former_number(ordinance, number) == ordinance[at].number
   } else {
     prove not moves_to(ordinance, number)
@@ -178,6 +171,46 @@ proof fn steps_add_up(
         and not repeals(ordinance, number)
         and not moves_away(ordinance, number) {
       unnamed_has_no_events(ordinance, number)
+    }
+  }
+}
+
+// Once an ordinance's rows are noted, its other steps only move, end or start a record.
+spec fn is_carried(recorded: Register, after: Register, ordinance: [Entry], number: Text) -> Bool {
+  match former_number(ordinance, number) {
+    some(former) => after.record(number) == recorded.record(former)
+    none => after.record(number) == enactment_in(ordinance, number)
+  }
+}
+
+proof fn date_follows_record(
+  before: Register,
+  recorded: Register,
+  after: Register,
+  ordinance: [Entry],
+  number: Text,
+  as_of: Date,
+) {
+  require is_one_ordinance(ordinance), has_recorded(before, recorded, ordinance)
+  require is_carried(recorded, after, ordinance, number)
+
+  claim after.last_amendment(number, as_of) == amendment_after(before, ordinance, number, as_of)
+
+  if former_number(ordinance, number) is some(former) {
+    prove after.last_amendment(number, as_of) == recorded.last_amendment(former, as_of)
+    if rewords(ordinance, former) {
+      prove amendment_by(ordinance, number) == dated(ordinance[0], former)
+    } else {
+      prove amendment_by(ordinance, number) is none
+    }
+
+    if rewords(ordinance, former) and ordinance[0].date <= as_of {
+      prove recorded.last_amendment(former, as_of) == dated(ordinance[0], former)
+      prove amendment_after(before, ordinance, number, as_of) == dated(ordinance[0], former)
+    } else {
+      prove recorded.last_amendment(former, as_of) == before.last_amendment(former, as_of)
+      prove amendment_after(before, ordinance, number, as_of)
+        == before.last_amendment(former, as_of)
     }
   }
 }
