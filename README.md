@@ -24,7 +24,7 @@ Oldest sections in each chapter, as of 2027-01-07
 ```
 
 On the map, each chapter starts a row, and each cell shows its age, from cream for fresh to dark
-plum for ancient. A section with no enactment or substantive amendment on record is gray.
+plum for ancient. A section with no enactment or substantive amendment by the as-of date is gray.
 
 | Option | Sets | Default |
 |-|-|-|
@@ -54,7 +54,8 @@ map, and `--oldest` has no effect.
 
 Each of the section's history rows has a line, with the number that it had then and where the row
 starts in the file. Ordinances go in the order that they took effect, and one ordinance's rows in
-file order. The star marks the last `enacted` or `amended` line, which the age is measured from.
+file order. The star marks the last `enacted` or `amended` line that isn't pending, which the age is
+measured from.
 - `restyled` is an `amend` that isn't substantive, and `corrected` is a `correct`.
 - `re-enacted` is a repeal and an enactment that continue the section. They share the `enact` row's
   line.
@@ -83,19 +84,43 @@ in code order. All the undated sections follow. `--worklist 0` has the whole cod
 - `formerly` has the number that each renumbering took the section from, earliest first. A
   renumbering to the same number adds none.
 - `later_ordinances` counts the ordinances in its trace after the one that dates it, or all of them
-  if it's undated.
+  if it's undated. Pending ordinances aren't counted.
 - `row` and `column` locate its cell among its own chapter's cells on the map, counting from 1 and
   following `--columns`.
 
 In a spreadsheet, import the columns as text, or section `6.10` may become `6.1`.
 
+## Pending rows
+An ordinance can be entered as soon as it's adopted, with the date that it will take effect. A row
+that's dated after the as-of date is *pending*, and one that's dated on it isn't. A pending row
+counts toward no age: in the report, the map, the worklist and a trace, each section is dated by its
+latest enactment or substantive amendment on or before the as-of date, and is undated if it has
+none.
+
+    tmp/staleness example/sections.csv example/history.csv --as-of 2025-01-01 --trace 8.10
+
+```text
+staleness: warning: the history has 1 pending row, dated after the as-of date, starting at line 16
+8.10 Quiet hours: 76 years as of 2025-01-01
+* 1948-10-11  Ord. 95   8.10  enacted            line 4
+  2025-11-03  Ord. 950  8.10  amended (pending)  line 16
+```
+
+- One warning counts the pending rows, and gives the line of the first in the file. The exit code is
+  still 0. If there are more than you expect, a year may be mistyped, such as 2091 for 1991. To find
+  it, set `--as-of` to the last date that you do expect.
+- A mistake in a pending row is refused as in any other.
+- **The list of sections has to follow pending ordinances too.** A section that one renumbers is
+  listed and traced under its new number, and keeps its age. One that it repeals is left out. A new
+  section is undated until its day, even if it replaces an older one of the same number.
+
 ## The two files
 Both are UTF-8 CSV with a header row. Other columns are ignored, but no two can have the same name.
 
 **Sections** has `chapter`, `section` and optionally `heading`. It lists the code in order, as it
-stands after the last ordinance in the history. Lists that are joined into one file need the same
-column order, and just the first one's header. A second header with its columns in another order
-may not be noticed, and then it and its rows are read as the wrong sections.
+stands after the last ordinance in the history, even a pending one. Lists that are joined into one
+file need the same column order, and just the first one's header. A second header with its columns
+in another order may not be noticed, and then it and its rows are read as the wrong sections.
 
 **History** has `date` (as 1987-06-15), `ordinance`, `section`, `action`, `new_section`, `old_text`
 and `new_text`. It has a row for each thing that an ordinance did to a section, in any order.
@@ -131,9 +156,10 @@ before those are drawn or printed. They cover every input, in any run that doesn
 
 Proved:
 - **Dates.** Each section gets the date of its own most recent substantive amendment or its
-  enactment, under whichever number it had then. It's undated only if the history has neither. No
-  date comes from a correction, a renumbering, a repeal or another section, and an ordinance of only
-  corrections and renumberings leaves every section's date as it was.
+  enactment on or before the as-of date, under whichever number it had then. It's undated only if it
+  has had neither by then. So an amendment never changes an age before its date, and counts from
+  that day on. No date comes from a correction, a renumbering, a repeal or another section, and an
+  ordinance of only corrections and renumberings leaves every section's date as it was.
 - **Re-enactment.** A section that one ordinance repeals and enacts again, under its number and with
   the same wording in both texts, keeps its date or stays undated, unless that ordinance also
   rewords it. Any other enactment starts an age, as when either text has no wording.
@@ -155,7 +181,8 @@ Proved:
 - **Records.** A section's record has each row that was for it, under whichever number it had then,
   once, and as the right kind of event, with a re-enactment's two rows as one. It has nothing else,
   and no two sections share an event. The section's date is that of its record's last enactment or
-  substantive amendment. That one ordinance's rows stay in file order is only tested.
+  substantive amendment that isn't pending. That one ordinance's rows stay in file order is only
+  tested.
 - **Worklist.** It has each section that's old enough or undated exactly once, and no other. It's
   oldest first, with ties in code order, and then the undated in code order.
 
@@ -168,11 +195,12 @@ Only tested:
 - The picture. It's read back to check that each section has one cell with its age and its color,
   that each label is beside its own chapter's cells, and that the key agrees with the cells and with
   `--ancient`. That older is never lighter is tried for every age up to every `--ancient`.
-- The report's text, which of several tied sections fit on a list, the warnings, the refusals'
-  messages and the exit codes.
-- The text of a trace and of a worklist, with its `formerly`, `later_ordinances`, `row` and
-  `column`, and the message for a number that isn't listed. On generated histories, the starred
-  line, the worklist, the report and the map are checked to show the same age.
+- The report's text, which of several tied sections fit on a list, the warnings, including the one
+  about pending rows, the refusals' messages and the exit codes.
+- The text of a trace, with its `(pending)` marks, and of a worklist, with its `formerly`,
+  `later_ordinances`, `row` and `column`, and the message for a number that isn't listed. On
+  generated histories, with and without pending rows, the starred line, the worklist, the report and
+  the map are checked to show the same age.
 - That a failed run leaves the old map or the whole new one, and that damaged files cause no crash.
 - A code of 50,000 sections with 400,000 rows of history, in which one ordinance repeals and
   re-enacts every section. Its report, its worklist or a trace takes about 5 seconds and 450 MB.
