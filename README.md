@@ -152,55 +152,63 @@ both, there's a warning that it may be a renumbering. Enter it as `renumber` to 
 
 ## What's proved and what's tested
 The proofs start from the rows as they were read, and end at the ages, the records and the lists,
-before those are drawn or printed. They cover every input, in any run that doesn't crash.
+before those are drawn or printed. They cover every input, in any run that doesn't crash. They share
+two limits:
+- A listed number means the section that has it after the last ordinance, even a pending one. So a
+  pending repeal or replacement can leave that number undated today, and a pending swap exchanges
+  two numbers' ages.
+- Ordinances are proved to take effect in date order, but their order within one day is only tested.
+  If one of them renumbers or repeals a section, that order can decide which section another one
+  amends, or whether the history is refused.
 
 Proved:
-- **Dates.** Each section gets the date of its own most recent substantive amendment or its
-  enactment on or before the as-of date, under whichever number it had then. It's undated only if it
-  has had neither by then. So an amendment never changes an age before its date, and counts from
-  that day on. No date comes from a correction, a renumbering, a repeal or another section, and an
-  ordinance of only corrections and renumberings leaves every section's date as it was.
-- **Re-enactment.** A section that one ordinance repeals and enacts again, under its number and with
-  the same wording in both texts, keeps its date or stays undated, unless that ordinance also
-  rewords it. Any other enactment starts an age, as when either text has no wording.
-- **Order.** Every row is replayed once, along with the rest of its ordinance, and in date order.
-  The order of one day's ordinances is only tested.
-- **Refusals.** The replay refuses a history just if it changes a number that's been given up,
-  assigns one that stays in use, or gives up or assigns one twice in an ordinance. Otherwise it ends
-  with exactly the numbers that the history leaves in force. Refusing an ordinance that's spelled in
-  two ways comes before the replay, and is only tested.
-- **Wording.** An amendment isn't substantive if, without whitespace and punctuation, its two texts
-  are the same, or the same in capitals. Invisible characters count as whitespace, and `−`, `⁄` and
-  `ʼ` as punctuation. If what's left of the texts is ASCII, any other change is substantive. Beyond
-  ASCII, the proof takes Unicode's tables from Stet's library as given.
-- **Ages.** No section's date is after the as-of date, and its age is exactly the whole years
-  between the two. Each section keeps its chapter, its place and its heading.
+- **Dates.** Each section is dated by its own latest enactment or substantive amendment on or before
+  the as-of date, under whichever number it had then. It's undated only if it has none. So an
+  `amend` row never changes an age before its date, and a substantive one counts from that day on.
+  No date comes from a correction, a renumbering, a repeal or another section.
+- **Ages.** A section's age is exactly the whole years from its date to the as-of date. Each section
+  keeps its chapter, its place and its heading.
+- **Wording.** An `amend` isn't substantive if its two texts are the same in capitals, once
+  whitespace and punctuation are taken out. That's so even if the meaning changes, as from `$1.00`
+  to `$100`. If what's left is plain ASCII, every other `amend` is substantive. NOTES.md says what
+  counts as whitespace and punctuation. Unicode's own tables are taken as given.
+- **Re-enactment.** If one ordinance repeals a section and enacts it again, under the same number
+  and in the same words, those two rows leave its age as it was. Any other enactment starts a new
+  age, as when either text is missing.
+- **Ordinances.** Every row is applied once, together with the other rows that have the same date
+  and exactly the same ordinance name.
+- **Contradictions.** A history is refused if it changes a number that an earlier repeal or
+  renumbering left vacant, gives two sections one number, or frees one number twice in an ordinance.
+  Nothing else counts as a contradiction. In any other history, the tool finds exactly which of its
+  numbers are still in force.
 - **Lists.** A chapter's list has as many of its dated sections as were asked for, or all of them.
-  It's oldest first, with those of one date in code order and none twice, and no section that's
-  left out is older than one that's on it.
-- **Records.** A section's record has each row that was for it, under whichever number it had then,
-  once, and as the right kind of event, with a re-enactment's two rows as one. It has nothing else,
-  and no two sections share an event. The section's date is that of its record's last enactment or
-  substantive amendment that isn't pending. That one ordinance's rows stay in file order is only
-  tested.
+  It's oldest first, with ties in code order and no section twice. No dated section that's left out
+  is older than one that's on it.
+- **Records.** The record that a trace prints has each of its section's rows once, as the right kind
+  of event, and nothing else. A re-enactment's two rows are one event. No two sections share an
+  event. A section's date is that of the last enactment or substantive amendment in its record that
+  isn't pending.
 - **Worklist.** It has each section that's old enough or undated exactly once, and no other. It's
   oldest first, with ties in code order, and then the undated in code order.
 
 Only tested:
 - Reading the two files, and passing the options and the results from one step to the next. A
   history that's been cut short can look like a whole one, and isn't noticed.
+- Every refusal but a contradiction, such as a bad date, an `amend` with no text, or an ordinance
+  that's spelled in two ways.
 - Wording beyond ASCII: that a real change counts, and that a change of case doesn't where the
   capitals still differ, as with `ẞ` and `ß` or `İ` and `i`, or where an accent is typed in another
-  way. NOTES.md lists the kinds of retyping that still count.
+  way. Some retyping still counts, such as `1/2` to `½`, and NOTES.md has more examples.
 - The picture. It's read back to check that each section has one cell with its age and its color,
   that each label is beside its own chapter's cells, and that the key agrees with the cells and with
   `--ancient`. That older is never lighter is tried for every age up to every `--ancient`.
 - The report's text, which of several tied sections fit on a list, the warnings, including the one
   about pending rows, the refusals' messages and the exit codes.
-- The text of a trace, with its `(pending)` marks, and of a worklist, with its `formerly`,
-  `later_ordinances`, `row` and `column`, and the message for a number that isn't listed. On
-  generated histories, with and without pending rows, the starred line, the worklist, the report and
-  the map are checked to show the same age.
+- The text of a trace, with its `(pending)` marks and the order of one ordinance's lines, and the
+  message for a number that isn't listed.
+- The text of a worklist, with its `formerly`, `later_ordinances`, `row` and `column`.
+- That the starred line, the worklist, the report and the map show the same age, on generated
+  histories with and without pending rows.
 - That a failed run leaves the old map or the whole new one, and that damaged files cause no crash.
 - A code of 50,000 sections with 400,000 rows of history, in which one ordinance repeals and
   re-enacts every section. Its report, its worklist or a trace takes about 5 seconds and 450 MB.
