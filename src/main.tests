@@ -1330,3 +1330,98 @@ test "pending amendments give the report, the worklist and the map of a copy wit
     expect read_file_bytes("map.ppm") == map
   })
 }
+
+// On 2027-01-07, 6.20 and 6.30 await their repeal, and 6.40 its replacement.
+fn write_pending_repeals() {
+  write_file(
+    "sections.csv",
+    """
+      chapter,section,heading
+      6 Animals,6.10,Dog licenses
+      6 Animals,6.20,Hitching posts
+      6 Animals,6.30,Strays
+      6 Animals,6.40,Kennels
+      6 Animals,6.50,Pounds
+      """,
+  )
+  write_file("history.csv", animals_history([
+    "1948-10-11,Ord. 95,6.35,enact,,,",
+    "1948-10-11,Ord. 95,6.40,enact,,,",
+    "1948-10-11,Ord. 95,6.50,enact,,,",
+    "2027-07-01,Ord. 990,6.20,repeal,,No horse shall be hitched to a tree.,",
+    "1988-01-08,Ord. 340,6.10,amend,,The fee is $1.,The fee is $8.",
+    "2015-09-14,Ord. 700,6.35,renumber,6.30,,",
+    "2020-03-02,Ord. 801,6.20,correct,,hiched,hitched",
+    "2027-03-01,Ord. 985,6.30,amend,,three days,five days",
+    "2027-07-01,Ord. 990,6.30,repeal,,Strays are held for five days.,",
+    "2027-07-01,Ord. 990,6.40,repeal,,Kennels need a permit.,",
+    "2027-07-01,Ord. 990,6.40,enact,,,Kennels are inspected yearly.",
+  ]))
+}
+
+test "a listed section that awaits its repeal keeps its age, and gets no warning" with scenarios {
+  rows = """
+    6 Animals,6.20,Hitching posts,95,1931-05-04,Ord. 12,,1,1,2
+    6 Animals,6.30,Strays,78,1948-10-11,Ord. 95,6.35,1,1,3
+    6 Animals,6.50,Pounds,78,1948-10-11,Ord. 95,,0,1,5
+    6 Animals,6.10,Dog licenses,38,1988-01-08,Ord. 340,,0,1,1
+    6 Animals,6.40,Kennels,,,,,0,1,4
+
+    """
+
+  with_tool(() => {
+    write_pending_repeals()
+    expect run_command("{command} --worklist 0")
+      == CommandResult { stdout: worklist_header + rows, stderr: pending_warning(5, 7) }
+  })
+}
+
+test "a section that awaits its repeal has its record, with a line for the repeal" with scenarios {
+  stdout = """
+    6.30 Strays: 78 years as of 2027-01-07
+    * 1948-10-11  Ord. 95   6.35  enacted             line 4
+      2015-09-14  Ord. 700  6.35  renumbered to 6.30  line 9
+      2027-03-01  Ord. 985  6.30  amended (pending)   line 11
+      2027-07-01  Ord. 990  6.30  repealed (pending)  line 12
+
+    """
+
+  with_tool(() => {
+    write_pending_repeals()
+    expect run_command("{without_map} --trace 6.30")
+      == CommandResult { stdout, stderr: pending_warning(5, 7) }
+    expect run_command("{without_map} --trace 6.35").stderr
+      .ends_with("section 6.35 isn't listed, but section 6.30 formerly had that number\n")
+  })
+}
+
+test "from the day of its repeal, a listed section is undated and warned of" with scenarios {
+  stdout = """
+    Oldest sections in each chapter, as of 2027-07-01
+
+    6 Animals (5 sections)
+      6.50  78 years  1948-10-11  Ord. 95   Pounds
+      6.10  39 years  1988-01-08  Ord. 340  Dog licenses
+      6.40   0 years  2027-07-01  Ord. 990  Kennels
+      undated: 6.20, 6.30
+
+    """
+
+  with_tool(() => {
+    write_pending_repeals()
+    expect run_command("sections.csv history.csv -o map.ppm --as-of 2027-07-01")
+      == CommandResult { stdout, stderr: given_up_warning("6.20") + given_up_warning("6.30") }
+  })
+}
+
+fn given_up_warning(number: Str) -> Text {
+  "staleness: warning: section {number} is listed, but the history repeals or renumbers it\n"
+}
+
+test "a section that awaits its repeal can be left off the list" with scenarios {
+  with_tool(() => {
+    write_pending_repeals()
+    write_file("sections.csv", "chapter,section\nA,6.10\nA,6.40\nA,6.50\n")
+    expect run_command(command).stderr == pending_warning(5, 7)
+  })
+}
