@@ -25,14 +25,32 @@ pub data Section { dates: List<Date> = [], record: List<Event> = [] }
 
 pub fn Section.date_on(self, as_of: Date) -> Date? { @dates.filter(day => day <= as_of).max() }
 
-// `sections` has none for a number that's vacant.
-pub data City { history: Text, sections: List<Section?> }
+// A row that frees or fills a number, with the section that it ends, if it ends one.
+pub data Handover { date: Date, number: Int, ended: Section? = none }
+
+// `sections` is the code after the last ordinance, and has none for a number that's vacant.
+pub data City { history: Text, sections: List<Section?>, handovers: List<Handover> }
+
+// The section that a number means in a list of sections.
+pub fn City.section_at(self, number: Int, as_of: Date) -> Section? {
+  pending = @handovers.filter(row => row.number == number and row.date > as_of)
+  if pending is [only] and only.ended is not none { only.ended } else { @sections[number] }
+}
 
 // The rows that have been written. Until they're shuffled, an event's line is a position in `rows`.
-data Clerk { today: Date, ordinance: Int = 7, rows: List<Text> = [] }
+data Clerk {
+  today: Date,
+  ordinance: Int = 7,
+  rows: List<Text> = [],
+  handovers: List<Handover> = [],
+}
 
 fn Clerk.write(edit self, number: Int, cells: Str) {
   @rows.push("{@today},{@ordinance},{number},{cells}")
+}
+
+fn Clerk.hand_over(edit self, number: Int, take ended: Section? = none) {
+  @handovers.push(Handover { date: @today, number, ended })
 }
 
 fn Clerk.enter(edit self, edit section: Section, number: Int, deed: Deed, cells: Str) {
@@ -73,7 +91,8 @@ fn Clerk.pass(edit self, bill: Bill, sections: [Section?]) -> List<Section?> {
     @change(edit section, number, bill.changes[number])
     @change(edit section, number, bill.second_changes[number])
     if bill.changes[number] is :repealed {
-      @write(number, "repeal,,,")
+      @enter(edit section, number, :repealed, "repeal,,,")
+      @hand_over(number, section)
       continue
     }
 
@@ -81,8 +100,11 @@ fn Clerk.pass(edit self, bill: Bill, sections: [Section?]) -> List<Section?> {
     if target == number and bill.reenacts[number] {
       @write(number, "repeal,,by law,")
       @enter(edit section, number, :reenacted, "enact,,,By-Law.")
+      @hand_over(number)
     } else if target != number or bill.renumbers_in_place[number] {
       @enter(edit section, number, :renumbered("{target}"), "renumber,{target},,")
+      @hand_over(number)
+      @hand_over(target)
     }
 
     next[target] = section
@@ -92,6 +114,7 @@ fn Clerk.pass(edit self, bill: Bill, sections: [Section?]) -> List<Section?> {
     if slot is none and bill.enacts[number] {
       var section = Section { dates: [@today] }
       @enter(edit section, number, :enacted, "enact,,,")
+      @hand_over(number)
       slot = section
     }
   }
@@ -107,14 +130,19 @@ pub fn City.new(is_older: [Bool], bills: [Bill], seed: u64) -> City {
 
   var order = List.filled_by(clerk.rows.size, at => at), rng = random.new(seed)
   rng.shuffle(edit order)
-  for edit slot in sections {
-    edit section = slot else continue
-    for edit event in section.record {
-      event.line = 2 + (order.find(event.line) else panic("every row is in the file"))
-    }
+  for edit slot in sections { find_lines(edit slot, order) }
+  for edit handover in clerk.handovers { find_lines(edit handover.ended, order) }
 
-    section.record.sort_by(event => (event.ordinance.size, event.ordinance[..], event.line))
+  history = history_file(order.map(at => clerk.rows[at][..]))
+  City { history, sections, handovers: clerk.handovers }
+}
+
+// `order` has the clerk's rows as they were shuffled.
+fn find_lines(edit slot: Section?, order: [Int]) {
+  edit section = slot else return
+  for edit event in section.record {
+    event.line = 2 + (order.find(event.line) else panic("every row is in the file"))
   }
 
-  City { history: history_file(order.map(at => clerk.rows[at][..])), sections }
+  section.record.sort_by(event => (event.ordinance.size, event.ordinance[..], event.line))
 }

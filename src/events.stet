@@ -1,7 +1,14 @@
 // A section's record: what each of its history rows did to it.
 import time { Date }
 
-pub type Deed = enacted | amended | restyled | corrected | renumbered(to: Text) | reenacted
+pub type Deed =
+  | enacted
+  | amended
+  | restyled
+  | corrected
+  | renumbered(to: Text)
+  | reenacted
+  | repealed
 
 // `number` is the one in the row, and `line` is where the row starts.
 pub data Event { date: Date, ordinance: Text, number: Text, deed: Deed, line: Int }

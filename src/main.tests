@@ -923,8 +923,8 @@ fn with_city(truth: City, scene: fn()) {
   })
 }
 
-fn known_section(truth: City, number: Int) -> city.Section {
-  truth.sections[number] else city.Section {}
+fn known_section(truth: City, number: Int, as_of: Date) -> city.Section {
+  truth.section_at(number, as_of) else city.Section {}
 }
 
 fn known_years(since: Date, as_of: Date) -> Int {
@@ -952,7 +952,7 @@ fn check_worklist(truth: City, as_of: Date, min_years: Int) {
   var rows = List<(Date, Text)>()
   for (chapter, numbers) in city_chapters {
     for at, number in numbers {
-      section = known_section(truth, number)
+      section = known_section(truth, number, as_of)
       since = section.date_on(as_of)
       if since is some(day) and known_years(day, as_of) < min_years { continue }
       place = ["1,1", "1,2", "2,1"][at]
@@ -982,14 +982,16 @@ fn check_ages_agree(truth: City, as_of: Date) {
     ((name, numbers)) => chapter_of(
       name,
       numbers.map(
-        number => known_section(truth, number).date_on(as_of).map(day => known_years(day, as_of))
+        number => known_section(truth, number, as_of)
+          .date_on(as_of)
+          .map(day => known_years(day, as_of))
       ),
     )
   )
   style = picture.Style { columns: 2, ancient: 60 }
   picture.write(chapters, as_of, style, bytes => map.extend(bytes))
 
-  section = known_section(truth, 0)
+  section = known_section(truth, 0, as_of)
   traced = run_command("{city_command} --as-of {as_of} --trace 0").stdout
   expect read_file_bytes("map.ppm") == map
   listed = run_command("{city_command} --as-of {as_of} --worklist 0").stdout
@@ -1050,6 +1052,31 @@ test "on the day of any row, or the day before, each output has what the city kn
     run = run_command("{city_command} --as-of {as_of}")
     expect run.exit_code == 0
     expect run.stderr.lines().filter(line => line.contains("pending")) == warning.lines()
+  })
+}
+
+test "on the eve of any repeal, each number has the age and the record of the section it means" (
+  is_older: [Bool; city.numbers],
+  bills: FewBills,
+  seed: u64,
+) with scenarios {
+  truth = City(is_older, bills, seed)
+  repeals = truth.handovers.filter(row => row.ended is not none)
+  if repeals.is_empty() { return }
+  repeal = repeals[Int(seed % u64(repeals.size))]
+  as_of = repeal.date.plus_days(-1) else panic("the city starts in 1900")
+  with_city(truth, () => {
+    check_worklist(truth, as_of, 0)
+    check_ages_agree(truth, as_of)
+
+    run = run_command("{city_command} --as-of {as_of} --trace {repeal.number}")
+    expect run.stdout.lines().filter_map(line => line.cut_text("  line ").1?.to_int())
+      == known_section(truth, repeal.number, as_of).record.map(event => event.line)
+    for number in 0..city.numbers {
+      was_used = truth.handovers.any(row => row.number == number)
+      expect run.stderr.contains(given_up_warning("{number}"))
+        == (was_used and truth.section_at(number, as_of) is none)
+    }
   })
 }
 

@@ -38,6 +38,7 @@ fn describe(deed: Deed) -> Text {
     :corrected => "corrected"
     :renumbered(to) => "renumbered to {one_line(to)}"
     :reenacted => "re-enacted"
+    :repealed => "repealed"
   }
 }
 
