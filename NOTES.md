@@ -1,14 +1,7 @@
 # Notes
 
 ## Open questions
-- **Should the list of sections be allowed to lag behind pending ordinances?** It's still read as
-  the code stands after the last ordinance in the history, pending or not. So a section that's
-  listed despite a pending repeal, or under the number that a pending renumbering takes from it, is
-  undated, with the usual warning. If that ordinance gives the number to another section, as in a
-  swap, the listed number is that other section, and nothing can tell that the list is behind.
-- **Should a pending replacement show the age of the section that it replaces?** When a pending
-  ordinance repeals a number and enacts it in other words, the listed section is the new one. So
-  it's undated until that day, by rule 3, although the old text is still in force.
+None.
 
 ## Rules that must always hold
 1. Only a substantive amendment changes a section's age. A typo correction never does.
@@ -29,8 +22,7 @@
 12. An amendment never changes an age before its date, and counts from that day on.
 13. A row that's dated after the as-of date is pending. It counts toward no age, is never starred,
     and never passes without a warning.
-14. A history with no pending rows gives the same output, warnings and map as it did before pending
-    rows were allowed.
+14. A listed section that only awaits its repeal keeps its age.
 
 ## Other rules
 - The history's author classes an amendment, as `amend` or `correct`. The tool only ever overrules
@@ -66,6 +58,8 @@
   counts every pending row in the file, even one of an unlisted section, and a re-enactment as two.
 - A pending renumbering is in `formerly`, in the report's `(as 6.20)` and in the message for an
   unlisted `--trace` number, as any other is.
+- A re-enactment, and a renumbering to the same number, both free and fill that number. So while one
+  is pending, a section whose repeal comes after it is undated, with the usual warning.
 - Ordinances of one day take effect in the order of the numbers in their names, where `1,000` is
   one number.
 - A history is refused if two names of one date have the same numbers, differ only in whitespace,

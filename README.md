@@ -59,10 +59,11 @@ measured from.
 - `restyled` is an `amend` that isn't substantive, and `corrected` is a `correct`.
 - `re-enacted` is a repeal and an enactment that continue the section. They share the `enact` row's
   line.
+- `repealed` is always pending, since only a section that awaits its repeal still has a record.
 - A new section's record starts at its enactment. That ordinance's other rows for the number belong
   to the section that had it before.
 - A section has `no history` if it has no rows, or if it's listed although the history gave its
-  number up.
+  number up, unless it only awaits its repeal.
 
 A number that isn't listed exits with 2, and nothing is printed or saved. The message names the
 listed sections that formerly had that number.
@@ -110,17 +111,22 @@ staleness: warning: the history has 1 pending row, dated after the as-of date, s
   still 0. If there are more than you expect, a year may be mistyped, such as 2091 for 1991. To find
   it, set `--as-of` to the last date that you do expect.
 - A mistake in a pending row is refused as in any other.
-- **The list of sections has to follow pending ordinances too.** A section that one renumbers is
-  listed and traced under its new number, and keeps its age. One that it repeals is left out. A new
-  section is undated until its day, even if it replaces an older one of the same number.
+- A section that *only awaits its repeal* can be listed or left out, with no warning. That's when a
+  pending `repeal` is the only pending row that frees or fills its number. It keeps its age and its
+  record until the repeal's date.
+- **Otherwise, the list of sections has to follow pending ordinances too.** Any other listed number
+  means the section that has it after the last ordinance. So a section that one renumbers is listed
+  and traced under its new number, and keeps its age. A new section is undated until its day, even
+  if it replaces an older one of the same number, whose age then can't be shown.
 
 ## The two files
 Both are UTF-8 CSV with a header row. Other columns are ignored, but no two can have the same name.
 
 **Sections** has `chapter`, `section` and optionally `heading`. It lists the code in order, as it
-stands after the last ordinance in the history, even a pending one. Lists that are joined into one
-file need the same column order, and just the first one's header. A second header with its columns
-in another order may not be noticed, and then it and its rows are read as the wrong sections.
+stands after the last ordinance in the history, even a pending one, though a section that only
+awaits its repeal can stay. Lists that are joined into one file need the same column order, and just
+the first one's header. A second header with its columns in another order may not be noticed, and
+then it and its rows are read as the wrong sections.
 
 **History** has `date` (as 1987-06-15), `ordinance`, `section`, `action`, `new_section`, `old_text`
 and `new_text`. It has a row for each thing that an ordinance did to a section, in any order.
@@ -154,9 +160,9 @@ both, there's a warning that it may be a renumbering. Enter it as `renumber` to 
 The proofs start from the rows as they were read, and end at the ages, the records and the lists,
 before those are drawn or printed. They cover every input, in any run that doesn't crash. They share
 two limits:
-- A listed number means the section that has it after the last ordinance, even a pending one. So a
-  pending repeal or replacement can leave that number undated today, and a pending swap exchanges
-  two numbers' ages.
+- Unless its section only awaits its repeal, a listed number means the section that has it after the
+  last ordinance, even a pending one. So a pending replacement or renumbering can leave that number
+  undated today, and a pending swap exchanges two numbers' ages.
 - Ordinances are proved to take effect in date order, but their order within one day is only tested.
   If one of them renumbers or repeals a section, that order can decide which section another one
   amends, or whether the history is refused.
@@ -166,6 +172,9 @@ Proved:
   the as-of date, under whichever number it had then. It's undated only if it has none. So an
   `amend` row never changes an age before its date, and a substantive one counts from that day on.
   No date comes from a correction, a renumbering, a repeal or another section.
+- **Pending repeals.** A section that only awaits its repeal has its record, and is exactly as old
+  as if no pending row were there. Any other number that the history gives up has no date and no
+  record.
 - **Ages.** A section's age is exactly the whole years from its date to the as-of date. Each section
   keeps its chapter, its place and its heading.
 - **Wording.** An `amend` isn't substantive if its two texts are the same in capitals, once

@@ -1,5 +1,6 @@
 // What a history says about each number, for the claims of the replay. The replay works forward
-// through a register, and these work backward through the rows, as a librarian would.
+// through a register, and these work backward through the rows, as a librarian would. Here, a
+// repealed section keeps its number until another section takes it.
 import time { Date }
 import ./events { Deed, Event }
 import ./history { Entry }
@@ -49,7 +50,7 @@ pub spec fn moves_to(ordinance: [Entry], number: Text) -> Bool {
 }
 
 // Where the section that has `number` after an ordinance was before it. This is none if the
-// section is new, or if the ordinance leaves the number vacant.
+// section is new, or if the ordinance moves a section away and leaves the number vacant.
 pub spec fn former_number(ordinance: [Entry], number: Text) -> Text? {
   if reenacts(ordinance, number) { return number }
   if enacts(ordinance, number) { return none }
@@ -57,7 +58,7 @@ pub spec fn former_number(ordinance: [Entry], number: Text) -> Text? {
     return ordinance[at].number
   }
 
-  if repeals(ordinance, number) or moves_away(ordinance, number) { none } else { number }
+  if moves_away(ordinance, number) { none } else { number }
 }
 
 // The amendment that an ordinance makes, if the section that it leaves at `number` is new or
@@ -85,6 +86,13 @@ pub spec fn amendments_of(ordinances: [List<Entry>], number: Text) -> [Amendment
   }
 
   if amendment_by(last, number) is some(amendment) { earlier + [amendment] } else { earlier }
+}
+
+// The history as it would be without its pending ordinances, which come last.
+pub spec fn in_effect(ordinances: [List<Entry>], as_of: Date) -> [List<Entry>] {
+  last = ordinances.last() else return []
+  is_pending = every row in last { row.date > as_of }
+  if is_pending { in_effect(ordinances[..ordinances.size - 1], as_of) } else { ordinances }
 }
 
 // Whether `found` is the most recent of the amendments on or before `as_of`, or is none because
@@ -131,6 +139,7 @@ pub spec fn events_in(rows: [Entry], number: Text, is_reenacted: Bool) -> [Event
     :correct => earlier + [as_event(row, :corrected)]
     :renumber(to) => earlier + [as_event(row, :renumbered(to))]
     :enact(_) if is_reenacted => earlier + [as_event(row, :reenacted)]
+    :repeal(_) if not is_reenacted => earlier + [as_event(row, :repealed)]
     :enact(_) | :repeal(_) => earlier
   }
 }

@@ -113,8 +113,7 @@ fn run(options: Options) {
       + warnings.doubtful_enactments(entries)
       + spellings.check_names(entries)
 
-    // Pending rows are replayed too, since the list of sections has the numbers that they give.
-    (found, ordinances.replay(entries))
+    (found, ordinances.replay(entries, as_of))
   })
 
   for warning in doubts + warnings.unmatched_numbers(listed, outcome) {

@@ -1209,14 +1209,15 @@ test "pending rows get the usual warnings too, as when the list lags behind them
     write_file("sections.csv", animals_csv)
     write_file("history.csv", animals_history([
       "2027-07-01,Ord. 990,6.10,amend,,$1.00,$100",
-      "2027-07-01,Ord. 990,6.20,repeal,,,",
+      "2027-07-01,Ord. 990,6.20,renumber,6.30,,",
     ]))
     expect run_command(command) == CommandResult {
       stdout: animals_report(2, ["6.10  95 years  1931-05-04  Ord. 12  Dogs", "undated: 6.20"]),
       stderr: pending_warning(2, 4)
         + "staleness: warning: ordinance Ord. 990 (line 4) may change a number in section 6.10, "
         + "but only by punctuation or spacing, so it isn't counted\n"
-        + "staleness: warning: section 6.20 is listed, but the history repeals or renumbers it\n",
+        + given_up_warning("6.20")
+        + "staleness: warning: section 6.30 is in the history, but not in the list of sections\n",
     }
   })
 }

@@ -1,7 +1,8 @@
 // Which numbers a history leaves in force, and whether it contradicts itself, for the claims of the
 // replay.
+import time { Date }
 import ./history { Entry }
-import ./lineage { enacts, moves_away, moves_to, repeals }
+import ./lineage { enacts, is_move_to, moves_away, moves_to, repeals }
 
 pub spec fn gives_up(ordinance: [Entry], number: Text) -> Bool {
   repeals(ordinance, number) or moves_away(ordinance, number)
@@ -25,6 +26,26 @@ pub spec fn is_in_force(ordinances: [List<Entry>], number: Text) -> Bool {
   earlier = ordinances[..ordinances.size - 1]
   was_there = is_in_force(earlier, number) or is_older(earlier, last, number)
   assigns(last, number) or (was_there and not gives_up(last, number))
+}
+
+// Whether a pending row repeals the number, and no other kind of pending row frees or fills it. A
+// second repeal would be a contradiction.
+pub spec fn awaits_repeal(rows: [Entry], number: Text, as_of: Date) -> Bool {
+  is_repealed_after(rows, number, as_of) and not changes_hands_after(rows, number, as_of)
+}
+
+pub spec fn is_repealed_after(rows: [Entry], number: Text, day: Date) -> Bool {
+  any row in rows {
+    row.date > day and row.number == number and row.action is :repeal(_)
+  }
+}
+
+pub spec fn changes_hands_after(rows: [Entry], number: Text, day: Date) -> Bool {
+  any row in rows {
+    row.date > day
+      and (is_move_to(row, number)
+        or (row.number == number and row.action is :enact(_) | :renumber(_)))
+  }
 }
 
 // Whether `ordinance` is the first sign of a section that's older than the history.

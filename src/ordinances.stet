@@ -8,21 +8,23 @@ import ./events { Deed, Event }
 import ./history { Entry }
 import ./lineage {
   amendment_by, amendments_of, as_event, dated, enactment_in, enacts, events_in, former_number,
-  is_latest, is_move_to, is_on_record, is_rewording, moves_away, moves_to, record_of, reenacts,
-  repeals, restates, rewords,
+  in_effect, is_latest, is_move_to, is_on_record, is_rewording, moves_away, moves_to, record_of,
+  reenacts, repeals, restates, rewords,
 }
 import ./numbering {
-  assigns, can_apply, can_follow, changes, clash, gives_up, is_consistent, is_in_force, is_older,
-  is_used,
+  assigns, awaits_repeal, can_apply, can_follow, changes, changes_hands_after, is_repealed_after,
+  clash, gives_up, is_consistent, is_in_force, is_older, is_used,
 }
-import ./register { Amendment, Conflict, Move, Register, is_unchanged, keeps_date }
+import ./register { Amendment, Conflict, Move, Register, is_blank, is_unchanged, keeps_date }
 import ./sheet { Mistake }
 import ./wording
 
-// `register` has the sections that are left in force. `numbers_used` also has the numbers given up.
+// `register` has the sections that the last ordinance leaves in force, and the records of those
+// that only await their repeal. `numbers_used` also has the numbers given up.
 pub data Outcome { register: Register, numbers_used: Set<Text> }
 
-pub fn replay(take entries: List<Entry>) -> Outcome {
+// Pending rows are replayed too, since the list of sections has the numbers that they give.
+pub fn replay(take entries: List<Entry>, as_of: Date) -> Outcome {
   spec ordinances = chronology.sort(old entries).chunks_by(ordinance_of)
 
   // A history is refused just if it contradicts itself.
@@ -34,23 +36,40 @@ pub fn replay(take entries: List<Entry>) -> Outcome {
   // On any day, each section has the date of its own most recent substantive amendment by then, or
   // else of its enactment, and is undated only if it has had neither.
   claim if succeeds {
-    every number: Text, as_of: Date {
-      is_latest(
-        result.register.last_amendment(number, as_of),
-        amendments_of(ordinances, number),
-        as_of,
-      )
+    every number: Text, day: Date {
+      if means_a_section(ordinances, old entries, number, as_of) {
+        is_latest(
+          result.register.last_amendment(number, day),
+          amendments_of(ordinances, number),
+          day,
+        )
+      } else {
+        result.register.last_amendment(number, day) is none
+      }
     }
   }
 
   // From an amendment's own day on, its section is never undated, or older than that amendment.
   claim if succeeds {
-    every number: Text, as_of: Date {
+    every number: Text, day: Date {
       every amendment in amendments_of(ordinances, number) {
-        if amendment.date <= as_of {
-          result.register.last_amendment(number, as_of) is some(found)
+        if means_a_section(ordinances, old entries, number, as_of) and amendment.date <= day {
+          result.register.last_amendment(number, day) is some(found)
             and found.date >= amendment.date
         }
+      }
+    }
+  }
+
+  // A section that only awaits its repeal is exactly as old as if no pending row were there.
+  claim if succeeds {
+    every number: Text {
+      if awaits_repeal(old entries, number, as_of) {
+        is_latest(
+          result.register.last_amendment(number, as_of),
+          amendments_of(in_effect(ordinances, as_of), number),
+          as_of,
+        )
       }
     }
   }
@@ -58,7 +77,12 @@ pub fn replay(take entries: List<Entry>) -> Outcome {
   // Each section's record has all that was done to it, once and in order, and nothing else.
   claim if succeeds {
     every number: Text {
-      result.register.record(number) == record_of(ordinances, number)
+      result.register.record(number)
+        == if means_a_section(ordinances, old entries, number, as_of) {
+          record_of(ordinances, number)
+        } else {
+          []
+        }
     }
   }
 
@@ -71,21 +95,22 @@ pub fn replay(take entries: List<Entry>) -> Outcome {
 
   // No date comes from a correction, a restyling, a renumbering or a repeal.
   claim if succeeds {
-    every number: Text, as_of: Date {
-      if result.register.last_amendment(number, as_of) is some(amendment) {
+    every number: Text, day: Date {
+      if result.register.last_amendment(number, day) is some(amendment) {
         is_on_record(amendment, old entries)
       }
     }
   }
 
+  awaiting_repeal = numbers_awaiting_repeal(entries, as_of)
   sorted = chronology.sort(entries)
   prove every ordinance in ordinances {
     every row in ordinance { (old entries).has(row) }
   }
 
-  outcome = replay_in_order(sorted.chunks_by(ordinance_of))
-  prove every number: Text, as_of: Date {
-    if outcome.register.last_amendment(number, as_of) is some(amendment) {
+  var outcome = replay_in_order(sorted.chunks_by(ordinance_of))
+  prove every number: Text, day: Date {
+    if outcome.register.last_amendment(number, day) is some(amendment) {
       is_on_record(amendment, old entries)
     }
   } by {
@@ -98,7 +123,55 @@ pub fn replay(take entries: List<Entry>) -> Outcome {
     records_are_apart(ordinances, a, b)
   }
 
+  prove every number: Text {
+    if awaits_repeal(old entries, number, as_of) {
+      is_latest(
+        outcome.register.last_amendment(number, as_of),
+        amendments_of(in_effect(ordinances, as_of), number),
+        as_of,
+      )
+    }
+  } by {
+    pending_rows_keep_the_date(
+      ordinances,
+      old entries,
+      number,
+      as_of,
+      outcome.register.last_amendment(number, as_of),
+    )
+  }
+
+  outcome.register.drop_repealed(except: awaiting_repeal)
   outcome
+}
+
+spec fn means_a_section(
+  ordinances: [List<Entry>],
+  rows: [Entry],
+  number: Text,
+  as_of: Date,
+) -> Bool {
+  is_in_force(ordinances, number) or awaits_repeal(rows, number, as_of)
+}
+
+// Finds the numbers that a pending row repeals, and that no other pending row frees or fills.
+fn numbers_awaiting_repeal(entries: [Entry], as_of: Date) -> Set<Text> {
+  claim every number: Text { result.has(number) == awaits_repeal(entries, number, as_of) }
+
+  var repealed = Set<Text>(), changing_hands = Set<Text>()
+  for at, entry in entries {
+    invariant every number: Text {
+      repealed.has(number) == is_repealed_after(entries[..at], number, as_of)
+        and changing_hands.has(number) == changes_hands_after(entries[..at], number, as_of)
+    }
+
+    if entry.date <= as_of { continue }
+    if entry.action is :repeal(_) { repealed.add(entry.number) }
+    if entry.action is :enact(_) | :renumber(_) { changing_hands.add(entry.number) }
+    if entry.action is :renumber(to) { changing_hands.add(to) }
+  }
+
+  repealed.difference(changing_hands)
 }
 
 spec fn share_nothing(record: [Event], other: [Event]) -> Bool {
@@ -161,6 +234,10 @@ fn replay_in_order(ordinances: [[Entry]]) -> Outcome {
       none_is_after_the_last(ordinances[..at], number)
     }
 
+    prove every number: Text { seen.has(number) or is_blank(sections, number) } by {
+      unused_has_no_record(ordinances[..at], number)
+    }
+
     add_older_sections(edit sections, edit seen, ordinance)
     prove every number: Text {
       sections.has(number)
@@ -175,6 +252,8 @@ fn replay_in_order(ordinances: [[Entry]]) -> Outcome {
 
 // A number that's first seen being changed belongs to a section that's older than the history.
 fn add_older_sections(edit sections: Register, edit seen: Set<Text>, ordinance: [Entry]) {
+  proved require every number: Text { seen.has(number) or is_blank(sections, number) }
+
   claim every number: Text { sections.record(number) == (old sections).record(number) }
   claim every number: Text, as_of: Date {
     sections.last_amendment(number, as_of) == (old sections).last_amendment(number, as_of)
@@ -291,29 +370,18 @@ fn apply(edit sections: Register, ordinance: [Entry]) {
   reenacted = reenacted_numbers(ordinance)
   record_changes(edit sections, ordinance, reenacted)
   spec recorded = sections
-  continuing = repeal_sections(edit sections, ordinance, reenacted)
+  repeal_sections(edit sections, ordinance)
   spec repealed = sections
   move_sections(edit sections, ordinance)
   spec moved = sections
-  spec carried = continuing
-  enact_sections(edit sections, ordinance, continuing)
+  enact_sections(edit sections, ordinance, reenacted)
 
   prove every number: Text, as_of: Date {
     sections.last_amendment(number, as_of)
         == amendment_after(old sections, ordinance, number, as_of)
       and sections.record(number) == record_after(old sections, ordinance, number)
   } by {
-    steps_add_up(
-      old sections,
-      recorded,
-      repealed,
-      moved,
-      sections,
-      carried,
-      reenacted,
-      ordinance,
-      number,
-    )
+    steps_add_up(old sections, recorded, repealed, moved, sections, reenacted, ordinance, number)
     date_follows_record(old sections, recorded, sections, ordinance, number, as_of)
   }
 }
@@ -401,15 +469,14 @@ fn record_changes(edit sections: Register, ordinance: [Entry], reenacted: Set<Te
   }
 }
 
-// What a row does to a section that's already there. A repeal either ends the record, or shares the
-// event of its re-enactment.
+// What a row does to a section that's already there. A re-enactment's two rows share one event.
 fn deed_of(entry: Entry, reenacted: Set<Text>) -> Deed? {
   match entry.action {
     :amend(_, _) => if entry.action.is_substantive() { :amended } else { :restyled }
     :correct => :corrected
     :renumber(to) => :renumbered(to)
     :enact(_) => if reenacted.has(entry.number) { :reenacted } else { none }
-    :repeal(_) => none
+    :repeal(_) => if reenacted.has(entry.number) { none } else { :repealed }
   }
 }
 
@@ -423,31 +490,15 @@ fn event_of(entry: Entry, deed: Deed) -> Event {
   }
 }
 
-// The records of the sections that an ordinance has repealed, and is about to re-enact.
-type Continuing = Map<Text, List<Event>>
-
-fn repeal_sections(
-  edit sections: Register,
-  ordinance: [Entry],
-  reenacted: Set<Text>,
-) -> Continuing {
+fn repeal_sections(edit sections: Register, ordinance: [Entry]) {
   claim succeeds == can_repeal(old sections, ordinance)
   claim if succeeds { has_repealed(old sections, sections, ordinance) }
-  claim if succeeds {
-    are_repealed_from(old sections, result, ordinance, reenacted)
-  }
 
-  var continuing = Map<Text, List<Event>>()
   for at, entry in ordinance {
     invariant has_repealed(old sections, sections, ordinance[..at])
-    invariant are_repealed_from(old sections, continuing, ordinance[..at], reenacted)
 
-    if entry.action is not :repeal(_) { continue }
-    record = sections.repeal(entry.number)
-    if reenacted.has(entry.number) { continuing[entry.number] = record }
+    if entry.action is :repeal(_) { sections.repeal(entry.number) }
   }
-
-  continuing
 }
 
 fn move_sections(edit sections: Register, ordinance: [Entry]) {
@@ -478,21 +529,19 @@ fn move_sections(edit sections: Register, ordinance: [Entry]) {
   sections.renumber(moves)
 }
 
-fn enact_sections(edit sections: Register, ordinance: [Entry], take continuing: Continuing) {
+fn enact_sections(edit sections: Register, ordinance: [Entry], reenacted: Set<Text>) {
   claim succeeds == can_enact(old sections, ordinance)
-  claim if succeeds {
-    has_enacted(old sections, sections, ordinance, old continuing)
-  }
+  claim if succeeds { has_enacted(old sections, sections, ordinance, reenacted) }
 
   for at, entry in ordinance {
-    invariant has_enacted(old sections, sections, ordinance[..at], old continuing)
-    invariant every number: Text {
-      enacts(ordinance[..at], number) or continuing.get(number) == (old continuing).get(number)
-    }
+    invariant has_enacted(old sections, sections, ordinance[..at], reenacted)
 
     if entry.action is not :enact(_) { continue }
-    record = continuing.swap_remove(entry.number) else [event_of(entry, :enacted)]
-    sections.add(entry.number, record)
+    if reenacted.has(entry.number) {
+      sections.reenact(entry.number)
+    } else {
+      sections.add(entry.number, [event_of(entry, :enacted)])
+    }
   }
 }
 

@@ -3,11 +3,15 @@ import ./city { Bill, City }
 import ./helpers { date, history_file }
 import ./history
 
-fn replay_rows(rows: [Str]) -> Register { replay(history.parse(history_file(rows))).register }
+const last_day = "9999-12-31"
+
+fn replay_rows(rows: [Str], as_of: Str = last_day) -> Register {
+  replay(history.parse(history_file(rows)), date(as_of)).register
+}
 
 // The year of the last substantive amendment, for each of the numbers 1 to 3.
-fn years_after(rows: [Str], as_of: Str = "9999-12-31") -> List<Int?> {
-  sections = replay_rows(rows)
+fn years_after(rows: [Str], as_of: Str = last_day) -> List<Int?> {
+  sections = replay_rows(rows, as_of)
   ["1", "2", "3"].map(number => sections.last_amendment(number, date(as_of))?.date.year)
 }
 
@@ -39,6 +43,22 @@ test "an amendment or an enactment counts from its date on, and not before" {
   expect years_after(rows, "1949-12-31") == [none, none, none]
   expect years_after(rows, "1990-06-14") == [1950, none, none]
   expect years_after(rows, each("1990-06-15", "1990-06-16")) == [1990, 1990, 1990]
+}
+
+test "a repealed section is dated just if no other pending row frees or fills its number" {
+  (more_rows, years): (List<Str>, List<Int?>) = each(
+    ([], [1950, 1960, none]),
+    (["2030-01-01,9,1,amend,,may,shall"], [1950, 1960, none]),
+    (["2027-01-07,8,1,renumber,2,,", "2027-01-07,8,2,renumber,1,,"], [1960, 1950, none]),
+    (["2027-01-08,8,1,renumber,2,,", "2027-01-08,8,2,renumber,1,,"], [none, 1950, none]),
+    (["2028-01-01,8,1,renumber,1,,"], [none, 1960, none]),
+    (["2028-01-01,8,1,repeal,,Hens,", "2028-01-01,8,1,enact,,,Hens"], [none, 1960, none]),
+    (["2031-01-01,10,1,enact,,,"], [none, 1960, none]),
+    (["2031-01-01,10,2,renumber,1,,"], [1960, none, none]),
+  )
+
+  rows = ["1950-01-01,1,1,enact,,,", "1960-01-01,2,2,enact,,,", "2030-01-01,9,1,repeal,,,"]
+  expect years_after(rows + more_rows, "2027-01-07") == years
 }
 
 test "an ordinance can amend and move a section, and give its number to a new one" {
@@ -146,11 +166,11 @@ test "the replay finds what the city knows, in any order of rows" (
   seed: u64,
 ) {
   truth = City(is_older, bills, seed)
-  sections = replay(history.parse(truth.history)).register
+  sections = replay(history.parse(truth.history), date(last_day)).register
   for number, section in truth.sections {
     known_dates = section?.dates else []
     eves = known_dates.map(day => day.plus_days(-1) else panic("the city starts in 1900"))
-    for as_of in known_dates + eves + [date("9999-12-31")] {
+    for as_of in known_dates + eves + [date(last_day)] {
       expect sections.last_amendment("{number}", as_of)?.date == section?.date_on(as_of)
     }
 

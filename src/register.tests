@@ -41,9 +41,13 @@ test "sections can swap numbers, or shift along by one" {
 test "a repealed section's dates go with it" {
   var register = register_of(["1"])
   register.add("2")
-  expect register.repeal("1").map(event => event.ordinance) == ["of 1"]
-  register.renumber([move("2", "1")])
+  register.repeal("1")
+  expect not register.has("1") and register.record("1").map(event => event.ordinance) == ["of 1"]
+  if each(true, false) { register.renumber([move("2", "1")]) } else { register.add("1") }
   expect register.has("1") and register.last_amendment("1", today) is none
+
+  register.renumber([move("1", "3")])
+  expect register.record("1").is_empty()
 }
 
 test "two sections can't have one number, nor one section two" {

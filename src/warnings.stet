@@ -115,6 +115,9 @@ pub fn unmatched_numbers(chapters: [Chapter], outcome: Outcome) -> List<Text> {
   var warnings = List<Text>()
   for number in outcome.numbers_used {
     is_in_force = outcome.register.has(number)
+
+    // A section that awaits its repeal still has a record, and can be listed or not.
+    if not is_in_force and not outcome.register.record(number).is_empty() { continue }
     if is_in_force and not listed.has(number) {
       warnings.push("section {number} is in the history, but not in the list of sections")
     } else if listed.has(number) and not is_in_force {

@@ -20,27 +20,16 @@ spec fn has_noted(before: Register, after: Register, rows: [Entry], reenacted: S
       and if before.has(number) {
         after.record(number)
           == before.record(number) + events_in(rows, number, reenacted.has(number))
+      } else {
+        after.record(number) == before.record(number)
       }
   }
 }
 
 spec fn has_repealed(before: Register, after: Register, rows: [Entry]) -> Bool {
   every number: Text {
-    if repeals(rows, number) { not after.has(number) } else { is_unchanged(before, after, number) }
-  }
-}
-
-// Whether `continuing` has just the repealed sections that are re-enacted, each with its own
-// record.
-spec fn are_repealed_from(
-  before: Register,
-  continuing: Continuing,
-  rows: [Entry],
-  reenacted: Set<Text>,
-) -> Bool {
-  every number: Text {
-    continuing.has(number) == (repeals(rows, number) and reenacted.has(number))
-      and if continuing.get(number) is some(record) { record == before.record(number) }
+    after.has(number) == (before.has(number) and not repeals(rows, number))
+      and after.record(number) == before.record(number)
   }
 }
 
@@ -56,7 +45,7 @@ spec fn has_moved(before: Register, after: Register, rows: [Entry]) -> Bool {
     and every number: Text {
       if not moves_to(rows, number) {
         if moves_away(rows, number) {
-          not after.has(number)
+          is_blank(after, number)
         } else {
           is_unchanged(before, after, number)
         }
@@ -68,12 +57,17 @@ spec fn has_enacted(
   before: Register,
   after: Register,
   rows: [Entry],
-  continuing: Continuing,
+  reenacted: Set<Text>,
 ) -> Bool {
   (every row in rows {
     if row.action is :enact(_) {
       after.has(row.number)
-        and after.record(row.number) == (continuing.get(row.number) else [as_event(row, :enacted)])
+        and after.record(row.number)
+          == if reenacted.has(row.number) {
+            before.record(row.number)
+          } else {
+            [as_event(row, :enacted)]
+          }
     }
   }) and every number: Text { enacts(rows, number) or is_unchanged(before, after, number) }
 }
@@ -141,16 +135,14 @@ proof fn steps_add_up(
   repealed: Register,
   moved: Register,
   after: Register,
-  continuing: Continuing,
   reenacted: Set<Text>,
   ordinance: [Entry],
   number: Text,
 ) {
   require is_one_ordinance(ordinance), has_repealed(recorded, repealed, ordinance)
-  require has_moved(repealed, moved, ordinance), has_enacted(moved, after, ordinance, continuing)
-  require are_repealed_from(recorded, continuing, ordinance, reenacted)
+  require has_moved(repealed, moved, ordinance), has_enacted(moved, after, ordinance, reenacted)
   require has_noted(before, recorded, ordinance, reenacted), can_record(before, ordinance)
-  require can_repeal(recorded, ordinance)
+  require can_repeal(recorded, ordinance), can_enact(moved, ordinance)
   require every other: Text { reenacted.has(other) == reenacts(ordinance, other) }
 
   claim is_carried(recorded, after, ordinance, number)
@@ -158,6 +150,7 @@ proof fn steps_add_up(
 
   if reenacts(ordinance, number) {
     prove before.has(number)
+    prove not moves_to(ordinance, number) and not moves_away(ordinance, number)
     prove after.record(number) == recorded.record(number)
   } else if enacts(ordinance, number) {
     prove after.record(number) == enactment_in(ordinance, number)
@@ -221,6 +214,17 @@ proof fn unnamed_has_no_events(rows: [Entry], number: Text) {
   claim events_in(rows, number, false).size == 0
 }
 
+proof fn unused_has_no_record(ordinances: [List<Entry>], number: Text) {
+  claim if not is_used(ordinances, number) {
+    not is_in_force(ordinances, number) and record_of(ordinances, number).size == 0
+  }
+
+  if ordinances.last() is some(last) and not is_used(ordinances, number) {
+    unused_has_no_record(ordinances[..ordinances.size - 1], number)
+    unnamed_has_no_events(last, number)
+  }
+}
+
 proof fn none_is_after_the_last(ordinances: [List<Entry>], number: Text) {
   require is_in_date_order(ordinances)
 
@@ -243,5 +247,32 @@ proof fn amendments_are_on_record(ordinances: [List<Entry>], rows: [Entry], numb
 
   if ordinances.last() is some(last) and former_number(last, number) is some(former) {
     amendments_are_on_record(ordinances[..ordinances.size - 1], rows, former)
+  }
+}
+
+proof fn pending_rows_keep_the_date(
+  ordinances: [List<Entry>],
+  rows: [Entry],
+  number: Text,
+  as_of: Date,
+  found: Amendment?,
+) {
+  require every ordinance in ordinances { is_one_ordinance(ordinance) }
+  require every ordinance in ordinances {
+    every row in ordinance { rows.has(row) }
+  }
+
+  require is_latest(found, amendments_of(ordinances, number), as_of)
+
+  claim if not changes_hands_after(rows, number, as_of) {
+    is_latest(found, amendments_of(in_effect(ordinances, as_of), number), as_of)
+  }
+
+  if not changes_hands_after(rows, number, as_of)
+      and ordinances.last() is some(last)
+      and last[0].date > as_of {
+    prove not assigns(last, number) and not moves_away(last, number)
+    prove former_number(last, number) == number
+    pending_rows_keep_the_date(ordinances[..ordinances.size - 1], rows, number, as_of, found)
   }
 }
