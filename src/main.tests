@@ -1453,3 +1453,65 @@ test "a section that awaits its repeal can be left off the list" with scenarios 
     expect run_command(command).stderr == pending_warning(5, 7)
   })
 }
+
+const three_animals_csv = animals_csv + "Animals,6.30,Strays\n"
+
+// The sections in `three_animals_csv` date from 1931, 1948 and 1974, and `rows` start on line 5.
+fn write_three_animals(rows: [Str]) {
+  write_file("sections.csv", three_animals_csv)
+  write_file(
+    "history.csv",
+    history_file(
+      [
+        "1931-05-04,Ord. 3,6.10,enact,,,",
+        "1948-10-11,Ord. 95,6.20,enact,,,",
+        "1974-07-01,Ord. 260,6.30,enact,,,",
+      ] + rows
+    ),
+  )
+}
+
+fn order_warning(day: Str, ordinances: [Str], number: Str) -> Text {
+  "staleness: warning: on {day}, section {number} is affected by {ordinances.join(", then ")}, "
+    + "but that order is only a guess from their names\n"
+}
+
+test "an amendment and a swap of one day go by their names, with one warning" with scenarios {
+  with_tool(() => {
+    write_three_animals([
+      "2000-07-01,Ord. 99-45,6.10,amend,,The fee is $1.,The fee is $8.",
+      "2000-07-01,Ord. 00-3,6.10,renumber,6.20,,",
+      "2000-07-01,Ord. 00-3,6.20,renumber,6.10,,",
+    ])
+    expect run_command(command) == CommandResult {
+      stdout: animals_report(3, [
+        "6.20  95 years  1931-05-04  Ord. 3 (as 6.10)  Hitching posts",
+        "6.30  52 years  1974-07-01  Ord. 260          Strays",
+        "6.10  26 years  2000-07-01  Ord. 99-45        Dogs",
+      ]),
+      stderr: order_warning("2000-07-01", ["Ord. 00-3", "Ord. 99-45"], "6.10"),
+    }
+  })
+}
+
+test "a repeal and an enactment by two parts of an ordinance are warned of, even if pending"
+    with scenarios {
+  (day, dating, pending): (Str, Str, Text) = each(
+    ("2020-03-02", "6,2020-03-02,\"Ord. 801, part 2\"", ""),
+    ("2030-03-02", ",,", pending_warning(2, 5)),
+  )
+
+  with_tool(() => {
+    write_three_animals([
+      "{day},\"Ord. 801, part 1\",6.20,repeal,,No hitching.,",
+      "{day},\"Ord. 801, part 2\",6.20,enact,,,No hitching.",
+    ])
+    expect run_command("{without_map} --worklist 0") == CommandResult {
+      stdout: worklist_header
+        + "Animals,6.10,Dogs,95,1931-05-04,Ord. 3,,0,1,1\n"
+        + "Animals,6.30,Strays,52,1974-07-01,Ord. 260,,0,1,3\n"
+        + "Animals,6.20,Hitching posts,{dating},,0,1,2\n",
+      stderr: pending + order_warning(day, ["Ord. 801, part 1", "Ord. 801, part 2"], "6.20"),
+    }
+  })
+}
