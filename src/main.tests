@@ -1515,3 +1515,53 @@ test "a repeal and an enactment by two parts of an ordinance are warned of, even
     }
   })
 }
+
+// Number 3 is vacant until an ordinance fills it.
+type Measure =
+  | amend(Few)
+  | correct(Few)
+  | enact(Few)
+  | repeal(Few)
+  | replace(Few)
+  | reenact(Few)
+  | move(Few, Few)
+  | swap(Few, Few)
+
+fn Measure.rows(self) -> List<Text> {
+  match self {
+    :amend(number) => ["{number},amend,,may,shall"]
+    :correct(number) => ["{number},correct,,teh,the"]
+    :enact(number) => ["{number},enact,,,No bees."]
+    :repeal(number) => ["{number},repeal,,No hens.,"]
+    :replace(number) => ["{number},repeal,,No hens.,", "{number},enact,,,No bees."]
+    :reenact(number) => ["{number},repeal,,No hens.,", "{number},enact,,,No hens."]
+    :move(from, to) => ["{from},renumber,{to},,"]
+    :swap(a, b) => ["{a},renumber,{b},,", "{b},renumber,{a},,"]
+  }
+}
+
+test "if another order of one day's ordinances gives another age, there's a warning or a refusal" (
+  measures: [Measure; 3],
+  is_pending: Bool,
+) with scenarios {
+  day = if is_pending { "2030-01-01" } else { "2020-01-01" }
+  with_tool(() => {
+    write_file("sections.csv", "chapter,section\nA,1\nA,2\nA,3\n")
+    var answers = Set<List<Text>>(), is_ever_silent = false
+    for order in ["789", "798", "879", "897", "978", "987"] {
+      var history = history_file(["1950-01-01,1,1,enact,,,", "1990-01-01,2,2,enact,,,"])
+      for at, measure in measures {
+        for row in measure.rows() { history.add("{day},{Char(order[at])},{row}\n") }
+      }
+
+      write_file("history.csv", history)
+      run = run_command("{without_map} --worklist 0")
+      if run.exit_code == 1 { continue }
+      expect run.exit_code == 0
+      answers.add(run.stdout.lines().map(row => row.split(',').list()[..4].join(",")))
+      if not run.stderr.contains("only a guess") { is_ever_silent = true }
+    }
+
+    expect answers.size <= 1 or not is_ever_silent
+  })
+}
