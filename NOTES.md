@@ -23,6 +23,8 @@ None.
 13. A row that's dated after the as-of date is pending. It counts toward no age, is never starred,
     and never passes without a warning.
 14. A listed section that only awaits its repeal keeps its age.
+15. If another order of one day's ordinances would give a section another age, there's a warning or
+    a refusal.
 
 ## Other rules
 - The history's author classes an amendment, as `amend` or `correct`. The tool only ever overrules
@@ -62,6 +64,9 @@ None.
   is pending, a section whose repeal comes after it is undated, with the usual warning.
 - Ordinances of one day take effect in the order of the numbers in their names, where `1,000` is
   one number.
+- The number in a warning about that order is the first that the day's rows name, of those that need
+  the warning, with a row's `section` before its `new_section`. A history that contradicts itself in
+  the guessed order is refused, with no such warning.
 - A history is refused if two names of one date have the same numbers, differ only in whitespace,
   letter case or punctuation, and affect the same section number, as `section` or `new_section`.
 - Any other two names are two ordinances, such as `12` and `12-A`. If they have the same date and

@@ -144,6 +144,16 @@ date and ordinance take effect together, so sections can swap numbers. Spell the
 the same way in each of them: `Ord. 7` and `Ord.7` are refused if they affect one section on one
 day. A section that's both amended and renumbered takes two rows.
 
+**Ordinances of one day.** Their order is a guess from their names. They go by the numbers in them,
+from left to right, so `87-9` is taken before `87-10`, but `00-3` before `99-45`, and `3-2000`
+before `45-1999`. To get it right, start each name with the whole year and then the serial number,
+as in `Ord. 1999-45` and `Ord. 2000-3`. Give all of an ordinance's rows one name, with no `part 2`.
+
+The order can change an age if two or more of them name one number, as `section` or `new_section`,
+and any of those rows is a `repeal` or a `renumber`. Then a warning gives the date, the number and
+the order that they're taken in, even if that's the right one or they're pending. Numbers that
+exactly the same ordinances share get one warning, which gives the first in the file.
+
 **Repealed and re-enacted.** When one ordinance repeals a number and enacts it again, the `repeal`
 row's `old_text` is compared with the `enact` row's `new_text`. These rows need the section's whole
 text, and not an excerpt.
@@ -213,6 +223,8 @@ Only tested:
   `--ancient`. That older is never lighter is tried for every age up to every `--ancient`.
 - The report's text, which of several tied sections fit on a list, the warnings, including the one
   about pending rows, the refusals' messages and the exit codes.
+- That there's a warning or a refusal whenever another order of one day's ordinances would give a
+  section another age.
 - The text of a trace, with its `(pending)` marks and the order of one ordinance's lines, and the
   message for a number that isn't listed.
 - The text of a worklist, with its `formerly`, `later_ordinances`, `row` and `column`.

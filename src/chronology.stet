@@ -40,7 +40,7 @@ spec fn is_same_ordinance(a: Entry, b: Entry) -> Bool {
 }
 
 // Ordinances of one day take effect in the order of their numbers, so 87-9 comes before 87-10.
-fn order_of(entry: Entry) -> (Date, List<Number>, Text) {
+pub fn order_of(entry: Entry) -> (Date, List<Number>, Text) {
   (entry.date, numbers_in(entry.ordinance), entry.ordinance)
 }
 

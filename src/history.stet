@@ -14,6 +14,11 @@ pub type Action =
 // `number` is the section's number before the ordinance, unless the ordinance enacts it.
 pub data Entry { line: Int, date: Date, ordinance: Text, number: Text, action: Action }
 
+// The row's `section`, and then its `new_section` if it has one.
+pub fn Entry.numbers_named(self) -> List<Text> {
+  if @action is :renumber(to) { [@number, to] } else { [@number] }
+}
+
 // Whether the action starts a section's age again. An enactment doesn't if it only restates what
 // its ordinance repeals, which takes both rows to tell.
 pub fn Action.is_substantive(self) -> Bool {

@@ -112,6 +112,7 @@ fn run(options: Options) {
       + warnings.changed_figures(entries)
       + warnings.doubtful_enactments(entries)
       + spellings.check_names(entries)
+      + warnings.guessed_orders(entries)
 
     (found, ordinances.replay(entries, as_of))
   })

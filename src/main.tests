@@ -251,6 +251,7 @@ test "two names that have the same numbers and different words are warned of" wi
     expect run.stderr
       == "staleness: warning: Ord. 7 (line 2) and Ordinance 7 (line 4) may be one ordinance, "
         + "but are taken as two, and both affect section 1\n"
+        + order_warning("2020-01-01", ["Ord. 7", "Ordinance 7"], "1")
   })
 }
 
@@ -656,6 +657,8 @@ fn write_swapped_sections() {
   ]))
 }
 
+const swap_warning = order_warning("2020-03-02", ["Ord. 9", "Ord. 10"], "6.20")
+
 test "a trace follows its section through a swap and a re-enactment" with scenarios {
   stdout = """
     6.20 Hitching posts: 66 years as of 2027-01-07
@@ -670,7 +673,8 @@ test "a trace follows its section through a swap and a re-enactment" with scenar
 
   with_tool(() => {
     write_swapped_sections()
-    expect run_command("{without_map} --trace 6.20") == CommandResult { stdout }
+    expect run_command("{without_map} --trace 6.20")
+      == CommandResult { stdout, stderr: swap_warning }
   })
 }
 
@@ -865,7 +869,11 @@ test "a worklist gives each former number, and counts each later ordinance once"
       "2027-01-07,\"Ord. 1,000\",6.10,renumber,6.15,,",
       "2027-01-07,\"Ord. 1,001\",6.15,renumber,6.10,,",
     ]))
-    expect run_command("{command} --worklist 0") == CommandResult { stdout: worklist_header + rows }
+    expect run_command("{command} --worklist 0") == CommandResult {
+      stdout: worklist_header + rows,
+      stderr: order_warning("2027-01-07", ["Ord. 999", "Ord. 1,000", "Ord. 1,001"], "6.10")
+        + order_warning("2027-01-07", ["Ord. 1,000", "Ord. 1,001"], "6.15"),
+    }
   })
 }
 
@@ -886,7 +894,7 @@ test "a worklist of no sections still has its header" with scenarios {
   with_tool(() => {
     write_swapped_sections()
     expect run_command("{without_map} --worklist {each(67, Int.max_value())}")
-      == CommandResult { stdout: worklist_header }
+      == CommandResult { stdout: worklist_header, stderr: swap_warning }
   })
 }
 

@@ -28,7 +28,7 @@ fn first_overlap(entries: [Entry], rows: [Int]) -> Text? {
   var first_rows = Map<Text, Int>()
   for at in rows {
     entry = entries[at]
-    for number in numbers_named(entry) {
+    for number in entry.numbers_named() {
       first = entries[first_rows.get_or_insert(number, at)]
       if first.ordinance != entry.ordinance {
         return "{both_names(first, entry)} may be one ordinance, but are taken as two, and both "
@@ -45,7 +45,7 @@ fn refuse_two_spellings(entries: [Entry], rows: [Int]) {
   for at in rows {
     entry = entries[at]
     for key in wording.keys(entry.ordinance) {
-      for number in numbers_named(entry) {
+      for number in entry.numbers_named() {
         first = entries[first_rows.get_or_insert((key, number), at)]
         if first.ordinance != entry.ordinance {
           fail Mistake {
@@ -61,8 +61,4 @@ fn refuse_two_spellings(entries: [Entry], rows: [Int]) {
 
 fn both_names(a: Entry, b: Entry) -> Text {
   "{a.ordinance} (line {a.line}) and {b.ordinance} (line {b.line})"
-}
-
-fn numbers_named(entry: Entry) -> List<Text> {
-  if entry.action is :renumber(to) { [entry.number, to] } else { [entry.number] }
 }

@@ -72,3 +72,55 @@ test "pending rows are counted, and the first in the file is named by the line t
     == ["the history has 1 pending row, dated after the as-of date, starting at line 4"]
   expect pending_rows(entries, date("2091-01-01")) == []
 }
+
+// These are in the order that they're taken.
+const ordinance_names: List<Text> = ["Ord. 9", "10", "10-A"]
+
+type Few = Int where 0 <= it <= 2
+type Act = enact | amend | correct | repeal | renumber(Few)
+data Row { is_later: Bool, ordinance: Few, number: Few, act: Act }
+
+fn Row.day(self) -> Str {
+  if @is_later { "2020-01-02" } else { "2020-01-01" }
+}
+
+fn Row.numbers(self) -> List<Few> {
+  if @act is :renumber(to) { [@number, to] } else { [@number] }
+}
+
+fn Row.text(self) -> Text {
+  cells = match @act {
+    :enact => "enact,,,"
+    :amend => "amend,,may,shall"
+    :correct => "correct,,,"
+    :repeal => "repeal,,,"
+    :renumber(to) => "renumber,{to},,"
+  }
+
+  "{@day()},{ordinance_names[@ordinance]},{@number},{cells}"
+}
+
+test "ordinances of one day that share a repealed or renumbered number get one warning" (
+  rows: List<Row>,
+) {
+  var expected = List<Text>(), warned = List<(Text, List<Int>)>()
+  for row in rows {
+    for number in row.numbers() {
+      naming = rows.filter(other => other.day() == row.day() and other.numbers().has(number))
+      sharing = [0, 1, 2].filter(at => naming.any(other => other.ordinance == at))
+      if sharing.size < 2 or not naming.any(other => other.act is :repeal | :renumber(_)) {
+        continue
+      }
+
+      if warned.has((row.day(), sharing)) { continue }
+      warned.push((row.day(), sharing))
+      names = sharing.map(at => ordinance_names[at]).join(", then ")
+      expected.push(
+        "on {row.day()}, section {number} is affected by {names}, but that order is only a guess "
+          + "from their names"
+      )
+    }
+  }
+
+  expect guessed_orders(entries_of(rows.map(row => row.text()))) == expected
+}
