@@ -1573,3 +1573,25 @@ test "if another order of one day's ordinances gives another age, there's a warn
     expect answers.size <= 1 or not is_ever_silent
   })
 }
+
+test "a warning about two names doesn't hide one about two others" with scenarios {
+  with_tool(() => {
+    write_three_animals([
+      "2020-03-02,Ord. 12-A,6.30,correct,,stary,stray",
+      "2020-03-02,Ord. 12-B,6.30,correct,,pond,pound",
+      "2020-03-02,Ord. 12,6.10,correct,,licence,license",
+      "2020-03-02,Ordinance 12,6.10,amend,,The fee is $1.,The fee is $8.",
+    ])
+    expect run_command(command) == CommandResult {
+      stdout: animals_report(3, [
+        "6.20  78 years  1948-10-11  Ord. 95       Hitching posts",
+        "6.30  52 years  1974-07-01  Ord. 260      Strays",
+        "6.10   6 years  2020-03-02  Ordinance 12  Dogs",
+      ]),
+      stderr: "staleness: warning: Ord. 12-A (line 5) and Ord. 12-B (line 6) may be one ordinance, "
+        + "but are taken as two, and both affect section 6.30\n"
+        + "staleness: warning: Ord. 12 (line 7) and Ordinance 12 (line 8) may be one ordinance, "
+        + "but are taken as two, and both affect section 6.10\n",
+    }
+  })
+}
