@@ -71,6 +71,7 @@ None.
   letter case or punctuation, and affect the same section number, as `section` or `new_section`.
 - Any other two names are two ordinances, such as `12` and `12-A`. If they have the same date and
   numbers, they go in the order of their spelling, with a warning if they affect the same section.
+  Each is paired with the first in the file that affects that section, and a pair gets one warning.
 - A number that first appears in any row but `enact` is taken for a section older than the history.
 - An enacted section gets at most one warning about its text, which gives both doubts if it has two.
   If several repealed sections have its wording, the first is named, and one that's also re-enacted

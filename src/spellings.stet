@@ -15,29 +15,34 @@ pub fn check_names(entries: [Entry]) -> List<Text> {
 
   var warnings = List<Text>()
   for _, rows in groups {
-    warning = first_overlap(entries, rows) else continue
+    found = overlaps(entries, rows)
+    if found.is_empty() { continue }
     refuse_two_spellings(entries, rows)
-    warnings.push(warning)
+    warnings.append(found)
   }
 
   warnings
 }
 
-// `rows` has positions in `entries`.
-fn first_overlap(entries: [Entry], rows: [Int]) -> Text? {
-  var first_rows = Map<Text, Int>()
+// Pairs each name with the first that affects the same section, and warns of each pair once. `rows`
+// has positions in `entries`.
+fn overlaps(entries: [Entry], rows: [Int]) -> List<Text> {
+  var warnings = List<Text>(), first_rows = Map<Text, Int>(), pairs = Set<List<Text>>()
   for at in rows {
     entry = entries[at]
     for number in entry.numbers_named() {
       first = entries[first_rows.get_or_insert(number, at)]
-      if first.ordinance != entry.ordinance {
-        return "{both_names(first, entry)} may be one ordinance, but are taken as two, and both "
-          + "affect section {number}"
+      if first.ordinance != entry.ordinance
+          and pairs.add([first.ordinance, entry.ordinance].sorted()) {
+        warnings.push(
+          "{both_names(first, entry)} may be one ordinance, but are taken as two, and both affect "
+            + "section {number}"
+        )
       }
     }
   }
 
-  none
+  warnings
 }
 
 fn refuse_two_spellings(entries: [Entry], rows: [Int]) {
