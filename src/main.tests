@@ -1595,3 +1595,22 @@ test "a warning about two names doesn't hide one about two others" with scenario
     }
   })
 }
+
+test "an amendment with only invisible texts is refused, and one with punctuation isn't"
+    with scenarios {
+  with_tool(() => {
+    write_three_animals(["2020-03-02,Ord. 801,6.20,amend,,\u{a0},\u{200b}"])
+    expect run_command(command)
+      == failure(1, "history.csv:5: an amendment needs its old_text and new_text")
+    expect read_file("map.ppm") is none
+
+    write_three_animals(["2020-03-02,Ord. 801,6.20,amend,,\u{a0},;"])
+    expect run_command(command) == CommandResult {
+      stdout: animals_report(3, [
+        "6.10  95 years  1931-05-04  Ord. 3    Dogs",
+        "6.20  78 years  1948-10-11  Ord. 95   Hitching posts",
+        "6.30  52 years  1974-07-01  Ord. 260  Strays",
+      ]),
+    }
+  })
+}
