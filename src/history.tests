@@ -66,3 +66,34 @@ test "a misspelled text column is refused" {
   text = "date,ordinance,section,action,old_txt,new_text\n1987-06-15,1,5,amend,dogs,Dogs\n"
   expect parse(text) fails Mistake { line: 1, .. }
 }
+
+const blanks: List<Char> = [
+  ' ', '\t', '\n', '\r', '\u{1f}', '\u{85}', '\u{a0}', '\u{ad}', '\u{200b}', '\u{200e}', '\u{2028}',
+  '\u{3000}', '\u{fe0f}', '\u{feff}',
+]
+
+type Blank = Int where 0 <= it <= 13
+
+test "a cell of whitespace and invisible characters is refused just as an empty one is" (
+  fillings: [List<Blank>; 7],
+) {
+  row = each(
+    "1987-06-15,1,5,amend,,,",
+    "1987-06-15,1,5,amend,6,,",
+    "1987-06-15,1,5,amend,,;,",
+    "1987-06-15,1,5,amend,,,shall",
+    "1987-06-15,1,5,renumber,,,",
+    "1987-06-15,1,5,enact,,,",
+    "1987-06-15,1,5,repeal,,,",
+    "1987-06-15,1,,correct,,,",
+    "1987-06-15,,5,correct,,,",
+  )
+
+  var cells = List<Text>()
+  for at, cell in row.split(',').list() {
+    filling = fillings[at].map(blank => "{blanks[blank]}").join("")
+    cells.push(if cell.is_empty() { "\"{filling}\"" } else { cell })
+  }
+
+  expect mistake_in(cells.join(",")) == mistake_in(row)
+}
