@@ -54,6 +54,7 @@ None.
   is one with a row whose `chapter` and `section` cells repeat those names, in any letter case.
 - A history row is refused if its date isn't a whole one, if it's an `amend` with neither text, or
   if it has a `new_section` and isn't a `renumber`. An `amend` with one text adds or strikes it.
+  Whitespace alone is no text, but punctuation is.
 - A pending row is refused for the same mistakes as any other, and gets the same warnings about its
   text. A trace marks it `(pending)`, and `later_ordinances` leaves its ordinance out.
 - The one warning about pending rows comes before the others, and a refused history gets none. It

@@ -81,11 +81,13 @@ fn parse_action(row: Row, line: Int) -> Action {
     }
   }
 
-  if action is :amend("", "") {
+  if action is :amend(old_text, new_text)
+      and sheet.is_blank(old_text)
+      and sheet.is_blank(new_text) {
     fail Mistake { line, message: "an amendment needs its old_text and new_text" }
   }
 
-  if action is not :renumber(_) and not sheet.trim(row.new_section).is_empty() {
+  if action is not :renumber(_) and not sheet.is_blank(row.new_section) {
     fail Mistake { line, message: "only a renumber row can have a new_section" }
   }
 

@@ -23,7 +23,7 @@ pub fn each_row<T: csv.Csv + Owned>(
     }
 
     while reader.next() {
-      if reader.row.all(cell => trim(cell).is_empty()) { continue }
+      if reader.row.all(cell => is_blank(cell)) { continue }
       visit(reader.decode<T>(options), reader.line)
     }
   } catch failure {
@@ -40,6 +40,8 @@ pub fn column_name(cell: Str) -> Text { trim(cell).lower_ascii().replace(" ", "_
 
 // Drops the whitespace around a cell, including the invisible characters that get pasted with it.
 pub fn trim(cell: Str) -> Str { unicode.trim_where(cell, wording.is_spacing) }
+
+pub fn is_blank(cell: Str) -> Bool { trim(cell).is_empty() }
 
 // Returns a cell that has to be filled in, without the whitespace around it.
 pub fn required(cell: Str, column: Str, line: Int) -> Text {
