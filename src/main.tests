@@ -1614,3 +1614,18 @@ test "an amendment with only invisible texts is refused, and one with punctuatio
     }
   })
 }
+
+test "a fraction or a raised digit doesn't give a chapter another number on the map"
+    with scenarios {
+  (name, alike) = each(("Chapter 2½", "Chapter 2 1/2"), ("Chapter 6¹", "Chapter 6?"))
+  with_tool(() => {
+    write_file("history.csv", history_file([]))
+    write_file("sections.csv", "chapter,section\n{alike},1\n")
+    expect run_command(command).exit_code == 0
+    map = read_file_bytes("map.ppm")
+
+    write_file("sections.csv", "chapter,section\n{name},1\n")
+    expect run_command(command).stdout.ends_with("\n{name} (1 section)\n  undated: 1\n")
+    expect read_file_bytes("map.ppm") == map
+  })
+}
