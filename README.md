@@ -166,6 +166,10 @@ Text never links different numbers or different ordinances. A section that's rep
 under another number or by another ordinance, is new, whatever its wording. If one ordinance does
 both, there's a warning that it may be a renumbering. Enter it as `renumber` to keep its age.
 
+**Two limits of the warnings.** That warning misses texts that differ in their own section numbers,
+such as `Sec. 1. No hitching.` and `Sec. 2. No hitching.` And the warning that punctuation has
+changed a figure, as from `$1.00` to `$100`, knows only the ASCII digits 0 to 9.
+
 ## What's proved and what's tested
 The proofs start from the rows as they were read, and end at the ages, the records and the lists,
 before those are drawn or printed. They cover every input, in any run that doesn't crash. They share
