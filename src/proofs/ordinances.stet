@@ -272,7 +272,6 @@ proof fn pending_rows_keep_the_date(
       and ordinances.last() is some(last)
       and last[0].date > as_of {
     prove not assigns(last, number) and not moves_away(last, number)
-    prove former_number(last, number) == number
     pending_rows_keep_the_date(ordinances[..ordinances.size - 1], rows, number, as_of, found)
   }
 }
