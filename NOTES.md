@@ -85,8 +85,8 @@ None.
 - The map's labels are in capitals without accents, and are cut at 32 characters. A character that
   the font lacks is drawn as `?`. The report has the names in full.
 - A raised, lowered or circled digit or number is drawn as `?` too. A one-character fraction is set
-  off by a space from any digit or fraction beside it, even a raised one. So is any other sign that's
-  spelled out with digits, such as `⒈`, where those would join another's.
+  off by a space from any digit or fraction beside it, even a raised one. So is any other sign
+  that's spelled out with digits, such as `⒈`, where those would join another's.
 - A mistake in a file is reported before an unlisted `--trace` number is, and so are the warnings.
   The sections that formerly had that number are named in code order.
 - A renumbering to the same number has a line in a trace, and its ordinance counts in

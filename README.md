@@ -146,7 +146,7 @@ day. A section that's both amended and renumbered takes two rows.
 
 **Ordinances of one day.** Their order is a guess from their names. They go by the numbers in them,
 from left to right, so `87-9` is taken before `87-10`, but `00-3` before `99-45`, and `3-2000`
-before `45-1999`. To get it right, start each name with the whole year and then the serial number,
+before `45-1999`. To get it right, give the four-digit year first and then the serial number,
 as in `Ord. 1999-45` and `Ord. 2000-3`. Give all of an ordinance's rows one name, with no `part 2`.
 
 The order can change an age if two or more of them name one number, as `section` or `new_section`,
@@ -166,9 +166,9 @@ Text never links different numbers or different ordinances. A section that's rep
 under another number or by another ordinance, is new, whatever its wording. If one ordinance does
 both, there's a warning that it may be a renumbering. Enter it as `renumber` to keep its age.
 
-**Two limits of the warnings.** That warning misses texts that differ in their own section numbers,
-such as `Sec. 1. No hitching.` and `Sec. 2. No hitching.` And the warning that punctuation has
-changed a figure, as from `$1.00` to `$100`, knows only the ASCII digits 0 to 9.
+**Two limits of the warnings.** The one about a possible renumbering misses texts that differ in
+their own section numbers, such as `Sec. 1. No hitching.` and `Sec. 2. No hitching.` The one about a
+figure that's changed by punctuation, as from `$1.00` to `$100`, knows only the ASCII digits 0 to 9.
 
 ## What's proved and what's tested
 The proofs start from the rows as they were read, and end at the ages, the records and the lists,
@@ -225,6 +225,7 @@ Only tested:
 - The picture. It's read back to check that each section has one cell with its age and its color,
   that each label is beside its own chapter's cells, and that the key agrees with the cells and with
   `--ancient`. That older is never lighter is tried for every age up to every `--ancient`.
+- That a fraction or a raised digit in a chapter's name doesn't join the digits beside it.
 - The report's text, which of several tied sections fit on a list, the warnings, including the one
   about pending rows, the refusals' messages and the exit codes.
 - That there's a warning or a refusal whenever another order of one day's ordinances would give a
