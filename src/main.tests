@@ -6,32 +6,55 @@ import ./city { Bill, City }
 import ./helpers { date, history_file }
 import ./register { Amendment }
 
-const sections_csv = """
-  chapter,section,heading
-  6 Animals,6.10,Dog licenses
-  6 Animals,6.20,Bees
-  6 Animals,6.30,Hitching posts
-  6 Animals,6.40,Strays
-  8 Noise,8.10,Quiet hours
-  """
+// The two inputs, as they are when a test starts.
+data Files { sections: Text, history: Text }
 
-const history_csv = history_file([
-  "1931-05-04,Ord. 12,6.10,enact,,,",
-  "1931-05-04,Ord. 12,6.20,enact,,,",
-  "1988-01-08,Ord. 340,6.10,amend,,a fee of $1,a fee of $8",
-  "2001-02-05,Ord. 512,6.20,amend,,hitching post,Hitching-Post.",
-  "2015-09-14,Ord. 700,6.20,renumber,6.30,,",
-  "2015-09-14,Ord. 700,6.20,enact,,,",
-  "2020-03-02,Ord. 801,6.30,correct,,hoarse,horse",
-  "2025-11-03,Ord. 950,8.10,amend,,11 p.m.,10 p.m.",
-])
+fn Files.new(sections: Text, history_rows: [Str]) -> Files {
+  Files { sections, history: history_file(history_rows) }
+}
+
+// The same files, with more rows at their ends.
+fn Files.plus(self, sections: [Str] = [], history: [Str] = []) -> Files {
+  Files {
+    sections: @sections + sections.map(row => "{row}\n").join(""),
+    history: @history + history.map(row => "{row}\n").join(""),
+  }
+}
+
+fn with_files(inputs: Files, scene: fn()) {
+  files = [("sections.csv", inputs.sections.bytes), ("history.csv", inputs.history.bytes)]
+  scenarios.run(main, autostart: false, files: files, scene)
+}
+
+const sample = Files(
+  """
+    chapter,section,heading
+    6 Animals,6.10,Dog licenses
+    6 Animals,6.20,Bees
+    6 Animals,6.30,Hitching posts
+    6 Animals,6.40,Strays
+    8 Noise,8.10,Quiet hours
+
+    """,
+  [
+    "1931-05-04,Ord. 12,6.10,enact,,,",
+    "1931-05-04,Ord. 12,6.20,enact,,,",
+    "1988-01-08,Ord. 340,6.10,amend,,a fee of $1,a fee of $8",
+    "2001-02-05,Ord. 512,6.20,amend,,hitching post,Hitching-Post.",
+    "2015-09-14,Ord. 700,6.20,renumber,6.30,,",
+    "2015-09-14,Ord. 700,6.20,enact,,,",
+    "2020-03-02,Ord. 801,6.30,correct,,hoarse,horse",
+    "2025-11-03,Ord. 950,8.10,amend,,11 p.m.,10 p.m.",
+  ],
+)
+
+// Two sections from 1931, for a test to add to. The history's next row is on line 4.
+const animals = Files(
+  "chapter,section,heading\n6 Animals,6.10,Dog licenses\n6 Animals,6.20,Hitching posts\n",
+  ["1931-05-04,Ord. 12,6.10,enact,,,", "1931-05-04,Ord. 12,6.20,enact,,,"],
+)
 
 const command = "sections.csv history.csv -o map.ppm --as-of 2027-01-07"
-
-fn with_tool(scene: fn()) {
-  files = [("sections.csv", sections_csv), ("history.csv", history_csv[..])]
-  scenarios.run(main, autostart: false, files: files.map(x => (x.0, x.1.bytes)), scene)
-}
 
 fn failure(exit_code: u8, message: Str) -> CommandResult {
   CommandResult { exit_code, stderr: "staleness: {message}\n" }
@@ -52,7 +75,7 @@ test "the report lists each chapter's oldest sections" with scenarios {
 
     """
 
-  with_tool(() => { expect run_command(command) == CommandResult { stdout } })
+  with_files(sample, () => { expect run_command(command) == CommandResult { stdout } })
 }
 
 fn chapter_of(name: Text, ages: [Int?]) -> survey.Chapter {
@@ -72,7 +95,7 @@ test "the saved map has the sections' ages in code order, as the options ask" wi
   var expected = List<u8>()
   style = picture.Style { columns, ancient }
   picture.write(chapters, date("2027-01-07"), style, bytes => expected.extend(bytes))
-  with_tool(() => {
+  with_files(sample, () => {
     expect run_command("{command}{options}").exit_code == 0
     expect read_file_bytes("map.ppm") == expected
   })
@@ -89,36 +112,31 @@ test "ties are listed in code order, and those that don't fit are counted" with 
 
     """
 
-  with_tool(() => {
-    write_file("sections.csv", "chapter,section\nA,4\nA,3\nA,2\nA,1\n")
-    write_file("history.csv", history_file([
-      "1950-01-01,1,1,enact,,,",
-      "1950-01-02,2,2,enact,,,",
-      "1950-01-01,1,3,enact,,,",
-      "1950-01-01,1,4,enact,,,",
-    ]))
+  files = Files("chapter,section\nA,4\nA,3\nA,2\nA,1\n", [
+    "1950-01-01,1,1,enact,,,",
+    "1950-01-02,2,2,enact,,,",
+    "1950-01-01,1,3,enact,,,",
+    "1950-01-01,1,4,enact,,,",
+  ])
+
+  with_files(files, () => {
     expect run_command("{command} --oldest 2") == CommandResult { stdout }
   })
 }
 
 test "a cell can't break the report's lines, or send escapes to the terminal" with scenarios {
-  with_tool(() => {
-    write_file("sections.csv", "chapter,section\n\"A\r\nB\u{1b}[2J\",1\n")
-    write_file("history.csv", history_file([]))
+  with_files(Files("chapter,section\n\"A\r\nB\u{1b}[2J\",1\n", []), () => {
     expect run_command(command).stdout.ends_with("\nA B\u{fffd}[2J (1 section)\n  undated: 1\n")
   })
 }
 
 test "nor can a section's number, its heading or an ordinance's name" with scenarios {
-  with_tool(() => {
-    write_file(
-      "sections.csv",
-      "chapter,section,heading\nA,1\u{7}a,\"Dogs,\ncats\u{7}a\"\nA,2\u{7}a,\n",
-    )
-    write_file("history.csv", history_file([
-      "1950-01-01,\"Ord.\n7\u{7}a\",1\u{7}a,enact,,,",
-      "1950-01-01,8,3\u{7}a,enact,,,",
-    ]))
+  files = Files("chapter,section,heading\nA,1\u{7}a,\"Dogs,\ncats\u{7}a\"\nA,2\u{7}a,\n", [
+    "1950-01-01,\"Ord.\n7\u{7}a\",1\u{7}a,enact,,,",
+    "1950-01-01,8,3\u{7}a,enact,,,",
+  ])
+
+  with_files(files, () => {
     run = run_command(command)
     expect run.stdout.lines()[3..] == [
       "  1\u{fffd}a  77 years  1950-01-01  Ord. 7\u{fffd}a  Dogs, cats\u{fffd}a",
@@ -141,23 +159,21 @@ test "numbers and chapters that differ only in case or zeros are kept apart" wit
 
     """
 
-  with_tool(() => {
-    write_file("sections.csv", "chapter,section\nFire,1A\nFire,01A\nFIRE,1a\n")
-    write_file("history.csv", history_file([
-      "1950-01-01,7,1A,enact,,,",
-      "2000-01-01,8,\u{a0}1a ,enact,,,",
-    ]))
-    expect run_command(command) == CommandResult { stdout }
-  })
+  files = Files("chapter,section\nFire,1A\nFire,01A\nFIRE,1a\n", [
+    "1950-01-01,7,1A,enact,,,",
+    "2000-01-01,8,\u{a0}1a ,enact,,,",
+  ])
+
+  with_files(files, () => { expect run_command(command) == CommandResult { stdout } })
 }
 
 test "a number that was pasted with a zero-width space is the same number" with scenarios {
-  with_tool(() => {
-    write_file("sections.csv", "chapter,section\nA,1\n")
-    write_file("history.csv", history_file([
-      "1950-01-01,7,1,enact,,,",
-      "2020-01-01,8,1\u{200b},amend,,may,shall",
-    ]))
+  files = Files("chapter,section\nA,1\n", [
+    "1950-01-01,7,1,enact,,,",
+    "2020-01-01,8,1\u{200b},amend,,may,shall",
+  ])
+
+  with_files(files, () => {
     run = run_command(command)
     expect run.stdout.ends_with("  1  7 years  2020-01-01  8\n") and run.stderr == ""
   })
@@ -171,9 +187,8 @@ fn pad_cells(text: Str, padding: Str) -> Text {
 test "nothing invisible around any cell changes the report or the map" with scenarios {
   padding = each(" ", "\u{a0}", "\u{ad}", "\u{200b}", "\u{feff}", "\u{1f}", "\u{200e} \u{2060}")
   sections = "chapter,section,heading\nA,6.10,Dogs\n,,\nA,6.20,Bees\nA,6.30,\nB,8.10,"
-  (name, text) = each(("sections.csv", sections), ("history.csv", history_csv[..]))
-  with_tool(() => {
-    write_file("sections.csv", sections)
+  (name, text) = each(("sections.csv", sections), ("history.csv", sample.history[..]))
+  with_files(Files { ..sample, sections }, () => {
     usual = run_command(command)
     map = read_file_bytes("map.ppm")
     write_file(name, pad_cells(text, padding))
@@ -184,10 +199,9 @@ test "nothing invisible around any cell changes the report or the map" with scen
 
 test "by default, a row has 30 cells and a chapter lists 3 sections" with scenarios {
   numbers = List.filled_by(31, number => number)
-  with_tool(() => {
-    write_file("sections.csv", "chapter,section\n" + numbers.map(at => "A,{at}\n").join(""))
-    rows = numbers.map(at => "1950-01-01,7,{at},enact,,,")
-    write_file("history.csv", history_file(rows.map(row => row[..])))
+  sections = "chapter,section\n" + numbers.map(at => "A,{at}\n").join("")
+  rows = numbers.map(at => "1950-01-01,7,{at},enact,,,")
+  with_files(Files(sections, rows.map(row => row[..])), () => {
     usual = run_command(command)
     map = read_file_bytes("map.ppm")
     expect usual.stdout.ends_with("  and 28 more from 1950-01-01\n")
@@ -197,13 +211,13 @@ test "by default, a row has 30 cells and a chapter lists 3 sections" with scenar
 }
 
 test "punctuation that changes a number is warned of, and still doesn't count" with scenarios {
-  with_tool(() => {
-    write_file("sections.csv", "chapter,section\nA,1\n")
-    write_file("history.csv", history_file([
-      "1950-01-01,7,1,amend,,a fine of $2,a fine of $1.00",
-      "1990-01-01,8,1,amend,,a fine of $1.00,a fine of $100",
-      "1995-01-01,9,1,amend,,up to 1000 feet,\"up to 1,000 feet.\"",
-    ]))
+  files = Files("chapter,section\nA,1\n", [
+    "1950-01-01,7,1,amend,,a fine of $2,a fine of $1.00",
+    "1990-01-01,8,1,amend,,a fine of $1.00,a fine of $100",
+    "1995-01-01,9,1,amend,,up to 1000 feet,\"up to 1,000 feet.\"",
+  ])
+
+  with_files(files, () => {
     run = run_command(command)
     expect run.exit_code == 0 and run.stdout.ends_with("  1  77 years  1950-01-01  7\n")
     expect run.stderr
@@ -213,11 +227,10 @@ test "punctuation that changes a number is warned of, and still doesn't count" w
 }
 
 test "numbers that the two files disagree on are warned of" with scenarios {
-  with_tool(() => {
-    write_file("sections.csv", "chapter,section\nA,1\n")
-    write_file("history.csv", history_file([
-      "1950-01-01,7,1,enact,,,", "1960-01-01,8,1,renumber,2,,",
-    ]))
+  files =
+    Files("chapter,section\nA,1\n", ["1950-01-01,7,1,enact,,,", "1960-01-01,8,1,renumber,2,,"])
+
+  with_files(files, () => {
     run = run_command(command)
     expect run.exit_code == 0 and run.stdout.ends_with("  undated: 1\n")
     expect run.stderr.lines() == [
@@ -228,24 +241,23 @@ test "numbers that the two files disagree on are warned of" with scenarios {
 }
 
 test "a number that's been given up, and isn't listed, gets no warning" with scenarios {
-  with_tool(() => {
-    write_file("sections.csv", "chapter,section\nA,2\n")
-    write_file("history.csv", history_file([
-      "1960-01-01,8,1,renumber,2,,", "1960-01-01,8,3,repeal,,,",
-    ]))
+  files =
+    Files("chapter,section\nA,2\n", ["1960-01-01,8,1,renumber,2,,", "1960-01-01,8,3,repeal,,,"])
+
+  with_files(files, () => {
     run = run_command(command)
     expect run.exit_code == 0 and run.stderr == ""
   })
 }
 
 test "two names that have the same numbers and different words are warned of" with scenarios {
-  with_tool(() => {
-    write_file("sections.csv", "chapter,section\nA,1\nA,2\n")
-    write_file("history.csv", history_file([
-      "2020-01-01,Ord. 7,1,renumber,2,,",
-      "2020-01-01,Ord. 7,2,renumber,1,,",
-      "2020-01-01,Ordinance 7,1,amend,,may,shall",
-    ]))
+  files = Files("chapter,section\nA,1\nA,2\n", [
+    "2020-01-01,Ord. 7,1,renumber,2,,",
+    "2020-01-01,Ord. 7,2,renumber,1,,",
+    "2020-01-01,Ordinance 7,1,amend,,may,shall",
+  ])
+
+  with_files(files, () => {
     run = run_command(command)
     expect run.exit_code == 0
     expect run.stderr
@@ -270,31 +282,31 @@ fn spelled_twice(
 }
 
 test "an ordinance that's spelled in two ways is refused, and saves no map" with scenarios {
-  with_tool(() => {
+  files = animals.plus(history: [
+    "2020-03-02,Ord. 7,6.10,renumber,6.20,,",
+    "2020-03-02,Ord. 7,6.20,renumber,6.10,,",
+    "2020-03-02,Ord.7,6.20,amend,,a fee of $5,a fee of $50",
+  ])
+
+  with_files(files, () => {
     write_file("map.ppm", "the last map")
-    write_file("sections.csv", animals_csv)
-    write_file("history.csv", animals_history([
-      "2020-03-02,Ord. 7,6.10,renumber,6.20,,",
-      "2020-03-02,Ord. 7,6.20,renumber,6.10,,",
-      "2020-03-02,Ord.7,6.20,amend,,a fee of $5,a fee of $50",
-    ]))
     expect run_command(command) == spelled_twice("Ord. 7", 4, "Ord.7", 6, "6.20")
     expect read_file("map.ppm") == "the last map"
   })
 }
 
 test "12 and 12-A are two ordinances, and so are spellings that share no section" with scenarios {
-  with_tool(() => {
-    write_file("sections.csv", animals_csv + "Animals,6.30,Hens\n")
-    write_file("history.csv", animals_history([
-      "1950-08-07,Ord. 40,6.10,amend,,one dog,two dogs",
-      "1950-08-07,Ord. 40-A,6.10,amend,,two dogs,three dogs",
-      "1975-09-08,Ord. 70,6.20,amend,,iron post,steel post",
-      "1975-09-08,ORD 70,6.30,enact,,,",
-    ]))
+  files = animals.plus(sections: ["6 Animals,6.30,Hens"], history: [
+    "1950-08-07,Ord. 40,6.10,amend,,one dog,two dogs",
+    "1950-08-07,Ord. 40-A,6.10,amend,,two dogs,three dogs",
+    "1975-09-08,Ord. 70,6.20,amend,,iron post,steel post",
+    "1975-09-08,ORD 70,6.30,enact,,,",
+  ])
+
+  with_files(files, () => {
     expect run_command(command) == CommandResult {
       stdout: animals_report(3, [
-        "6.10  76 years  1950-08-07  Ord. 40-A  Dogs",
+        "6.10  76 years  1950-08-07  Ord. 40-A  Dog licenses",
         "6.20  51 years  1975-09-08  Ord. 70    Hitching posts",
         "6.30  51 years  1975-09-08  ORD 70     Hens",
       ]),
@@ -305,14 +317,14 @@ test "12 and 12-A are two ordinances, and so are spellings that share no section
 }
 
 test "ordinances that differ in date, number or sections get no warning" with scenarios {
-  with_tool(() => {
-    write_file("sections.csv", "chapter,section\nA,1\nA,2\n")
-    write_file("history.csv", history_file([
-      "2020-01-01,12,1,amend,,may,shall",
-      "2020-01-01,12-A,2,amend,,may,shall",
-      "2020-01-01,1-2,1,amend,,$1,$2",
-      "2020-01-02,Ord. 12,1,amend,,$2,$3",
-    ]))
+  files = Files("chapter,section\nA,1\nA,2\n", [
+    "2020-01-01,12,1,amend,,may,shall",
+    "2020-01-01,12-A,2,amend,,may,shall",
+    "2020-01-01,1-2,1,amend,,$1,$2",
+    "2020-01-02,Ord. 12,1,amend,,$2,$3",
+  ])
+
+  with_files(files, () => {
     expect run_command(command) is CommandResult { exit_code: 0, stderr: "", .. }
   })
 }
@@ -345,9 +357,8 @@ test "how an ordinance's name is spelled never changes the map without a word" (
     untidy.add("2020-01-01,{ways_to_spell[choices[at]]},{deed}\n")
   }
 
-  with_tool(() => {
-    write_file("sections.csv", "chapter,section\nA,0\nA,1\nA,2\n")
-    write_file("history.csv", tidy)
+  files = Files { sections: "chapter,section\nA,0\nA,1\nA,2\n", history: tidy }
+  with_files(files, () => {
     expect run_command(command) is CommandResult { exit_code: 0, stderr: "", .. }
     map = read_file_bytes("map.ppm")
     write_file("history.csv", untidy)
@@ -394,9 +405,8 @@ test "a history is refused for its spelling just if two spellings of a name meet
     }
   }
 
-  with_tool(() => {
+  with_files(Files { ..sample, history }, () => {
     write_file("map.ppm", "the last map")
-    write_file("history.csv", history)
     run = run_command(command)
     if refusals.is_empty() {
       expect not run.stderr.contains("spelled in two ways")
@@ -406,40 +416,33 @@ test "a history is refused for its spelling just if two spellings of a name meet
   })
 }
 
-const animals_csv = """
-  chapter,section,heading
-  Animals,6.10,Dogs
-  Animals,6.20,Hitching posts
-
-  """
-
 fn animals_report(count: Int, lines: [Str]) -> Text {
-  var text = "Oldest sections in each chapter, as of 2027-01-07\n\nAnimals ({count} sections)\n"
+  var text = "Oldest sections in each chapter, as of 2027-01-07\n\n6 Animals ({count} sections)\n"
   for line in lines { text.add("  {line}\n") }
   text
 }
 
 test "a section that's repealed and re-enacted in the same words keeps its age" with scenarios {
-  with_tool(() => {
-    write_file("sections.csv", animals_csv + "Animals,6.30,Hens\nAnimals,6.40,Bees\n")
-    write_file("history.csv", history_file([
-      "1931-05-04,Ord. 12,6.10,enact,,,",
-      "1931-05-04,Ord. 12,6.15,enact,,,",
-      "1931-05-04,Ord. 12,6.40,enact,,,",
-      "1960-02-01,Ord. 200,6.15,renumber,6.20,,",
-      "2020-03-02,Ord. 900,6.20,enact,,,NO HORSE shall be left un-hitched",
-      "2020-03-02,Ord. 900,6.20,repeal,,No horse shall be left unhitched.,",
-      "2020-03-02,Ord. 900,6.10,repeal,,The fee is $1.,",
-      "2020-03-02,Ord. 900,6.10,enact,,,The fee is $8.",
-      "2020-03-02,Ord. 900,6.30,repeal,,No person shall keep a rooster.,",
-      "2020-03-02,Ord. 900,6.30,enact,,,No person shall keep a rooster.",
-      "2020-03-02,Ord. 900,6.40,repeal,,Two hives are allowed.,",
-      "2020-03-02,Ord. 900,6.40,enact,,,Two hives are allowed.",
-      "2020-03-02,Ord. 900,6.40,amend,,Two hives,Four hives",
-    ]))
+  files = Files(animals.sections + "6 Animals,6.30,Hens\n6 Animals,6.40,Bees\n", [
+    "1931-05-04,Ord. 12,6.10,enact,,,",
+    "1931-05-04,Ord. 12,6.15,enact,,,",
+    "1931-05-04,Ord. 12,6.40,enact,,,",
+    "1960-02-01,Ord. 200,6.15,renumber,6.20,,",
+    "2020-03-02,Ord. 900,6.20,enact,,,NO HORSE shall be left un-hitched",
+    "2020-03-02,Ord. 900,6.20,repeal,,No horse shall be left unhitched.,",
+    "2020-03-02,Ord. 900,6.10,repeal,,The fee is $1.,",
+    "2020-03-02,Ord. 900,6.10,enact,,,The fee is $8.",
+    "2020-03-02,Ord. 900,6.30,repeal,,No person shall keep a rooster.,",
+    "2020-03-02,Ord. 900,6.30,enact,,,No person shall keep a rooster.",
+    "2020-03-02,Ord. 900,6.40,repeal,,Two hives are allowed.,",
+    "2020-03-02,Ord. 900,6.40,enact,,,Two hives are allowed.",
+    "2020-03-02,Ord. 900,6.40,amend,,Two hives,Four hives",
+  ])
+
+  with_files(files, () => {
     stdout = animals_report(4, [
       "6.20  95 years  1931-05-04  Ord. 12 (as 6.15)  Hitching posts",
-      "6.10   6 years  2020-03-02  Ord. 900           Dogs",
+      "6.10   6 years  2020-03-02  Ord. 900           Dog licenses",
       "6.40   6 years  2020-03-02  Ord. 900           Bees",
       "undated: 6.30",
     ])
@@ -447,22 +450,17 @@ test "a section that's repealed and re-enacted in the same words keeps its age" 
   })
 }
 
-// Both of the sections in `animals_csv` date from 1931, and `rows` start on line 4.
-fn animals_history(rows: [Str]) -> Text {
-  history_file(["1931-05-04,Ord. 12,6.10,enact,,,", "1931-05-04,Ord. 12,6.20,enact,,,"] + rows)
-}
-
 test "a re-enactment with a text missing is a new section, and is warned of" with scenarios {
   (old_text, new_text) = each(("-", "-"), ("", ""), ("No hens.", " ... "), ("", "No hens."))
-  with_tool(() => {
-    write_file("sections.csv", animals_csv)
-    write_file("history.csv", animals_history([
-      "2020-03-02,Ord. 900,6.20,repeal,,{old_text},",
-      "2020-03-02,Ord. 900,6.20,enact,,,{new_text}",
-    ]))
+  files = animals.plus(history: [
+    "2020-03-02,Ord. 900,6.20,repeal,,{old_text},",
+    "2020-03-02,Ord. 900,6.20,enact,,,{new_text}",
+  ])
+
+  with_files(files, () => {
     expect run_command(command) == CommandResult {
       stdout: animals_report(2, [
-        "6.10  95 years  1931-05-04  Ord. 12   Dogs",
+        "6.10  95 years  1931-05-04  Ord. 12   Dog licenses",
         "6.20   6 years  2020-03-02  Ord. 900  Hitching posts",
       ]),
       stderr: "staleness: warning: ordinance Ord. 900 repeals section 6.20 (line 4) and enacts it "
@@ -472,15 +470,15 @@ test "a re-enactment with a text missing is a new section, and is warned of" wit
 }
 
 test "a re-enactment whose punctuation changes a number is warned of" with scenarios {
-  with_tool(() => {
-    write_file("sections.csv", animals_csv)
-    write_file("history.csv", animals_history([
-      "2020-03-02,Ord. 900,6.10,repeal,,The fee is $1.00.,",
-      "2020-03-02,Ord. 900,6.10,enact,,,The fee is $100.",
-    ]))
+  files = animals.plus(history: [
+    "2020-03-02,Ord. 900,6.10,repeal,,The fee is $1.00.,",
+    "2020-03-02,Ord. 900,6.10,enact,,,The fee is $100.",
+  ])
+
+  with_files(files, () => {
     expect run_command(command) == CommandResult {
       stdout: animals_report(2, [
-        "6.10  95 years  1931-05-04  Ord. 12  Dogs",
+        "6.10  95 years  1931-05-04  Ord. 12  Dog licenses",
         "6.20  95 years  1931-05-04  Ord. 12  Hitching posts",
       ]),
       stderr: "staleness: warning: ordinance Ord. 900 (line 5) may change a number in section "
@@ -491,24 +489,23 @@ test "a re-enactment whose punctuation changes a number is warned of" with scena
 
 test "text links no two numbers or ordinances, but a likely renumbering is warned of"
     with scenarios {
-  with_tool(() => {
-    write_file(
-      "sections.csv",
-      """
-        chapter,section,heading
-        Animals,6.10,Dogs
-        Animals,6.20,Unhitched horses
-        Animals,6.30,Hitching posts
-        """,
-    )
-    write_file("history.csv", animals_history([
-      "2020-03-02,Ord. 900,6.20,repeal,,No horse shall be left unhitched.,",
-      "2020-03-02,Ord. 900,6.30,enact,,,No horse shall be left unhitched.",
-      "2021-06-07,Ord. 930,6.20,enact,,,No horse shall be left unhitched.",
-    ]))
+  sections = """
+    chapter,section,heading
+    6 Animals,6.10,Dog licenses
+    6 Animals,6.20,Unhitched horses
+    6 Animals,6.30,Hitching posts
+    """
+
+  files = Files { ..animals, sections }.plus(history: [
+    "2020-03-02,Ord. 900,6.20,repeal,,No horse shall be left unhitched.,",
+    "2020-03-02,Ord. 900,6.30,enact,,,No horse shall be left unhitched.",
+    "2021-06-07,Ord. 930,6.20,enact,,,No horse shall be left unhitched.",
+  ])
+
+  with_files(files, () => {
     expect run_command(command) == CommandResult {
       stdout: animals_report(3, [
-        "6.10  95 years  1931-05-04  Ord. 12   Dogs",
+        "6.10  95 years  1931-05-04  Ord. 12   Dog licenses",
         "6.30   6 years  2020-03-02  Ord. 900  Hitching posts",
         "6.20   5 years  2021-06-07  Ord. 930  Unhitched horses",
       ]),
@@ -519,17 +516,17 @@ test "text links no two numbers or ordinances, but a likely renumbering is warne
 }
 
 test "a minus sign, a fraction slash or a letter apostrophe resets no age" with scenarios {
-  with_tool(() => {
-    write_file("sections.csv", animals_csv + "Animals,6.30,Hens\n")
-    write_file("history.csv", animals_history([
-      "1931-05-04,Ord. 12,6.30,enact,,,",
-      "2020-03-02,Ord. 900,6.10,amend,,the owner's 1-3 days,the owner\u{2bc}s 1\u{2212}3 days",
-      "2020-03-02,Ord. 900,6.20,amend,,a 1/2 inch ring,a 1\u{2044}2 inch ring",
-      "2020-03-02,Ord. 900,6.30,amend,,below \u{2212}5 degrees,below 5 degrees",
-    ]))
+  files = animals.plus(sections: ["6 Animals,6.30,Hens"], history: [
+    "1931-05-04,Ord. 12,6.30,enact,,,",
+    "2020-03-02,Ord. 900,6.10,amend,,the owner's 1-3 days,the owner\u{2bc}s 1\u{2212}3 days",
+    "2020-03-02,Ord. 900,6.20,amend,,a 1/2 inch ring,a 1\u{2044}2 inch ring",
+    "2020-03-02,Ord. 900,6.30,amend,,below \u{2212}5 degrees,below 5 degrees",
+  ])
+
+  with_files(files, () => {
     expect run_command(command) == CommandResult {
       stdout: animals_report(3, [
-        "6.10  95 years  1931-05-04  Ord. 12  Dogs",
+        "6.10  95 years  1931-05-04  Ord. 12  Dog licenses",
         "6.20  95 years  1931-05-04  Ord. 12  Hitching posts",
         "6.30  95 years  1931-05-04  Ord. 12  Hens",
       ]),
@@ -540,7 +537,7 @@ test "a minus sign, a fraction slash or a letter apostrophe resets no age" with 
 }
 
 test "each failure has its message and exit code" with scenarios {
-  with_tool(() => {
+  with_files(sample, () => {
     expect run_command("sections.csv nothing.csv -o map.ppm")
       == failure(2, "\"nothing.csv\": no such file or folder")
     expect run_command("sections.csv history.csv -o nowhere/map.ppm --as-of 2027-01-07")
@@ -552,59 +549,56 @@ test "each failure has its message and exit code" with scenarios {
 }
 
 test "the map can't overwrite an input" with scenarios {
-  with_tool(() => {
+  with_files(sample, () => {
     out = each("sections.csv", "./history.csv")
     expect run_command("sections.csv history.csv -o {out}")
       == failure(2, "--out is one of the inputs")
-    expect read_file("sections.csv") == sections_csv and read_file("history.csv") == history_csv
+    expect read_file("sections.csv") == sample.sections
+      and read_file("history.csv") == sample.history
   })
 }
 
 test "a refused input leaves the last map as it was" with scenarios {
-  with_tool(() => {
+  with_files(Files(sample.sections, ["soon,1,1,enact,,,"]), () => {
     write_file("map.ppm", "the last map")
-    write_file("history.csv", history_file(["soon,1,1,enact,,,"]))
     expect run_command(command).exit_code == 1
     expect read_file("map.ppm") == "the last map"
   })
 }
 
 test "a repeated header is refused, and leaves the last map as it was" with scenarios {
-  with_tool(() => {
+  sections = """
+    chapter,section,heading
+    6 Animals,6.10,Dog licenses
+    chapter,section,heading
+    Streets,6.20,Hitching posts
+    """
+
+  with_files(Files { ..animals, sections }, () => {
     write_file("map.ppm", "the last map")
-    write_file(
-      "sections.csv",
-      """
-        chapter,section,heading
-        Animals,6.10,Dogs
-        chapter,section,heading
-        Streets,6.20,Hitching posts
-        """,
-    )
-    write_file("history.csv", animals_history([]))
     expect run_command(command) == failure(1, "sections.csv:3: this row repeats the header")
     expect read_file("map.ppm") == "the last map"
   })
 }
 
 test "a history with no header is refused, and leaves the last map as it was" with scenarios {
-  with_tool(() => {
+  files = Files { ..sample, history: each("", "<html>Access denied</html>\n") }
+  with_files(files, () => {
     write_file("map.ppm", "the last map")
-    write_file("history.csv", each("", "<html>Access denied</html>\n"))
     expect run_command(command) == failure(1, "history.csv:1: the header has no date column")
     expect read_file("map.ppm") == "the last map"
   })
 }
 
 test "whatever fails, the map is the old one or the whole new one" with scenarios {
-  with_tool(() => {
+  with_files(sample, () => {
     write_file("map.ppm", "the last map")
     check_all_or_nothing(command)
   })
 }
 
 test "a count can be any whole number from 1 up" with scenarios {
-  with_tool(() => {
+  with_files(sample, () => {
     usual = run_command(command)
     map = read_file_bytes("map.ppm")
     expect run_command("{command} --oldest {Int.max_value()} --columns {Int.max_value()}") == usual
@@ -619,10 +613,10 @@ test "a damaged file is mapped or refused, and never crashes the program" (
   position: u16,
   new_byte: u8?,
 ) with scenarios {
-  var bytes = copy (if is_history { history_csv[..] } else { sections_csv }).bytes
+  var bytes = copy (if is_history { sample.history[..] } else { sample.sections[..] }).bytes
   at = Int(position) % bytes.size
   if new_byte is some(byte) { bytes[at] = byte } else { bytes.truncate(at) }
-  with_tool(() => {
+  with_files(sample, () => {
     write_file(if is_history { "history.csv" } else { "sections.csv" }, bytes)
     exit_code = run_command(command).exit_code
     if bytes.utf8() is none { expect exit_code == 2 } else { expect exit_code is 0 | 1 }
@@ -633,29 +627,23 @@ test "a damaged file is mapped or refused, and never crashes the program" (
 const without_map = "sections.csv history.csv --as-of 2027-01-07"
 
 test "the report needs a map" with scenarios {
-  with_tool(() => {
+  with_files(sample, () => {
     expect run_command(without_map) == failure(2, "--out is needed (see --help)")
   })
 }
 
-fn write_swapped_sections() {
-  write_file(
-    "sections.csv",
-    "chapter,section,heading\n6 Animals,6.10,Dog licenses\n6 Animals,6.20,Hitching posts\n",
-  )
-  write_file("history.csv", history_file([
-    "2020-03-02,Ord. 10,6.20,correct,,hiching,hitching",
-    "2020-03-02,Ord. 9,6.10,renumber,6.20,,",
-    "2020-03-02,Ord. 9,6.20,renumber,6.10,,",
-    "2020-03-02,Ord. 9,6.20,amend,,The fee is $1.,The fee is $8.",
-    "2020-03-02,Ord. 9,6.10,amend,,hitching post,Hitching-Post",
-    "1931-05-04,Ord. 1,6.10,enact,,,\"Posts\nshall be oak.\"",
-    "1931-05-04,Ord. 1,6.20,enact,,,",
-    "1960-02-01,Ord. 4,6.10,amend,,oak,iron",
-    "2024-06-03,Ord. 15,6.20,repeal,,Posts shall be iron.,",
-    "2024-06-03,Ord. 15,6.20,enact,,,POSTS SHALL BE IRON",
-  ]))
-}
+const swapped = Files(animals.sections, [
+  "2020-03-02,Ord. 10,6.20,correct,,hiching,hitching",
+  "2020-03-02,Ord. 9,6.10,renumber,6.20,,",
+  "2020-03-02,Ord. 9,6.20,renumber,6.10,,",
+  "2020-03-02,Ord. 9,6.20,amend,,The fee is $1.,The fee is $8.",
+  "2020-03-02,Ord. 9,6.10,amend,,hitching post,Hitching-Post",
+  "1931-05-04,Ord. 1,6.10,enact,,,\"Posts\nshall be oak.\"",
+  "1931-05-04,Ord. 1,6.20,enact,,,",
+  "1960-02-01,Ord. 4,6.10,amend,,oak,iron",
+  "2024-06-03,Ord. 15,6.20,repeal,,Posts shall be iron.,",
+  "2024-06-03,Ord. 15,6.20,enact,,,POSTS SHALL BE IRON",
+])
 
 const swap_warning = order_warning("2020-03-02", ["Ord. 9", "Ord. 10"], "6.20")
 
@@ -671,8 +659,7 @@ test "a trace follows its section through a swap and a re-enactment" with scenar
 
     """
 
-  with_tool(() => {
-    write_swapped_sections()
+  with_files(swapped, () => {
     expect run_command("{without_map} --trace 6.20")
       == CommandResult { stdout, stderr: swap_warning }
   })
@@ -686,15 +673,15 @@ test "a new section's trace starts at its enactment" with scenarios {
 
     """
 
-  with_tool(() => {
-    write_file("sections.csv", "chapter,section,heading\n8 Noise,8.30,\n")
-    write_file("history.csv", history_file([
-      "1948-10-11,Ord. 95,8.30,enact,,,No bells.",
-      "2025-11-03,Ord. 950,8.30,amend,,bells,horns",
-      "2025-11-03,Ord. 950,8.30,repeal,,No bells.,",
-      "2025-11-03,Ord. 950,8.30,enact,,,No leaf blowers.",
-      "2026-04-06,Ord. 961,8.30,correct,,blowrs,blowers",
-    ]))
+  files = Files("chapter,section,heading\n8 Noise,8.30,\n", [
+    "1948-10-11,Ord. 95,8.30,enact,,,No bells.",
+    "2025-11-03,Ord. 950,8.30,amend,,bells,horns",
+    "2025-11-03,Ord. 950,8.30,repeal,,No bells.,",
+    "2025-11-03,Ord. 950,8.30,enact,,,No leaf blowers.",
+    "2026-04-06,Ord. 961,8.30,correct,,blowrs,blowers",
+  ])
+
+  with_files(files, () => {
     expect run_command("{command} --trace 8.30") == CommandResult { stdout }
   })
 }
@@ -702,7 +689,7 @@ test "a new section's trace starts at its enactment" with scenarios {
 test "a number that the history never names, or gives up, has no history" with scenarios {
   stdout = "6.40 Strays: undated as of 2027-01-07\n  no history\n"
   stderr = "staleness: warning: section 6.40 is listed, but the history repeals or renumbers it\n"
-  with_tool(() => {
+  with_files(sample, () => {
     expect run_command("{without_map} --trace 6.40") == CommandResult { stdout }
     write_file(
       "sections.csv",
@@ -717,12 +704,12 @@ test "a number that the history never names, or gives up, has no history" with s
 }
 
 test "a trace keeps each name on one line, and its columns straight" with scenarios {
-  with_tool(() => {
-    write_file("sections.csv", "chapter,section,heading\nA,2\u{7}b,\"Dogs,\ncats\"\n")
-    write_file("history.csv", history_file([
-      "1950-01-01,\"Ord.\n7\",\"§\t1\",renumber,2\u{7}b,,",
-      "1960-01-01,条例8,2\u{7}b,correct,,,",
-    ]))
+  files = Files("chapter,section,heading\nA,2\u{7}b,\"Dogs,\ncats\"\n", [
+    "1950-01-01,\"Ord.\n7\",\"§\t1\",renumber,2\u{7}b,,",
+    "1960-01-01,条例8,2\u{7}b,correct,,,",
+  ])
+
+  with_files(files, () => {
     expect run_command("{without_map} --trace 2\u{7}b\u{a0}").stdout.lines() == [
       "2\u{fffd}b Dogs, cats: undated as of 2027-01-07",
       "  1950-01-01  Ord. 7  § 1  renumbered to 2\u{fffd}b  line 2",
@@ -734,7 +721,7 @@ test "a trace keeps each name on one line, and its columns straight" with scenar
 test "in place of the report, the same map is saved, and the same files are refused"
     with scenarios {
   option = each("--trace 6.30", "--worklist 40")
-  with_tool(() => {
+  with_files(sample, () => {
     printed = run_command("{without_map} {option}")
     expect printed.exit_code == 0 and read_file("map.ppm") is none
     expect run_command("{command} --ancient 40").exit_code == 0
@@ -752,7 +739,7 @@ test "in place of the report, the same map is saved, and the same files are refu
 }
 
 test "a trace of a number that isn't listed prints and saves nothing" with scenarios {
-  with_tool(() => {
+  with_files(sample, () => {
     write_file("map.ppm", "the last map")
     expect run_command("{command} --trace 6.3") == failure(2, "section 6.3 isn't listed")
     expect read_file("map.ppm") == "the last map"
@@ -760,16 +747,16 @@ test "a trace of a number that isn't listed prints and saves nothing" with scena
 }
 
 test "an old citation leads to the section's number today" with scenarios {
-  with_tool(() => {
-    write_file(
-      "sections.csv",
-      "chapter,section,heading\n6 Animals,6.10,Dog licenses\n6 Animals,6.35,Hitching posts\n",
-    )
-    write_file("history.csv", history_file([
+  files = Files(
+    "chapter,section,heading\n6 Animals,6.10,Dog licenses\n6 Animals,6.35,Hitching posts\n",
+    [
       "1931-05-04,Ord. 12,4-2,enact,,,",
       "1994-03-07,Ord. 400,4-2,renumber,6.20,,",
       "2015-09-14,Ord. 700,6.20,renumber,6.35,,",
-    ]))
+    ],
+  )
+
+  with_files(files, () => {
     number = each("4-2", "6.20")
     expect run_command("{without_map} --trace {number}")
       == failure(2, "section {number} isn't listed, but section 6.35 formerly had that number")
@@ -777,19 +764,19 @@ test "an old citation leads to the section's number today" with scenarios {
 }
 
 test "every listed section that had a number is named once, and no other" with scenarios {
-  with_tool(() => {
-    write_file("sections.csv", "chapter,section\nA,4\nA,3\nB,2\n")
-    write_file("history.csv", history_file([
-      "1950-01-01,7,1,renumber,2,,",
-      "1960-01-01,8,2,renumber,1,,",
-      "1970-01-01,9,1,renumber,2,,",
-      "1970-01-01,9,1,enact,,,",
-      "1980-01-01,10,1,renumber,3,,",
-      "1980-01-01,10,1,enact,,,",
-      "1990-01-01,11,1,renumber,4,,",
-      "2000-01-01,12,3,repeal,,,",
-      "2000-01-01,12,3,enact,,,",
-    ]))
+  files = Files("chapter,section\nA,4\nA,3\nB,2\n", [
+    "1950-01-01,7,1,renumber,2,,",
+    "1960-01-01,8,2,renumber,1,,",
+    "1970-01-01,9,1,renumber,2,,",
+    "1970-01-01,9,1,enact,,,",
+    "1980-01-01,10,1,renumber,3,,",
+    "1980-01-01,10,1,enact,,,",
+    "1990-01-01,11,1,renumber,4,,",
+    "2000-01-01,12,3,repeal,,,",
+    "2000-01-01,12,3,enact,,,",
+  ])
+
+  with_files(files, () => {
     run = run_command("{without_map} --trace 1")
     expect run.exit_code == 2 and run.stdout == ""
     expect run.stderr.lines() == [
@@ -813,33 +800,32 @@ test "a worklist is oldest first across the code, and ends with the undated" wit
 
     """
 
-  with_tool(() => {
-    write_file(
-      "sections.csv",
-      """
-        chapter,section,heading
-        6 Animals,6.10,Dog licenses
-        6 Animals,6.20,Strays
-        6 Animals,6.30,"Posts, ""hitching\"""
-        6 Animals,6.40,Hens
-        8 Noise,8.10,Quiet hours
-        8 Noise,8.20,"Steam
-        whistles"
-        8 Noise,8.30,Bells
-        """,
-    )
-    write_file("history.csv", history_file([
-      "1987-01-07,Ord. 340,6.10,amend,,$1,$8",
-      "1987-01-08,Ord. 341,6.40,amend,,four,six",
-      "1948-10-11,Ord. 95,8.20,enact,,,",
-      "1948-10-11,Ord. 95,4-2,enact,,,",
-      "1948-02-02,Ord. 90,8.30,enact,,,",
-      "1994-03-07,Ord. 400,4-2,renumber,6.25,,",
-      "2015-09-14,\"Ord. 1,700\",6.25,renumber,6.30,,",
-      "2015-09-14,\"Ord. 1,700\",6.25,correct,,hiching,hitching",
-      "2020-03-02,\"Ord. 1,801\",6.20,correct,,stary,stray",
-      "2025-11-03,\"Ord. 1,950\",8.10,amend,,11 p.m.,10 p.m.",
-    ]))
+  sections = """
+    chapter,section,heading
+    6 Animals,6.10,Dog licenses
+    6 Animals,6.20,Strays
+    6 Animals,6.30,"Posts, ""hitching\"""
+    6 Animals,6.40,Hens
+    8 Noise,8.10,Quiet hours
+    8 Noise,8.20,"Steam
+    whistles"
+    8 Noise,8.30,Bells
+    """
+
+  files = Files(sections, [
+    "1987-01-07,Ord. 340,6.10,amend,,$1,$8",
+    "1987-01-08,Ord. 341,6.40,amend,,four,six",
+    "1948-10-11,Ord. 95,8.20,enact,,,",
+    "1948-10-11,Ord. 95,4-2,enact,,,",
+    "1948-02-02,Ord. 90,8.30,enact,,,",
+    "1994-03-07,Ord. 400,4-2,renumber,6.25,,",
+    "2015-09-14,\"Ord. 1,700\",6.25,renumber,6.30,,",
+    "2015-09-14,\"Ord. 1,700\",6.25,correct,,hiching,hitching",
+    "2020-03-02,\"Ord. 1,801\",6.20,correct,,stary,stray",
+    "2025-11-03,\"Ord. 1,950\",8.10,amend,,11 p.m.,10 p.m.",
+  ])
+
+  with_files(files, () => {
     expect run_command("{without_map} --worklist 40 --columns 2 --oldest 1")
       == CommandResult { stdout: worklist_header + rows }
   })
@@ -852,23 +838,20 @@ test "a worklist gives each former number, and counts each later ordinance once"
 
     """
 
-  with_tool(() => {
-    write_file(
-      "sections.csv",
-      "chapter,section,heading\n6 Animals,6.10,Dog licenses\n6 Animals,6.20,Hitching posts\n",
-    )
-    write_file("history.csv", history_file([
-      "1931-05-04,Ord. 12,6.20,enact,,,Posts shall be oak.",
-      "1950-01-02,Ord. 100,6.20,renumber,6.30,,",
-      "1960-01-04,Ord. 200,6.30,renumber,6.30,,",
-      "1970-01-05,Ord. 300,6.30,renumber,6.20,,",
-      "1980-01-07,Ord. 400,6.20,repeal,,Posts shall be oak.,",
-      "1980-01-07,Ord. 400,6.20,enact,,,Posts shall be oak",
-      "2027-01-07,Ord. 999,6.10,correct,,lisense,license",
-      "2027-01-07,\"Ord. 1,000\",6.10,amend,,$1,$8",
-      "2027-01-07,\"Ord. 1,000\",6.10,renumber,6.15,,",
-      "2027-01-07,\"Ord. 1,001\",6.15,renumber,6.10,,",
-    ]))
+  files = Files(animals.sections, [
+    "1931-05-04,Ord. 12,6.20,enact,,,Posts shall be oak.",
+    "1950-01-02,Ord. 100,6.20,renumber,6.30,,",
+    "1960-01-04,Ord. 200,6.30,renumber,6.30,,",
+    "1970-01-05,Ord. 300,6.30,renumber,6.20,,",
+    "1980-01-07,Ord. 400,6.20,repeal,,Posts shall be oak.,",
+    "1980-01-07,Ord. 400,6.20,enact,,,Posts shall be oak",
+    "2027-01-07,Ord. 999,6.10,correct,,lisense,license",
+    "2027-01-07,\"Ord. 1,000\",6.10,amend,,$1,$8",
+    "2027-01-07,\"Ord. 1,000\",6.10,renumber,6.15,,",
+    "2027-01-07,\"Ord. 1,001\",6.15,renumber,6.10,,",
+  ])
+
+  with_files(files, () => {
     expect run_command("{command} --worklist 0") == CommandResult {
       stdout: worklist_header + rows,
       stderr: order_warning("2027-01-07", ["Ord. 999", "Ord. 1,000", "Ord. 1,001"], "6.10")
@@ -879,20 +862,19 @@ test "a worklist gives each former number, and counts each later ordinance once"
 
 test "a worklist's cells are on one line, and are quoted only for a comma or a quote"
     with scenarios {
-  with_tool(() => {
-    write_file("sections.csv", "chapter,section,heading\n\"A\r\nB\",2\u{7}b,\u{feff}=It's; 1\n")
-    write_file("history.csv", history_file([
-      "1001-01-01,\"Ord.\n7\",\"1,\t1\",enact,,,",
-      "1960-01-01,\"Ord.\n7\",\"1,\t1\",renumber,2\u{7}b,,",
-    ]))
+  files = Files("chapter,section,heading\n\"A\r\nB\",2\u{7}b,\u{feff}=It's; 1\n", [
+    "1001-01-01,\"Ord.\n7\",\"1,\t1\",enact,,,",
+    "1960-01-01,\"Ord.\n7\",\"1,\t1\",renumber,2\u{7}b,,",
+  ])
+
+  with_files(files, () => {
     expect run_command("{without_map} --worklist 0").stdout
       == "{worklist_header}A B,2\u{fffd}b,=It's; 1,1026,1001-01-01,Ord. 7,\"1, 1\",1,1,1\n"
   })
 }
 
 test "a worklist of no sections still has its header" with scenarios {
-  with_tool(() => {
-    write_swapped_sections()
+  with_files(swapped, () => {
     expect run_command("{without_map} --worklist {each(67, Int.max_value())}")
       == CommandResult { stdout: worklist_header, stderr: swap_warning }
   })
@@ -905,8 +887,7 @@ test "a worklist needs a whole number of years, and can't go with a trace" with 
     ("40 --trace 6.20", "--trace and --worklist can't be given together"),
   )
 
-  with_tool(() => {
-    write_swapped_sections()
+  with_files(swapped, () => {
     expect run_command("{command} --worklist {options}") == failure(2, "{message} (see --help)")
     expect read_file("map.ppm") is none
   })
@@ -922,13 +903,9 @@ const city_command = "sections.csv history.csv -o map.ppm --columns 2"
 type FewBills = List<Bill> where it.size <= 12
 type CityYears = Int where 96 <= it <= 100
 
-fn with_city(truth: City, scene: fn()) {
+fn files_of(truth: City) -> Files {
   rows = city_chapters.flat_map(((name, numbers)) => numbers.map(number => "{name},{number}\n"))
-  with_tool(() => {
-    write_file("sections.csv", "chapter,section\n{rows.join("")}")
-    write_file("history.csv", truth.history)
-    scene()
-  })
+  Files { sections: "chapter,section\n{rows.join("")}", history: truth.history }
 }
 
 fn known_section(truth: City, number: Int, as_of: Date) -> city.Section {
@@ -981,7 +958,7 @@ test "the worklist has just what the city knows, in its order" (
   min_years: CityYears,
 ) with scenarios {
   truth = City(is_older, bills, seed)
-  with_city(truth, () => check_worklist(truth, city_day, min_years))
+  with_files(files_of(truth), () => check_worklist(truth, city_day, min_years))
 }
 
 fn check_ages_agree(truth: City, as_of: Date) {
@@ -1037,7 +1014,7 @@ test "the starred line, the worklist, the report and the map agree on a section'
   seed: u64,
 ) with scenarios {
   truth = City(is_older, bills, seed)
-  with_city(truth, () => check_ages_agree(truth, city_day))
+  with_files(files_of(truth), () => check_ages_agree(truth, city_day))
 }
 
 test "on the day of any row, or the day before, each output has what the city knew then" (
@@ -1054,7 +1031,7 @@ test "on the day of any row, or the day before, each output has what the city kn
     else panic("the city starts in 1900")
   count = days.count(day => day > as_of)
   warning = days.find_where(day => day > as_of).map(at => pending_warning(count, at + 2)) else ""
-  with_city(truth, () => {
+  with_files(files_of(truth), () => {
     check_worklist(truth, as_of, each(0, 1))
     check_ages_agree(truth, as_of)
     run = run_command("{city_command} --as-of {as_of}")
@@ -1073,7 +1050,7 @@ test "on the eve of any repeal, each number has the age and the record of the se
   if repeals.is_empty() { return }
   repeal = repeals[Int(seed % u64(repeals.size))]
   as_of = repeal.date.plus_days(-1) else panic("the city starts in 1900")
-  with_city(truth, () => {
+  with_files(files_of(truth), () => {
     check_worklist(truth, as_of, 0)
     check_ages_agree(truth, as_of)
 
@@ -1090,12 +1067,13 @@ test "on the eve of any repeal, each number has the age and the record of the se
 
 test "of two amendments in one ordinance, the one that's last in the file is starred"
     with scenarios {
-  with_tool(() => {
-    write_file("history.csv", history_file([
-      "1950-01-01,7,6.10,amend,,may,shall",
-      "1950-01-01,7,6.10,amend,,$1,$8",
-      "1950-01-01,7,6.10,renumber,6.10,,",
-    ]))
+  files = Files(sample.sections, [
+    "1950-01-01,7,6.10,amend,,may,shall",
+    "1950-01-01,7,6.10,amend,,$1,$8",
+    "1950-01-01,7,6.10,renumber,6.10,,",
+  ])
+
+  with_files(files, () => {
     expect run_command("{without_map} --trace 6.10").stdout.lines()[1..] == [
       "  1950-01-01  7  6.10  amended             line 2",
       "* 1950-01-01  7  6.10  amended             line 3",
@@ -1109,11 +1087,10 @@ fn pending_warning(count: Int, line: Int) -> Text {
     + "dated after the as-of date, starting at line {line}\n"
 }
 
-// On 2027-01-07, five of these rows are pending. `more_rows` start on line 13.
-fn with_pending_rows(more_rows: [Str], scene: fn()) {
-  rows = [
-    "1931-05-04,Ord. 12,6.10,enact,,,",
-    "1931-05-04,Ord. 12,6.20,enact,,,",
+// On 2027-01-07, five of these rows are pending. The next row is on line 13.
+const pending_amendments = animals.plus(
+  sections: ["6 Animals,6.30,Strays", "8 Noise,8.10,Quiet hours", "8 Noise,8.20,Steam whistles"],
+  history: [
     "2027-07-01,Ord. 990,6.10,amend,,The fee is $8.,The fee is $20.",
     "1948-10-11,Ord. 95,8.10,enact,,,",
     "1948-10-11,Ord. 95,8.20,enact,,,",
@@ -1123,24 +1100,8 @@ fn with_pending_rows(more_rows: [Str], scene: fn()) {
     "2027-01-08,Ord. 985,8.10,amend,,after 11 p.m.,after 10 p.m.",
     "2027-01-08,Ord. 985,6.10,correct,,onwer,owner",
     "2027-01-08,Ord. 985,8.20,amend,,steam whistle,Steam-Whistle",
-  ]
-
-  with_tool(() => {
-    write_file(
-      "sections.csv",
-      """
-        chapter,section,heading
-        6 Animals,6.10,Dog licenses
-        6 Animals,6.20,Hitching posts
-        6 Animals,6.30,Strays
-        8 Noise,8.10,Quiet hours
-        8 Noise,8.20,Steam whistles
-        """,
-    )
-    write_file("history.csv", history_file(rows + more_rows))
-    scene()
-  })
-}
+  ],
+)
 
 test "pending rows count toward no age, and get one warning" with scenarios {
   stdout = """
@@ -1157,7 +1118,7 @@ test "pending rows count toward no age, and get one warning" with scenarios {
 
     """
 
-  with_pending_rows([], () => {
+  with_files(pending_amendments, () => {
     expect run_command(command) == CommandResult { stdout, stderr: pending_warning(5, 4) }
   })
 }
@@ -1177,14 +1138,14 @@ test "a row that's dated on the as-of date isn't pending" with scenarios {
 
     """
 
-  with_pending_rows([], () => {
+  with_files(pending_amendments, () => {
     expect run_command("sections.csv history.csv -o map.ppm --as-of 2027-01-08")
       == CommandResult { stdout, stderr: pending_warning(2, 4) }
   })
 }
 
 test "a section's only amendment leaves it undated until its day" with scenarios {
-  with_tool(() => {
+  with_files(sample, () => {
     run = run_command("sections.csv history.csv -o map.ppm --as-of 2025-11-02")
     expect run.exit_code == 0 and run.stderr == pending_warning(1, 9)
     expect run.stdout.ends_with("8 Noise (1 section)\n  undated: 8.10\n")
@@ -1205,7 +1166,7 @@ test "a mistake in a pending row is refused, and leaves the last map as it was" 
     ),
   )
 
-  with_pending_rows([row], () => {
+  with_files(pending_amendments.plus(history: [row]), () => {
     write_file("map.ppm", "the last map")
     expect run_command(command) == failure(1, "history.csv:13: {message}")
     expect read_file("map.ppm") == "the last map"
@@ -1213,14 +1174,17 @@ test "a mistake in a pending row is refused, and leaves the last map as it was" 
 }
 
 test "pending rows get the usual warnings too, as when the list lags behind them" with scenarios {
-  with_tool(() => {
-    write_file("sections.csv", animals_csv)
-    write_file("history.csv", animals_history([
-      "2027-07-01,Ord. 990,6.10,amend,,$1.00,$100",
-      "2027-07-01,Ord. 990,6.20,renumber,6.30,,",
-    ]))
+  files = animals.plus(history: [
+    "2027-07-01,Ord. 990,6.10,amend,,$1.00,$100",
+    "2027-07-01,Ord. 990,6.20,renumber,6.30,,",
+  ])
+
+  with_files(files, () => {
     expect run_command(command) == CommandResult {
-      stdout: animals_report(2, ["6.10  95 years  1931-05-04  Ord. 12  Dogs", "undated: 6.20"]),
+      stdout: animals_report(2, [
+        "6.10  95 years  1931-05-04  Ord. 12  Dog licenses",
+        "undated: 6.20",
+      ]),
       stderr: pending_warning(2, 4)
         + "staleness: warning: ordinance Ord. 990 (line 4) may change a number in section 6.10, "
         + "but only by punctuation or spacing, so it isn't counted\n"
@@ -1248,7 +1212,7 @@ test "a trace marks the pending rows, and never stars one" with scenarios {
     """
 
   (number, stdout) = each(("6.10", dated), ("6.30", undated))
-  with_pending_rows([], () => {
+  with_files(pending_amendments, () => {
     expect run_command("{without_map} --trace {number}")
       == CommandResult { stdout, stderr: pending_warning(5, 4) }
   })
@@ -1256,19 +1220,18 @@ test "a trace marks the pending rows, and never stars one" with scenarios {
 
 // A pending ordinance moves 6.20 and gives its number to a new section, re-enacts 6.10, and
 // replaces 6.40. The list has the numbers that it leaves.
-fn write_pending_recodification() {
-  write_file("sections.csv", "chapter,section\nA,6.10\nA,6.20\nA,6.30\nA,6.40\n")
-  write_file("history.csv", animals_history([
-    "1948-10-11,Ord. 95,6.40,enact,,,No hens.",
-    "2027-07-01,Ord. 990,6.20,renumber,6.30,,",
-    "2027-07-01,Ord. 990,6.20,amend,,hitching post,Hitching-Post",
-    "2027-07-01,Ord. 990,6.20,enact,,,No bees.",
-    "2027-07-01,Ord. 990,6.10,repeal,,No dogs.,",
-    "2027-07-01,Ord. 990,6.10,enact,,,NO DOGS",
-    "2027-07-01,Ord. 990,6.40,repeal,,No hens.,",
-    "2027-07-01,Ord. 990,6.40,enact,,,Four hens.",
-  ]))
-}
+const pending_recodification = Files("chapter,section\nA,6.10\nA,6.20\nA,6.30\nA,6.40\n", [
+  "1931-05-04,Ord. 12,6.10,enact,,,",
+  "1931-05-04,Ord. 12,6.20,enact,,,",
+  "1948-10-11,Ord. 95,6.40,enact,,,No hens.",
+  "2027-07-01,Ord. 990,6.20,renumber,6.30,,",
+  "2027-07-01,Ord. 990,6.20,amend,,hitching post,Hitching-Post",
+  "2027-07-01,Ord. 990,6.20,enact,,,No bees.",
+  "2027-07-01,Ord. 990,6.10,repeal,,No dogs.,",
+  "2027-07-01,Ord. 990,6.10,enact,,,NO DOGS",
+  "2027-07-01,Ord. 990,6.40,repeal,,No hens.,",
+  "2027-07-01,Ord. 990,6.40,enact,,,Four hens.",
+])
 
 test "a section keeps its own age through a pending ordinance, and a new one has none"
     with scenarios {
@@ -1287,8 +1250,7 @@ test "a section keeps its own age through a pending ordinance, and a new one has
 
     """
 
-  with_tool(() => {
-    write_pending_recodification()
+  with_files(pending_recodification, () => {
     runs =
       ["6.10", "6.20", "6.30", "6.40"].map(number => run_command("{without_map} --trace {number}"))
     expect runs.map(run => run.stdout).join("") == traces
@@ -1306,7 +1268,7 @@ test "a worklist doesn't count pending ordinances" with scenarios {
 
     """
 
-  with_pending_rows([], () => {
+  with_files(pending_amendments, () => {
     expect run_command("{without_map} --worklist 30")
       == CommandResult { stdout: worklist_header + rows, stderr: pending_warning(5, 4) }
   })
@@ -1322,7 +1284,7 @@ test "on the last ordinance's day, every row counts and there's no warning" with
 
     """
 
-  with_pending_rows([], () => {
+  with_files(pending_amendments, () => {
     expect run_command("sections.csv history.csv --as-of 2027-07-01 --worklist 0")
       == CommandResult { stdout: worklist_header + rows }
   })
@@ -1337,8 +1299,7 @@ test "a worklist has the number that a pending renumbering takes a section from"
 
     """
 
-  with_tool(() => {
-    write_pending_recodification()
+  with_files(pending_recodification, () => {
     expect run_command("{without_map} --worklist 0").stdout == worklist_header + rows
   })
 }
@@ -1348,7 +1309,7 @@ data PendingChange { days_later: u8, number: Few, is_substantive: Bool }
 test "pending amendments give the report, the worklist and the map of a copy without them" (
   changes: [PendingChange; 3],
 ) with scenarios {
-  var full = copy history_csv
+  var full = copy sample.history
   for change in changes {
     day = date("2027-01-08").plus_days(Int(change.days_later)) else panic("that's within a year")
     new_text = if change.is_substantive { "shall" } else { "May" }
@@ -1356,7 +1317,7 @@ test "pending amendments give the report, the worklist and the map of a copy wit
   }
 
   option = each("", " --worklist 0")
-  with_tool(() => {
+  with_files(sample, () => {
     trimmed = run_command("{command}{option}")
     map = read_file_bytes("map.ppm")
     write_file("map.ppm", "the last map")
@@ -1368,19 +1329,9 @@ test "pending amendments give the report, the worklist and the map of a copy wit
 }
 
 // On 2027-01-07, 6.20 and 6.30 await their repeal, and 6.40 its replacement.
-fn write_pending_repeals() {
-  write_file(
-    "sections.csv",
-    """
-      chapter,section,heading
-      6 Animals,6.10,Dog licenses
-      6 Animals,6.20,Hitching posts
-      6 Animals,6.30,Strays
-      6 Animals,6.40,Kennels
-      6 Animals,6.50,Pounds
-      """,
-  )
-  write_file("history.csv", animals_history([
+const pending_repeals = animals.plus(
+  sections: ["6 Animals,6.30,Strays", "6 Animals,6.40,Kennels", "6 Animals,6.50,Pounds"],
+  history: [
     "1948-10-11,Ord. 95,6.35,enact,,,",
     "1948-10-11,Ord. 95,6.40,enact,,,",
     "1948-10-11,Ord. 95,6.50,enact,,,",
@@ -1392,8 +1343,8 @@ fn write_pending_repeals() {
     "2027-07-01,Ord. 990,6.30,repeal,,Strays are held for five days.,",
     "2027-07-01,Ord. 990,6.40,repeal,,Kennels need a permit.,",
     "2027-07-01,Ord. 990,6.40,enact,,,Kennels are inspected yearly.",
-  ]))
-}
+  ],
+)
 
 test "a listed section that awaits its repeal keeps its age, and gets no warning" with scenarios {
   rows = """
@@ -1405,8 +1356,7 @@ test "a listed section that awaits its repeal keeps its age, and gets no warning
 
     """
 
-  with_tool(() => {
-    write_pending_repeals()
+  with_files(pending_repeals, () => {
     expect run_command("{command} --worklist 0")
       == CommandResult { stdout: worklist_header + rows, stderr: pending_warning(5, 7) }
   })
@@ -1422,8 +1372,7 @@ test "a section that awaits its repeal has its record, with a line for the repea
 
     """
 
-  with_tool(() => {
-    write_pending_repeals()
+  with_files(pending_repeals, () => {
     expect run_command("{without_map} --trace 6.30")
       == CommandResult { stdout, stderr: pending_warning(5, 7) }
     expect run_command("{without_map} --trace 6.35").stderr
@@ -1443,8 +1392,7 @@ test "from the day of its repeal, a listed section is undated and warned of" wit
 
     """
 
-  with_tool(() => {
-    write_pending_repeals()
+  with_files(pending_repeals, () => {
     expect run_command("sections.csv history.csv -o map.ppm --as-of 2027-07-01")
       == CommandResult { stdout, stderr: given_up_warning("6.20") + given_up_warning("6.30") }
   })
@@ -1455,29 +1403,16 @@ fn given_up_warning(number: Str) -> Text {
 }
 
 test "a section that awaits its repeal can be left off the list" with scenarios {
-  with_tool(() => {
-    write_pending_repeals()
-    write_file("sections.csv", "chapter,section\nA,6.10\nA,6.40\nA,6.50\n")
-    expect run_command(command).stderr == pending_warning(5, 7)
-  })
+  files = Files { ..pending_repeals, sections: "chapter,section\nA,6.10\nA,6.40\nA,6.50\n" }
+  with_files(files, () => { expect run_command(command).stderr == pending_warning(5, 7) })
 }
 
-const three_animals_csv = animals_csv + "Animals,6.30,Strays\n"
-
-// The sections in `three_animals_csv` date from 1931, 1948 and 1974, and `rows` start on line 5.
-fn write_three_animals(rows: [Str]) {
-  write_file("sections.csv", three_animals_csv)
-  write_file(
-    "history.csv",
-    history_file(
-      [
-        "1931-05-04,Ord. 3,6.10,enact,,,",
-        "1948-10-11,Ord. 95,6.20,enact,,,",
-        "1974-07-01,Ord. 260,6.30,enact,,,",
-      ] + rows
-    ),
-  )
-}
+// Three sections from 1931, 1948 and 1974. The history's next row is on line 5.
+const three_ages = Files(animals.sections + "6 Animals,6.30,Strays\n", [
+  "1931-05-04,Ord. 3,6.10,enact,,,",
+  "1948-10-11,Ord. 95,6.20,enact,,,",
+  "1974-07-01,Ord. 260,6.30,enact,,,",
+])
 
 fn order_warning(day: Str, ordinances: [Str], number: Str) -> Text {
   "staleness: warning: on {day}, section {number} is affected by {ordinances.join(", then ")}, "
@@ -1485,17 +1420,18 @@ fn order_warning(day: Str, ordinances: [Str], number: Str) -> Text {
 }
 
 test "an amendment and a swap of one day go by their names, with one warning" with scenarios {
-  with_tool(() => {
-    write_three_animals([
-      "2000-07-01,Ord. 99-45,6.10,amend,,The fee is $1.,The fee is $8.",
-      "2000-07-01,Ord. 00-3,6.10,renumber,6.20,,",
-      "2000-07-01,Ord. 00-3,6.20,renumber,6.10,,",
-    ])
+  files = three_ages.plus(history: [
+    "2000-07-01,Ord. 99-45,6.10,amend,,The fee is $1.,The fee is $8.",
+    "2000-07-01,Ord. 00-3,6.10,renumber,6.20,,",
+    "2000-07-01,Ord. 00-3,6.20,renumber,6.10,,",
+  ])
+
+  with_files(files, () => {
     expect run_command(command) == CommandResult {
       stdout: animals_report(3, [
         "6.20  95 years  1931-05-04  Ord. 3 (as 6.10)  Hitching posts",
         "6.30  52 years  1974-07-01  Ord. 260          Strays",
-        "6.10  26 years  2000-07-01  Ord. 99-45        Dogs",
+        "6.10  26 years  2000-07-01  Ord. 99-45        Dog licenses",
       ]),
       stderr: order_warning("2000-07-01", ["Ord. 00-3", "Ord. 99-45"], "6.10"),
     }
@@ -1509,16 +1445,17 @@ test "a repeal and an enactment by two parts of an ordinance are warned of, even
     ("2030-03-02", ",,", pending_warning(2, 5)),
   )
 
-  with_tool(() => {
-    write_three_animals([
-      "{day},\"Ord. 801, part 1\",6.20,repeal,,No hitching.,",
-      "{day},\"Ord. 801, part 2\",6.20,enact,,,No hitching.",
-    ])
+  files = three_ages.plus(history: [
+    "{day},\"Ord. 801, part 1\",6.20,repeal,,No hitching.,",
+    "{day},\"Ord. 801, part 2\",6.20,enact,,,No hitching.",
+  ])
+
+  with_files(files, () => {
     expect run_command("{without_map} --worklist 0") == CommandResult {
       stdout: worklist_header
-        + "Animals,6.10,Dogs,95,1931-05-04,Ord. 3,,0,1,1\n"
-        + "Animals,6.30,Strays,52,1974-07-01,Ord. 260,,0,1,3\n"
-        + "Animals,6.20,Hitching posts,{dating},,0,1,2\n",
+        + "6 Animals,6.10,Dog licenses,95,1931-05-04,Ord. 3,,0,1,1\n"
+        + "6 Animals,6.30,Strays,52,1974-07-01,Ord. 260,,0,1,3\n"
+        + "6 Animals,6.20,Hitching posts,{dating},,0,1,2\n",
       stderr: pending + order_warning(day, ["Ord. 801, part 1", "Ord. 801, part 2"], "6.20"),
     }
   })
@@ -1553,8 +1490,7 @@ test "if another order of one day's ordinances gives another age, there's a warn
   is_pending: Bool,
 ) with scenarios {
   day = if is_pending { "2030-01-01" } else { "2020-01-01" }
-  with_tool(() => {
-    write_file("sections.csv", "chapter,section\nA,1\nA,2\nA,3\n")
+  with_files(Files("chapter,section\nA,1\nA,2\nA,3\n", []), () => {
     var answers = Set<List<Text>>(), is_ever_silent = false
     for order in ["789", "798", "879", "897", "978", "987"] {
       var history = history_file(["1950-01-01,1,1,enact,,,", "1990-01-01,2,2,enact,,,"])
@@ -1575,18 +1511,19 @@ test "if another order of one day's ordinances gives another age, there's a warn
 }
 
 test "a warning about two names doesn't hide one about two others" with scenarios {
-  with_tool(() => {
-    write_three_animals([
-      "2020-03-02,Ord. 12-A,6.30,correct,,stary,stray",
-      "2020-03-02,Ord. 12-B,6.30,correct,,pond,pound",
-      "2020-03-02,Ord. 12,6.10,correct,,licence,license",
-      "2020-03-02,Ordinance 12,6.10,amend,,The fee is $1.,The fee is $8.",
-    ])
+  files = three_ages.plus(history: [
+    "2020-03-02,Ord. 12-A,6.30,correct,,stary,stray",
+    "2020-03-02,Ord. 12-B,6.30,correct,,pond,pound",
+    "2020-03-02,Ord. 12,6.10,correct,,licence,license",
+    "2020-03-02,Ordinance 12,6.10,amend,,The fee is $1.,The fee is $8.",
+  ])
+
+  with_files(files, () => {
     expect run_command(command) == CommandResult {
       stdout: animals_report(3, [
         "6.20  78 years  1948-10-11  Ord. 95       Hitching posts",
         "6.30  52 years  1974-07-01  Ord. 260      Strays",
-        "6.10   6 years  2020-03-02  Ordinance 12  Dogs",
+        "6.10   6 years  2020-03-02  Ordinance 12  Dog licenses",
       ]),
       stderr: "staleness: warning: Ord. 12-A (line 5) and Ord. 12-B (line 6) may be one ordinance, "
         + "but are taken as two, and both affect section 6.30\n"
@@ -1598,16 +1535,16 @@ test "a warning about two names doesn't hide one about two others" with scenario
 
 test "an amendment with only invisible texts is refused, and one with punctuation isn't"
     with scenarios {
-  with_tool(() => {
-    write_three_animals(["2020-03-02,Ord. 801,6.20,amend,,\u{a0},\u{200b}"])
+  amendment = "2020-03-02,Ord. 801,6.20,amend,,\u{a0},"
+  with_files(three_ages.plus(history: ["{amendment}\u{200b}"]), () => {
     expect run_command(command)
       == failure(1, "history.csv:5: an amendment needs its old_text and new_text")
     expect read_file("map.ppm") is none
 
-    write_three_animals(["2020-03-02,Ord. 801,6.20,amend,,\u{a0},;"])
+    write_file("history.csv", three_ages.plus(history: ["{amendment};"]).history)
     expect run_command(command) == CommandResult {
       stdout: animals_report(3, [
-        "6.10  95 years  1931-05-04  Ord. 3    Dogs",
+        "6.10  95 years  1931-05-04  Ord. 3    Dog licenses",
         "6.20  78 years  1948-10-11  Ord. 95   Hitching posts",
         "6.30  52 years  1974-07-01  Ord. 260  Strays",
       ]),
@@ -1618,9 +1555,7 @@ test "an amendment with only invisible texts is refused, and one with punctuatio
 test "a fraction or a raised digit doesn't give a chapter another number on the map"
     with scenarios {
   (name, alike) = each(("Chapter 2½", "Chapter 2 1/2"), ("Chapter 6¹", "Chapter 6?"))
-  with_tool(() => {
-    write_file("history.csv", history_file([]))
-    write_file("sections.csv", "chapter,section\n{alike},1\n")
+  with_files(Files("chapter,section\n{alike},1\n", []), () => {
     expect run_command(command).exit_code == 0
     map = read_file_bytes("map.ppm")
 
