@@ -133,7 +133,7 @@ pub fn City.new(is_older: [Bool], bills: [Bill], seed: u64) -> City {
   for edit slot in sections { find_lines(edit slot, order) }
   for edit handover in clerk.handovers { find_lines(edit handover.ended, order) }
 
-  history = history_file(order.map(at => clerk.rows[at][..]))
+  history = history_file(order.map(at => clerk.rows[at]))
   City { history, sections, handovers: clerk.handovers }
 }
 

@@ -1,11 +1,4 @@
-import ./helpers { date, history_file }
-
-fn entries_of(rows: [Str]) -> List<Entry> { parse(history_file(rows)) }
-
-fn mistake_in(row: Str) -> Text {
-  _ = entries_of([row]) catch e { return "{e.line}: {e.message}" }
-  "none"
-}
+import ./helpers { date, entries_of, history_file, mistake_in }
 
 test "each action is read, and a text may take several lines" {
   entries = entries_of([
@@ -45,17 +38,20 @@ test "only an enactment or a rewording amendment is substantive" {
 }
 
 test "a mistake is reported with its line" {
-  expect mistake_in("1987,1,5,enact,,,") == "2: \"1987\" isn't a whole date, such as 1987-06-15"
-  expect mistake_in("1987-02-29,1,5,enact,,,")
+  expect mistake_in(() => entries_of(["1987,1,5,enact,,,"]))
+    == "2: \"1987\" isn't a whole date, such as 1987-06-15"
+  expect mistake_in(() => entries_of(["1987-02-29,1,5,enact,,,"]))
     == "2: \"1987-02-29\" isn't a whole date, such as 1987-06-15"
-  expect mistake_in("2027-01-08,1,5,enact,,,") == "none"
-  expect mistake_in("1987-06-15,,5,enact,,,") == "2: ordinance is blank"
-  expect mistake_in("1987-06-15,1,,enact,,,") == "2: section is blank"
-  expect mistake_in("1987-06-15,1,5,fix,,,")
+  expect mistake_in(() => entries_of(["2027-01-08,1,5,enact,,,"])) == "none"
+  expect mistake_in(() => entries_of(["1987-06-15,,5,enact,,,"])) == "2: ordinance is blank"
+  expect mistake_in(() => entries_of(["1987-06-15,1,,enact,,,"])) == "2: section is blank"
+  expect mistake_in(() => entries_of(["1987-06-15,1,5,fix,,,"]))
     == "2: the action \"fix\" isn't enact, amend, correct, renumber or repeal"
-  expect mistake_in("1987-06-15,1,5,amend,,,") == "2: an amendment needs its old_text and new_text"
-  expect mistake_in("1987-06-15,1,5,renumber,,,") == "2: new_section is blank"
-  expect mistake_in("1987-06-15,1,5,amend,6,a,b") == "2: only a renumber row can have a new_section"
+  expect mistake_in(() => entries_of(["1987-06-15,1,5,amend,,,"]))
+    == "2: an amendment needs its old_text and new_text"
+  expect mistake_in(() => entries_of(["1987-06-15,1,5,renumber,,,"])) == "2: new_section is blank"
+  expect mistake_in(() => entries_of(["1987-06-15,1,5,amend,6,a,b"]))
+    == "2: only a renumber row can have a new_section"
 }
 
 test "a repeated header is refused" {
@@ -95,5 +91,5 @@ test "a cell of whitespace and invisible characters is refused just as an empty 
     cells.push(if cell.is_empty() { "\"{filling}\"" } else { cell })
   }
 
-  expect mistake_in(cells.join(",")) == mistake_in(row)
+  expect mistake_in(() => entries_of([cells.join(",")])) == mistake_in(() => entries_of([row]))
 }

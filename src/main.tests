@@ -2,14 +2,14 @@
 import server/scenarios {
   CommandResult, check_all_or_nothing, read_file, read_file_bytes, run_command, write_file,
 }
+import ./age { Years }
 import ./city { Bill, City }
-import ./helpers { date, history_file }
-import ./register { Amendment }
+import ./helpers { chapter_of, date, history_file }
 
 // The two inputs, as they are when a test starts.
 data Files { sections: Text, history: Text }
 
-fn Files.new(sections: Text, history_rows: [Str]) -> Files {
+fn Files.new(sections: Text, history_rows: [Text]) -> Files {
   Files { sections, history: history_file(history_rows) }
 }
 
@@ -76,17 +76,6 @@ test "the report lists each chapter's oldest sections" with scenarios {
     """
 
   with_files(sample, () => { expect run_command(command) == CommandResult { stdout } })
-}
-
-fn chapter_of(name: Text, ages: [Int?]) -> survey.Chapter {
-  since = Amendment { date: date("1900-01-01"), ordinance: "", number: "" }
-  sections = ages.map(age => survey.Section {
-    number: "",
-    heading: "",
-    age: age.map(years => survey.Age { years, since }),
-  })
-
-  survey.Chapter { name, sections }
 }
 
 test "the saved map has the sections' ages in code order, as the options ask" with scenarios {
@@ -201,7 +190,7 @@ test "by default, a row has 30 cells and a chapter lists 3 sections" with scenar
   numbers = List.filled_by(31, number => number)
   sections = "chapter,section\n" + numbers.map(at => "A,{at}\n").join("")
   rows = numbers.map(at => "1950-01-01,7,{at},enact,,,")
-  with_files(Files(sections, rows.map(row => row[..])), () => {
+  with_files(Files(sections, rows), () => {
     usual = run_command(command)
     map = read_file_bytes("map.ppm")
     expect usual.stdout.ends_with("  and 28 more from 1950-01-01\n")
@@ -969,7 +958,7 @@ fn check_ages_agree(truth: City, as_of: Date) {
       numbers.map(
         number => known_section(truth, number, as_of)
           .date_on(as_of)
-          .map(day => known_years(day, as_of))
+          .map(day => Years(known_years(day, as_of)))
       ),
     )
   )

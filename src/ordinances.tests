@@ -1,23 +1,18 @@
 import random
 import ./city { Bill, City }
-import ./helpers { date, history_file }
+import ./helpers { date, entries_of, mistake_in }
 import ./history
 
 const last_day = "9999-12-31"
 
-fn replay_rows(rows: [Str], as_of: Str = last_day) -> Register {
-  replay(history.parse(history_file(rows)), date(as_of)).register
+fn replay_rows(rows: [Text], as_of: Str = last_day) -> Register {
+  replay(entries_of(rows), date(as_of)).register
 }
 
 // The year of the last substantive amendment, for each of the numbers 1 to 3.
-fn years_after(rows: [Str], as_of: Str = last_day) -> List<Int?> {
+fn years_after(rows: [Text], as_of: Str = last_day) -> List<Int?> {
   sections = replay_rows(rows, as_of)
   ["1", "2", "3"].map(number => sections.last_amendment(number, date(as_of))?.date.year)
-}
-
-fn mistake_in(rows: [Str]) -> Text {
-  _ = replay_rows(rows) catch e { return "{e.line}: {e.message}" }
-  "none"
 }
 
 test "only the latest substantive amendment counts, wherever its row is" {
@@ -33,7 +28,7 @@ test "only the latest substantive amendment counts, wherever its row is" {
 }
 
 test "an amendment or an enactment counts from its date on, and not before" {
-  rows = [
+  rows: List<Text> = [
     "1950-01-01,1,1,enact,,,",
     "1990-06-15,2,1,amend,,may,shall",
     "1990-06-15,2,2,amend,,may,shall",
@@ -46,7 +41,7 @@ test "an amendment or an enactment counts from its date on, and not before" {
 }
 
 test "a repealed section is dated just if no other pending row frees or fills its number" {
-  (more_rows, years): (List<Str>, List<Int?>) = each(
+  (more_rows, years): (List<Text>, List<Int?>) = each(
     ([], [1950, 1960, none]),
     (["2030-01-01,9,1,amend,,may,shall"], [1950, 1960, none]),
     (["2027-01-07,8,1,renumber,2,,", "2027-01-07,8,2,renumber,1,,"], [1960, 1950, none]),
@@ -57,7 +52,9 @@ test "a repealed section is dated just if no other pending row frees or fills it
     (["2031-01-01,10,2,renumber,1,,"], [1960, none, none]),
   )
 
-  rows = ["1950-01-01,1,1,enact,,,", "1960-01-01,2,2,enact,,,", "2030-01-01,9,1,repeal,,,"]
+  rows: List<Text> = [
+    "1950-01-01,1,1,enact,,,", "1960-01-01,2,2,enact,,,", "2030-01-01,9,1,repeal,,,",
+  ]
   expect years_after(rows + more_rows, "2027-01-07") == years
 }
 
@@ -100,16 +97,19 @@ test "ordinance 1,000 takes effect after ordinance 999" {
 }
 
 test "a history that contradicts itself is refused" {
-  expect mistake_in(["1950-01-01,7,1,enact,,,", "1960-01-01,8,1,enact,,,"])
+  expect mistake_in(() => replay_rows(["1950-01-01,7,1,enact,,,", "1960-01-01,8,1,enact,,,"]))
     == "3: ordinance 8 assigns the number 1, which is still in use"
-  expect mistake_in(["1960-01-01,8,1,renumber,2,,", "1950-01-01,7,2,enact,,,"])
+  expect mistake_in(() => replay_rows(["1960-01-01,8,1,renumber,2,,", "1950-01-01,7,2,enact,,,"]))
     == "2: ordinance 8 assigns the number 2, which is still in use"
-  expect mistake_in(["1950-01-01,7,1,renumber,2,,", "1950-01-01,7,2,amend,,may,shall"])
-    == "2: ordinance 7 assigns the number 2, which is still in use"
-  expect mistake_in(["1950-01-01,7,1,renumber,2,,", "1960-01-01,8,1,amend,,may,shall"])
-    == "3: ordinance 8 changes section 1, which has already been repealed or renumbered"
-  expect mistake_in(["1950-01-01,7,1,renumber,2,,", "1950-01-01,7,1,renumber,3,,"])
-    == "3: ordinance 7 changes section 1, which has already been repealed or renumbered"
+  expect mistake_in(() => replay_rows([
+    "1950-01-01,7,1,renumber,2,,", "1950-01-01,7,2,amend,,may,shall",
+  ])) == "2: ordinance 7 assigns the number 2, which is still in use"
+  expect mistake_in(() => replay_rows([
+    "1950-01-01,7,1,renumber,2,,", "1960-01-01,8,1,amend,,may,shall",
+  ])) == "3: ordinance 8 changes section 1, which has already been repealed or renumbered"
+  expect mistake_in(() => replay_rows([
+    "1950-01-01,7,1,renumber,2,,", "1950-01-01,7,1,renumber,3,,",
+  ])) == "3: ordinance 7 changes section 1, which has already been repealed or renumbered"
 }
 
 test "re-enacting a section excuses no contradiction" {
@@ -123,8 +123,11 @@ test "re-enacting a section excuses no contradiction" {
     ("1950-01-01,7,1,repeal,,No hens.,", 2, given_up),
   )
 
-  expect mistake_in(["1960-01-01,8,1,repeal,,No hens.,", "1960-01-01,8,1,enact,,,No hens.", extra])
-    == "{line}: ordinance 8 {problem}"
+  expect mistake_in(() => replay_rows([
+    "1960-01-01,8,1,repeal,,No hens.,",
+    "1960-01-01,8,1,enact,,,No hens.",
+    extra,
+  ])) == "{line}: ordinance 8 {problem}"
 }
 
 test "a record has its own section's rows, by ordinance and then in file order" {
@@ -152,12 +155,12 @@ test "a record has its own section's rows, by ordinance and then in file order" 
 }
 
 test "of several missing sections, an ordinance is refused first for one that it amends" {
-  expect mistake_in([
+  expect mistake_in(() => replay_rows([
     "1950-01-01,7,1,repeal,,,",
     "1950-01-01,7,2,repeal,,,",
     "1960-01-01,8,1,renumber,3,,",
     "1960-01-01,8,2,amend,,may,shall",
-  ]) == "5: ordinance 8 changes section 2, which has already been repealed or renumbered"
+  ])) == "5: ordinance 8 changes section 2, which has already been repealed or renumbered"
 }
 
 test "the replay finds what the city knows, in any order of rows" (
@@ -205,7 +208,7 @@ type Act = enact(has_text: Bool) | amend | correct | renumber(Few) | repeal(has_
 
 // Returns the years that a history leaves, or the ordinance that it's refused at.
 fn verdict_on(rows: [Text]) -> Text {
-  years = years_after(rows.map(row => row[..])) catch e {
+  years = years_after(rows) catch e {
     [_, ordinance, number, _, new_number, ..] =
       rows[e.line - 2].split(',').list() else panic("a row has seven cells")
     expect e.message.starts_with("ordinance {ordinance} ")

@@ -1,7 +1,5 @@
 import ./canvas { Color }
-import ./helpers { date }
-import ./register { Amendment }
-import ./survey { Age }
+import ./helpers { chapter_of, date }
 
 data Image { width: Int, height: Int, pixels: List<u8> }
 
@@ -25,17 +23,6 @@ fn Image.reads(self, left: Int, top: Int, width: Int, text: Str, color: Color) -
   var line = Canvas.new(width, 14, palette.paper)
   line.write(0, 0, text.char_list(), 2, color)
   @crop(left, top, width, 14) == line.bytes
-}
-
-fn chapter_of(name: Text, ages: [Years?]) -> Chapter {
-  since = Amendment { date: date("1900-01-01"), ordinance: "1", number: "1" }
-  sections = ages.map(age => Section {
-    number: "1",
-    heading: "",
-    age: age.map(years => Age { years, since }),
-  })
-
-  Chapter { name, sections }
 }
 
 // Draws the map and reads it back, as a PPM viewer would.

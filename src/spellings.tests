@@ -1,5 +1,4 @@
-import ./helpers { history_file }
-import ./history
+import ./helpers { entries_of }
 
 // Each name is beside its numbers. No two have the same wording, so none is refused.
 const names: List<(Text, Int)> = [
@@ -31,8 +30,7 @@ fn meet_at(a: Row, b: Row, number: Int) -> Bool {
 test "each name that meets another with its numbers is in a warning, and each warning is true" (
   rows: [Row; 8],
 ) {
-  texts = rows.map(row => row.text())
-  warnings = check_names(history.parse(history_file(texts.map(text => text[..]))))
+  warnings = check_names(entries_of(rows.map(row => row.text())))
 
   var meeting = Set<(Bool, Int)>(), warned = Set<(Bool, Int)>(), pairs = List<(Bool, Int, Int)>()
   for j, b in rows {

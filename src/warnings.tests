@@ -1,7 +1,4 @@
-import ./helpers { date, history_file }
-import ./history
-
-fn entries_of(rows: [Text]) -> List<Entry> { history.parse(history_file(rows.map(row => row[..]))) }
+import ./helpers { date, entries_of }
 
 // Each text is beside a number for its wording, which is 0 if it has none.
 const texts: List<(Text, Int)> = [
