@@ -4,6 +4,7 @@ import server/scenarios {
 }
 import ./age { Years }
 import ./city { Bill, City }
+import ./drawn { Row }
 import ./helpers { chapter_of, date, history_file }
 
 // The two inputs, as they are when a test starts.
@@ -370,31 +371,23 @@ const names: List<(Text, Char)> = [
 
 type Name = Int where 0 <= it <= 7
 type Few = Int where 1 <= it <= 3
-data Deed { is_later: Bool, name: Name, number: Few, to: Few? }
 
 test "a history is refused for its spelling just if two spellings of a name meet at a section" (
-  deeds: [Deed; 6],
+  rows: [Row<Name, Few>; 6],
 ) with scenarios {
-  var history = history_file([]), refusals = List<CommandResult>()
-  for j, deed in deeds {
-    (name, letter) = names[deed.name]
-    action = if deed.to is some(to) { "renumber,{to}" } else { "correct," }
-    history.add("2020-01-0{if deed.is_later { 2 } else { 1 }},{name},{deed.number},{action},,\n")
-    for i, other in deeds[..j] {
+  var refusals = List<CommandResult>()
+  for j, row in rows {
+    (name, letter) = names[row.name]
+    for i, other in rows[..j] {
       (other_name, other_letter) = names[other.name]
-      if other.is_later != deed.is_later or other_letter != letter or other_name == name {
-        continue
-      }
-
-      for number in 1..=3 {
-        if [deed, other].all(row => row.number == number or row.to == number) {
-          refusals.push(spelled_twice(other_name, i + 2, name, j + 2, "{number}"))
-        }
+      if other.is_later != row.is_later or other_letter != letter or other_name == name { continue }
+      for number in row.numbers().filter(number => other.numbers().has(number)) {
+        refusals.push(spelled_twice(other_name, i + 2, name, j + 2, "{number}"))
       }
     }
   }
 
-  with_files(Files { ..sample, history }, () => {
+  with_files(Files(sample.sections, rows.map(row => row.text(names[row.name].0))), () => {
     write_file("map.ppm", "the last map")
     run = run_command(command)
     if refusals.is_empty() {

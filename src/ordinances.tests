@@ -1,5 +1,6 @@
 import random
 import ./city { Bill, City }
+import ./drawn { Row }
 import ./helpers { date, entries_of, mistake_in }
 import ./history
 
@@ -204,7 +205,6 @@ test "a repeal and an enactment keep a date just if they have one ordinance, num
 
 // With so few numbers and ordinances, most of these histories contradict themselves.
 type Few = Int where 1 <= it <= 3
-type Act = enact(has_text: Bool) | amend | correct | renumber(Few) | repeal(has_text: Bool)
 
 // Returns the years that a history leaves, or the ordinance that it's refused at.
 fn verdict_on(rows: [Text]) -> Text {
@@ -222,21 +222,11 @@ fn verdict_on(rows: [Text]) -> Text {
 }
 
 test "any rows get one verdict in any order, and a refusal names a row that's at fault" (
-  deeds: List<(Few, Few, Act)>,
+  drawn_rows: List<Row<Few, Few>>,
   seed: u64,
 ) {
-  var rows = deeds.map(((ordinance, number, deed)) => {
-    action = match deed {
-      :enact(has_text) => if has_text { "enact,,,No hens." } else { "enact,,," }
-      :amend => "amend,,may,shall"
-      :correct => "correct,,,"
-      :renumber(to) => "renumber,{to},,"
-      :repeal(has_text) => if has_text { "repeal,,No hens.," } else { "repeal,,," }
-    }
-
-    "{1950 + ordinance / 2}-01-01,{ordinance},{number},{action}"
-  })
-
+  // Ordinance 1 has a day to itself, and 2 and 3 share the next.
+  var rows = drawn_rows.map(row => Row { ..row, is_later: row.name > 1 }.text("{row.name}"))
   verdict = verdict_on(rows)
   var rng = random.new(seed)
   rng.shuffle(edit rows)

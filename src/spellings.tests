@@ -1,3 +1,4 @@
+import ./drawn { Row }
 import ./helpers { entries_of }
 
 // Each name is beside its numbers. No two have the same wording, so none is refused.
@@ -12,25 +13,19 @@ const names: List<(Text, Int)> = [
 
 type Name = Int where 0 <= it <= 5
 type Few = Int where 1 <= it <= 4
-data Row { is_later: Bool, name: Name, number: Few, to: Few? }
-
-fn Row.text(self) -> Text {
-  action = if @to is some(to) { "renumber,{to}" } else { "correct," }
-  "2020-01-0{if @is_later { 2 } else { 1 }},{names[@name].0},{@number},{action},,"
-}
 
 // Whether the rows have two names of one date and the same numbers, and both name the section.
-fn meet_at(a: Row, b: Row, number: Int) -> Bool {
+fn meet_at(a: Row<Name, Few>, b: Row<Name, Few>, number: Few) -> Bool {
   a.is_later == b.is_later
     and a.name != b.name
     and names[a.name].1 == names[b.name].1
-    and [a, b].all(row => row.number == number or row.to == number)
+    and [a, b].all(row => row.numbers().has(number))
 }
 
 test "each name that meets another with its numbers is in a warning, and each warning is true" (
-  rows: [Row; 8],
+  rows: [Row<Name, Few>; 8],
 ) {
-  warnings = check_names(entries_of(rows.map(row => row.text())))
+  warnings = check_names(entries_of(rows.map(row => row.text(names[row.name].0))))
 
   var meeting = Set<(Bool, Int)>(), warned = Set<(Bool, Int)>(), pairs = List<(Bool, Int, Int)>()
   for j, b in rows {

@@ -1,3 +1,4 @@
+import ./drawn { Row }
 import ./helpers { date, entries_of }
 
 // Each text is beside a number for its wording, which is 0 if it has none.
@@ -74,38 +75,16 @@ test "pending rows are counted, and the first in the file is named by the line t
 const ordinance_names: List<Text> = ["Ord. 9", "10", "10-A"]
 
 type Few = Int where 0 <= it <= 2
-type Act = enact | amend | correct | repeal | renumber(Few)
-data Row { is_later: Bool, ordinance: Few, number: Few, act: Act }
-
-fn Row.day(self) -> Str {
-  if @is_later { "2020-01-02" } else { "2020-01-01" }
-}
-
-fn Row.numbers(self) -> List<Few> {
-  if @act is :renumber(to) { [@number, to] } else { [@number] }
-}
-
-fn Row.text(self) -> Text {
-  cells = match @act {
-    :enact => "enact,,,"
-    :amend => "amend,,may,shall"
-    :correct => "correct,,,"
-    :repeal => "repeal,,,"
-    :renumber(to) => "renumber,{to},,"
-  }
-
-  "{@day()},{ordinance_names[@ordinance]},{@number},{cells}"
-}
 
 test "ordinances of one day that share a repealed or renumbered number get one warning" (
-  rows: List<Row>,
+  rows: List<Row<Few, Few>>,
 ) {
   var expected = List<Text>(), warned = List<(Text, List<Int>)>()
   for row in rows {
     for number in row.numbers() {
       naming = rows.filter(other => other.day() == row.day() and other.numbers().has(number))
-      sharing = [0, 1, 2].filter(at => naming.any(other => other.ordinance == at))
-      if sharing.size < 2 or not naming.any(other => other.act is :repeal | :renumber(_)) {
+      sharing = [0, 1, 2].filter(at => naming.any(other => other.name == at))
+      if sharing.size < 2 or not naming.any(other => other.act is :repeal(_) | :renumber(_)) {
         continue
       }
 
@@ -119,5 +98,6 @@ test "ordinances of one day that share a repealed or renumbered number get one w
     }
   }
 
-  expect guessed_orders(entries_of(rows.map(row => row.text()))) == expected
+  expect guessed_orders(entries_of(rows.map(row => row.text(ordinance_names[row.name]))))
+    == expected
 }
