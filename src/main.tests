@@ -1,4 +1,6 @@
-// These tests run the real main on a simulated machine.
+// Runs the real main on a simulated machine. This file has the setup, the inputs and the messages
+// that several subjects share, and the tests of the options and the exit codes. Each other
+// subject's tests are in the file that's named for it.
 import server/scenarios {
   CommandResult, check_all_or_nothing, read_file, read_file_bytes, run_command, write_file,
 }
@@ -8,26 +10,26 @@ import ./drawn { Row }
 import ./helpers { chapter_of, date, history_file }
 
 // The two inputs, as they are when a test starts.
-data Files { sections: Text, history: Text }
+pub data Files { sections: Text, history: Text }
 
-fn Files.new(sections: Text, history_rows: [Text]) -> Files {
+pub fn Files.new(sections: Text, history_rows: [Text]) -> Files {
   Files { sections, history: history_file(history_rows) }
 }
 
 // The same files, with more rows at their ends.
-fn Files.plus(self, sections: [Str] = [], history: [Str] = []) -> Files {
+pub fn Files.plus(self, sections: [Str] = [], history: [Str] = []) -> Files {
   Files {
     sections: @sections + sections.map(row => "{row}\n").join(""),
     history: @history + history.map(row => "{row}\n").join(""),
   }
 }
 
-fn with_files(inputs: Files, scene: fn()) {
+pub fn with_files(inputs: Files, scene: fn()) {
   files = [("sections.csv", inputs.sections.bytes), ("history.csv", inputs.history.bytes)]
   scenarios.run(main, autostart: false, files: files, scene)
 }
 
-const sample = Files(
+pub const sample = Files(
   """
     chapter,section,heading
     6 Animals,6.10,Dog licenses
@@ -50,155 +52,67 @@ const sample = Files(
 )
 
 // Two sections from 1931, for a test to add to. The history's next row is on line 4.
-const animals = Files(
+pub const animals = Files(
   "chapter,section,heading\n6 Animals,6.10,Dog licenses\n6 Animals,6.20,Hitching posts\n",
   ["1931-05-04,Ord. 12,6.10,enact,,,", "1931-05-04,Ord. 12,6.20,enact,,,"],
 )
 
-const command = "sections.csv history.csv -o map.ppm --as-of 2027-01-07"
+// Three sections from 1931, 1948 and 1974. The history's next row is on line 5.
+pub const three_ages = Files(animals.sections + "6 Animals,6.30,Strays\n", [
+  "1931-05-04,Ord. 3,6.10,enact,,,",
+  "1948-10-11,Ord. 95,6.20,enact,,,",
+  "1974-07-01,Ord. 260,6.30,enact,,,",
+])
 
-fn failure(exit_code: u8, message: Str) -> CommandResult {
+// One ordinance swaps the two sections, and another of that day corrects one of them.
+pub const swapped = Files(animals.sections, [
+  "2020-03-02,Ord. 10,6.20,correct,,hiching,hitching",
+  "2020-03-02,Ord. 9,6.10,renumber,6.20,,",
+  "2020-03-02,Ord. 9,6.20,renumber,6.10,,",
+  "2020-03-02,Ord. 9,6.20,amend,,The fee is $1.,The fee is $8.",
+  "2020-03-02,Ord. 9,6.10,amend,,hitching post,Hitching-Post",
+  "1931-05-04,Ord. 1,6.10,enact,,,\"Posts\nshall be oak.\"",
+  "1931-05-04,Ord. 1,6.20,enact,,,",
+  "1960-02-01,Ord. 4,6.10,amend,,oak,iron",
+  "2024-06-03,Ord. 15,6.20,repeal,,Posts shall be iron.,",
+  "2024-06-03,Ord. 15,6.20,enact,,,POSTS SHALL BE IRON",
+])
+
+pub const swap_warning = order_warning("2020-03-02", ["Ord. 9", "Ord. 10"], "6.20")
+
+pub const command = "sections.csv history.csv -o map.ppm --as-of 2027-01-07"
+pub const without_map = "sections.csv history.csv --as-of 2027-01-07"
+
+pub fn failure(exit_code: u8, message: Str) -> CommandResult {
   CommandResult { exit_code, stderr: "staleness: {message}\n" }
 }
 
-test "the report lists each chapter's oldest sections" with scenarios {
-  stdout = """
-    Oldest sections in each chapter, as of 2027-01-07
-
-    6 Animals (4 sections)
-      6.30  95 years  1931-05-04  Ord. 12 (as 6.20)  Hitching posts
-      6.10  38 years  1988-01-08  Ord. 340           Dog licenses
-      6.20  11 years  2015-09-14  Ord. 700           Bees
-      undated: 6.40
-
-    8 Noise (1 section)
-      8.10  1 year  2025-11-03  Ord. 950  Quiet hours
-
-    """
-
-  with_files(sample, () => { expect run_command(command) == CommandResult { stdout } })
+pub fn pending_warning(count: Int, line: Int) -> Text {
+  "staleness: warning: the history has {count} pending {if count == 1 { "row" } else { "rows" }}, "
+    + "dated after the as-of date, starting at line {line}\n"
 }
 
-test "the saved map has the sections' ages in code order, as the options ask" with scenarios {
-  (options, columns, ancient) = each(("", 30, 60), (" --columns 3 --ancient 40", 3, 40))
-  chapters = [chapter_of("6 Animals", [38, 11, 95, none]), chapter_of("8 Noise", [1])]
-  var expected = List<u8>()
-  style = picture.Style { columns, ancient }
-  picture.write(chapters, date("2027-01-07"), style, bytes => expected.extend(bytes))
-  with_files(sample, () => {
-    expect run_command("{command}{options}").exit_code == 0
-    expect read_file_bytes("map.ppm") == expected
-  })
+pub fn order_warning(day: Str, ordinances: [Str], number: Str) -> Text {
+  "staleness: warning: on {day}, section {number} is affected by {ordinances.join(", then ")}, "
+    + "but that order is only a guess from their names\n"
 }
 
-test "ties are listed in code order, and those that don't fit are counted" with scenarios {
-  stdout = """
-    Oldest sections in each chapter, as of 2027-01-07
-
-    A (4 sections)
-      4  77 years  1950-01-01  1
-      3  77 years  1950-01-01  1
-      and 1 more from 1950-01-01
-
-    """
-
-  files = Files("chapter,section\nA,4\nA,3\nA,2\nA,1\n", [
-    "1950-01-01,1,1,enact,,,",
-    "1950-01-02,2,2,enact,,,",
-    "1950-01-01,1,3,enact,,,",
-    "1950-01-01,1,4,enact,,,",
-  ])
-
-  with_files(files, () => {
-    expect run_command("{command} --oldest 2") == CommandResult { stdout }
-  })
+pub fn given_up_warning(number: Str) -> Text {
+  "staleness: warning: section {number} is listed, but the history repeals or renumbers it\n"
 }
 
-test "a cell can't break the report's lines, or send escapes to the terminal" with scenarios {
-  with_files(Files("chapter,section\n\"A\r\nB\u{1b}[2J\",1\n", []), () => {
-    expect run_command(command).stdout.ends_with("\nA B\u{fffd}[2J (1 section)\n  undated: 1\n")
-  })
+pub fn unlisted_warning(number: Str) -> Text {
+  "staleness: warning: section {number} is in the history, but not in the list of sections\n"
 }
 
-test "nor can a section's number, its heading or an ordinance's name" with scenarios {
-  files = Files("chapter,section,heading\nA,1\u{7}a,\"Dogs,\ncats\u{7}a\"\nA,2\u{7}a,\n", [
-    "1950-01-01,\"Ord.\n7\u{7}a\",1\u{7}a,enact,,,",
-    "1950-01-01,8,3\u{7}a,enact,,,",
-  ])
-
-  with_files(files, () => {
-    run = run_command(command)
-    expect run.stdout.lines()[3..] == [
-      "  1\u{fffd}a  77 years  1950-01-01  Ord. 7\u{fffd}a  Dogs, cats\u{fffd}a",
-      "  undated: 2\u{fffd}a",
-    ]
-    expect run.stderr.lines().size == 1 and not run.stderr.has('\u{7}')
-  })
+pub fn animals_report(count: Int, lines: [Str]) -> Text {
+  var text = "Oldest sections in each chapter, as of 2027-01-07\n\n6 Animals ({count} sections)\n"
+  for line in lines { text.add("  {line}\n") }
+  text
 }
 
-test "numbers and chapters that differ only in case or zeros are kept apart" with scenarios {
-  stdout = """
-    Oldest sections in each chapter, as of 2027-01-07
-
-    Fire (2 sections)
-      1A  77 years  1950-01-01  7
-      undated: 01A
-
-    FIRE (1 section)
-      1a  27 years  2000-01-01  8
-
-    """
-
-  files = Files("chapter,section\nFire,1A\nFire,01A\nFIRE,1a\n", [
-    "1950-01-01,7,1A,enact,,,",
-    "2000-01-01,8,\u{a0}1a ,enact,,,",
-  ])
-
-  with_files(files, () => { expect run_command(command) == CommandResult { stdout } })
-}
-
-test "a number that was pasted with a zero-width space is the same number" with scenarios {
-  files = Files("chapter,section\nA,1\n", [
-    "1950-01-01,7,1,enact,,,",
-    "2020-01-01,8,1\u{200b},amend,,may,shall",
-  ])
-
-  with_files(files, () => {
-    run = run_command(command)
-    expect run.stdout.ends_with("  1  7 years  2020-01-01  8\n") and run.stderr == ""
-  })
-}
-
-fn pad_cells(text: Str, padding: Str) -> Text {
-  rows = text.lines().map(row => row.split(',').map(cell => "{padding}{cell}{padding}").join(","))
-  rows.join("\n")
-}
-
-test "nothing invisible around any cell changes the report or the map" with scenarios {
-  padding = each(" ", "\u{a0}", "\u{ad}", "\u{200b}", "\u{feff}", "\u{1f}", "\u{200e} \u{2060}")
-  sections = "chapter,section,heading\nA,6.10,Dogs\n,,\nA,6.20,Bees\nA,6.30,\nB,8.10,"
-  (name, text) = each(("sections.csv", sections), ("history.csv", sample.history[..]))
-  with_files(Files { ..sample, sections }, () => {
-    usual = run_command(command)
-    map = read_file_bytes("map.ppm")
-    write_file(name, pad_cells(text, padding))
-    expect usual.exit_code == 0 and run_command(command) == usual
-    expect read_file_bytes("map.ppm") == map
-  })
-}
-
-test "by default, a row has 30 cells and a chapter lists 3 sections" with scenarios {
-  numbers = List.filled_by(31, number => number)
-  sections = "chapter,section\n" + numbers.map(at => "A,{at}\n").join("")
-  rows = numbers.map(at => "1950-01-01,7,{at},enact,,,")
-  with_files(Files(sections, rows), () => {
-    usual = run_command(command)
-    map = read_file_bytes("map.ppm")
-    expect usual.stdout.ends_with("  and 28 more from 1950-01-01\n")
-    expect run_command("{command} --columns 30") == usual
-    expect read_file_bytes("map.ppm") == map
-  })
-}
+pub const worklist_header =
+  "chapter,section,heading,years,date,ordinance,formerly,later_ordinances,row,column\n"
 
 test "punctuation that changes a number is warned of, and still doesn't count" with scenarios {
   files = Files("chapter,section\nA,1\n", [
@@ -223,10 +137,7 @@ test "numbers that the two files disagree on are warned of" with scenarios {
   with_files(files, () => {
     run = run_command(command)
     expect run.exit_code == 0 and run.stdout.ends_with("  undated: 1\n")
-    expect run.stderr.lines() == [
-      "staleness: warning: section 1 is listed, but the history repeals or renumbers it",
-      "staleness: warning: section 2 is in the history, but not in the list of sections",
-    ]
+    expect run.stderr == given_up_warning("1") + unlisted_warning("2")
   })
 }
 
@@ -396,12 +307,6 @@ test "a history is refused for its spelling just if two spellings of a name meet
       expect refusals.has(run) and read_file("map.ppm") == "the last map"
     }
   })
-}
-
-fn animals_report(count: Int, lines: [Str]) -> Text {
-  var text = "Oldest sections in each chapter, as of 2027-01-07\n\n6 Animals ({count} sections)\n"
-  for line in lines { text.add("  {line}\n") }
-  text
 }
 
 test "a section that's repealed and re-enacted in the same words keeps its age" with scenarios {
@@ -606,28 +511,11 @@ test "a damaged file is mapped or refused, and never crashes the program" (
   })
 }
 
-const without_map = "sections.csv history.csv --as-of 2027-01-07"
-
 test "the report needs a map" with scenarios {
   with_files(sample, () => {
     expect run_command(without_map) == failure(2, "--out is needed (see --help)")
   })
 }
-
-const swapped = Files(animals.sections, [
-  "2020-03-02,Ord. 10,6.20,correct,,hiching,hitching",
-  "2020-03-02,Ord. 9,6.10,renumber,6.20,,",
-  "2020-03-02,Ord. 9,6.20,renumber,6.10,,",
-  "2020-03-02,Ord. 9,6.20,amend,,The fee is $1.,The fee is $8.",
-  "2020-03-02,Ord. 9,6.10,amend,,hitching post,Hitching-Post",
-  "1931-05-04,Ord. 1,6.10,enact,,,\"Posts\nshall be oak.\"",
-  "1931-05-04,Ord. 1,6.20,enact,,,",
-  "1960-02-01,Ord. 4,6.10,amend,,oak,iron",
-  "2024-06-03,Ord. 15,6.20,repeal,,Posts shall be iron.,",
-  "2024-06-03,Ord. 15,6.20,enact,,,POSTS SHALL BE IRON",
-])
-
-const swap_warning = order_warning("2020-03-02", ["Ord. 9", "Ord. 10"], "6.20")
 
 test "a trace follows its section through a swap and a re-enactment" with scenarios {
   stdout = """
@@ -670,7 +558,7 @@ test "a new section's trace starts at its enactment" with scenarios {
 
 test "a number that the history never names, or gives up, has no history" with scenarios {
   stdout = "6.40 Strays: undated as of 2027-01-07\n  no history\n"
-  stderr = "staleness: warning: section 6.40 is listed, but the history repeals or renumbers it\n"
+  stderr = given_up_warning("6.40")
   with_files(sample, () => {
     expect run_command("{without_map} --trace 6.40") == CommandResult { stdout }
     write_file(
@@ -768,9 +656,6 @@ test "every listed section that had a number is named once, and no other" with s
     ]
   })
 }
-
-const worklist_header =
-  "chapter,section,heading,years,date,ordinance,formerly,later_ordinances,row,column\n"
 
 test "a worklist is oldest first across the code, and ends with the undated" with scenarios {
   rows = """
@@ -1064,11 +949,6 @@ test "of two amendments in one ordinance, the one that's last in the file is sta
   })
 }
 
-fn pending_warning(count: Int, line: Int) -> Text {
-  "staleness: warning: the history has {count} pending {if count == 1 { "row" } else { "rows" }}, "
-    + "dated after the as-of date, starting at line {line}\n"
-}
-
 // On 2027-01-07, five of these rows are pending. The next row is on line 13.
 const pending_amendments = animals.plus(
   sections: ["6 Animals,6.30,Strays", "8 Noise,8.10,Quiet hours", "8 Noise,8.20,Steam whistles"],
@@ -1171,7 +1051,7 @@ test "pending rows get the usual warnings too, as when the list lags behind them
         + "staleness: warning: ordinance Ord. 990 (line 4) may change a number in section 6.10, "
         + "but only by punctuation or spacing, so it isn't counted\n"
         + given_up_warning("6.20")
-        + "staleness: warning: section 6.30 is in the history, but not in the list of sections\n",
+        + unlisted_warning("6.30"),
     }
   })
 }
@@ -1380,25 +1260,9 @@ test "from the day of its repeal, a listed section is undated and warned of" wit
   })
 }
 
-fn given_up_warning(number: Str) -> Text {
-  "staleness: warning: section {number} is listed, but the history repeals or renumbers it\n"
-}
-
 test "a section that awaits its repeal can be left off the list" with scenarios {
   files = Files { ..pending_repeals, sections: "chapter,section\nA,6.10\nA,6.40\nA,6.50\n" }
   with_files(files, () => { expect run_command(command).stderr == pending_warning(5, 7) })
-}
-
-// Three sections from 1931, 1948 and 1974. The history's next row is on line 5.
-const three_ages = Files(animals.sections + "6 Animals,6.30,Strays\n", [
-  "1931-05-04,Ord. 3,6.10,enact,,,",
-  "1948-10-11,Ord. 95,6.20,enact,,,",
-  "1974-07-01,Ord. 260,6.30,enact,,,",
-])
-
-fn order_warning(day: Str, ordinances: [Str], number: Str) -> Text {
-  "staleness: warning: on {day}, section {number} is affected by {ordinances.join(", then ")}, "
-    + "but that order is only a guess from their names\n"
 }
 
 test "an amendment and a swap of one day go by their names, with one warning" with scenarios {
@@ -1531,18 +1395,5 @@ test "an amendment with only invisible texts is refused, and one with punctuatio
         "6.30  52 years  1974-07-01  Ord. 260  Strays",
       ]),
     }
-  })
-}
-
-test "a fraction or a raised digit doesn't give a chapter another number on the map"
-    with scenarios {
-  (name, alike) = each(("Chapter 2½", "Chapter 2 1/2"), ("Chapter 6¹", "Chapter 6?"))
-  with_files(Files("chapter,section\n{alike},1\n", []), () => {
-    expect run_command(command).exit_code == 0
-    map = read_file_bytes("map.ppm")
-
-    write_file("sections.csv", "chapter,section\n{name},1\n")
-    expect run_command(command).stdout.ends_with("\n{name} (1 section)\n  undated: 1\n")
-    expect read_file_bytes("map.ppm") == map
   })
 }

@@ -1,5 +1,7 @@
+import server/scenarios { read_file_bytes, run_command, write_file }
 import ./canvas { Color }
 import ./helpers { chapter_of, date }
+import ./main { Files, command, sample, with_files }
 
 data Image { width: Int, height: Int, pixels: List<u8> }
 
@@ -182,4 +184,29 @@ test "the header has the title, the as-of date, and a cell like an undated secti
   expect image.crop(416, key_y, cell_size, cell_size)
     == image.crop(cell.left, cell.top, cell_size, cell_size)
   expect image.reads(456, key_y + 8, image.width - 456, "UNDATED", palette.faint_ink)
+}
+
+test "the saved map has the sections' ages in code order, as the options ask" with scenarios {
+  (options, columns, ancient) = each(("", 30, 60), (" --columns 3 --ancient 40", 3, 40))
+  chapters = [chapter_of("6 Animals", [38, 11, 95, none]), chapter_of("8 Noise", [1])]
+  var expected = List<u8>()
+  style = Style { columns, ancient }
+  write(chapters, date("2027-01-07"), style, bytes => expected.extend(bytes))
+  with_files(sample, () => {
+    expect run_command("{command}{options}").exit_code == 0
+    expect read_file_bytes("map.ppm") == expected
+  })
+}
+
+test "a fraction or a raised digit doesn't give a chapter another number on the map"
+    with scenarios {
+  (name, alike) = each(("Chapter 2½", "Chapter 2 1/2"), ("Chapter 6¹", "Chapter 6?"))
+  with_files(Files("chapter,section\n{alike},1\n", []), () => {
+    expect run_command(command).exit_code == 0
+    map = read_file_bytes("map.ppm")
+
+    write_file("sections.csv", "chapter,section\n{name},1\n")
+    expect run_command(command).stdout.ends_with("\n{name} (1 section)\n  undated: 1\n")
+    expect read_file_bytes("map.ppm") == map
+  })
 }

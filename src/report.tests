@@ -1,4 +1,6 @@
+import server/scenarios { CommandResult, read_file_bytes, run_command }
 import ./helpers { date }
+import ./main { Files, command, sample, with_files }
 import ./register { Amendment }
 import ./survey { Age }
 
@@ -43,4 +45,80 @@ test "a chapter's lines are its oldest sections, the ties left out and the undat
   if not undated.is_empty() { expected.push("undated: {undated.join(", ")}") }
 
   expect chapter_lines(sections, count).map(line => line.words().list().join(" ")) == expected
+}
+
+test "the report lists each chapter's oldest sections" with scenarios {
+  stdout = """
+    Oldest sections in each chapter, as of 2027-01-07
+
+    6 Animals (4 sections)
+      6.30  95 years  1931-05-04  Ord. 12 (as 6.20)  Hitching posts
+      6.10  38 years  1988-01-08  Ord. 340           Dog licenses
+      6.20  11 years  2015-09-14  Ord. 700           Bees
+      undated: 6.40
+
+    8 Noise (1 section)
+      8.10  1 year  2025-11-03  Ord. 950  Quiet hours
+
+    """
+
+  with_files(sample, () => { expect run_command(command) == CommandResult { stdout } })
+}
+
+test "ties are listed in code order, and those that don't fit are counted" with scenarios {
+  stdout = """
+    Oldest sections in each chapter, as of 2027-01-07
+
+    A (4 sections)
+      4  77 years  1950-01-01  1
+      3  77 years  1950-01-01  1
+      and 1 more from 1950-01-01
+
+    """
+
+  files = Files("chapter,section\nA,4\nA,3\nA,2\nA,1\n", [
+    "1950-01-01,1,1,enact,,,",
+    "1950-01-02,2,2,enact,,,",
+    "1950-01-01,1,3,enact,,,",
+    "1950-01-01,1,4,enact,,,",
+  ])
+
+  with_files(files, () => {
+    expect run_command("{command} --oldest 2") == CommandResult { stdout }
+  })
+}
+
+test "by default, a row has 30 cells and a chapter lists 3 sections" with scenarios {
+  numbers = List.filled_by(31, number => number)
+  sections = "chapter,section\n" + numbers.map(at => "A,{at}\n").join("")
+  rows = numbers.map(at => "1950-01-01,7,{at},enact,,,")
+  with_files(Files(sections, rows), () => {
+    usual = run_command(command)
+    map = read_file_bytes("map.ppm")
+    expect usual.stdout.ends_with("  and 28 more from 1950-01-01\n")
+    expect run_command("{command} --columns 30") == usual
+    expect read_file_bytes("map.ppm") == map
+  })
+}
+
+test "a cell can't break the report's lines, or send escapes to the terminal" with scenarios {
+  with_files(Files("chapter,section\n\"A\r\nB\u{1b}[2J\",1\n", []), () => {
+    expect run_command(command).stdout.ends_with("\nA B\u{fffd}[2J (1 section)\n  undated: 1\n")
+  })
+}
+
+test "nor can a section's number, its heading or an ordinance's name" with scenarios {
+  files = Files("chapter,section,heading\nA,1\u{7}a,\"Dogs,\ncats\u{7}a\"\nA,2\u{7}a,\n", [
+    "1950-01-01,\"Ord.\n7\u{7}a\",1\u{7}a,enact,,,",
+    "1950-01-01,8,3\u{7}a,enact,,,",
+  ])
+
+  with_files(files, () => {
+    run = run_command(command)
+    expect run.stdout.lines()[3..] == [
+      "  1\u{fffd}a  77 years  1950-01-01  Ord. 7\u{fffd}a  Dogs, cats\u{fffd}a",
+      "  undated: 2\u{fffd}a",
+    ]
+    expect run.stderr.lines().size == 1 and not run.stderr.has('\u{7}')
+  })
 }
