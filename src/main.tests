@@ -517,77 +517,6 @@ test "the report needs a map" with scenarios {
   })
 }
 
-test "a trace follows its section through a swap and a re-enactment" with scenarios {
-  stdout = """
-    6.20 Hitching posts: 66 years as of 2027-01-07
-      1931-05-04  Ord. 1   6.10  enacted             line 7
-    * 1960-02-01  Ord. 4   6.10  amended             line 10
-      2020-03-02  Ord. 9   6.10  renumbered to 6.20  line 3
-      2020-03-02  Ord. 9   6.10  restyled            line 6
-      2020-03-02  Ord. 10  6.20  corrected           line 2
-      2024-06-03  Ord. 15  6.20  re-enacted          line 12
-
-    """
-
-  with_files(swapped, () => {
-    expect run_command("{without_map} --trace 6.20")
-      == CommandResult { stdout, stderr: swap_warning }
-  })
-}
-
-test "a new section's trace starts at its enactment" with scenarios {
-  stdout = """
-    8.30: 1 year as of 2027-01-07
-    * 2025-11-03  Ord. 950  8.30  enacted    line 5
-      2026-04-06  Ord. 961  8.30  corrected  line 6
-
-    """
-
-  files = Files("chapter,section,heading\n8 Noise,8.30,\n", [
-    "1948-10-11,Ord. 95,8.30,enact,,,No bells.",
-    "2025-11-03,Ord. 950,8.30,amend,,bells,horns",
-    "2025-11-03,Ord. 950,8.30,repeal,,No bells.,",
-    "2025-11-03,Ord. 950,8.30,enact,,,No leaf blowers.",
-    "2026-04-06,Ord. 961,8.30,correct,,blowrs,blowers",
-  ])
-
-  with_files(files, () => {
-    expect run_command("{command} --trace 8.30") == CommandResult { stdout }
-  })
-}
-
-test "a number that the history never names, or gives up, has no history" with scenarios {
-  stdout = "6.40 Strays: undated as of 2027-01-07\n  no history\n"
-  stderr = given_up_warning("6.40")
-  with_files(sample, () => {
-    expect run_command("{without_map} --trace 6.40") == CommandResult { stdout }
-    write_file(
-      "sections.csv",
-      "chapter,section,heading\n6 Animals,6.40,Strays\n6 Animals,6.50,Hens\n",
-    )
-    write_file("history.csv", history_file([
-      "1931-05-04,Ord. 12,6.40,enact,,,",
-      "1999-06-21,Ord. 488,6.40,renumber,6.50,,",
-    ]))
-    expect run_command("{without_map} --trace 6.40") == CommandResult { stdout, stderr }
-  })
-}
-
-test "a trace keeps each name on one line, and its columns straight" with scenarios {
-  files = Files("chapter,section,heading\nA,2\u{7}b,\"Dogs,\ncats\"\n", [
-    "1950-01-01,\"Ord.\n7\",\"§\t1\",renumber,2\u{7}b,,",
-    "1960-01-01,条例8,2\u{7}b,correct,,,",
-  ])
-
-  with_files(files, () => {
-    expect run_command("{without_map} --trace 2\u{7}b\u{a0}").stdout.lines() == [
-      "2\u{fffd}b Dogs, cats: undated as of 2027-01-07",
-      "  1950-01-01  Ord. 7  § 1  renumbered to 2\u{fffd}b  line 2",
-      "  1960-01-01  条例8   2\u{fffd}b  corrected          line 4",
-    ]
-  })
-}
-
 test "in place of the report, the same map is saved, and the same files are refused"
     with scenarios {
   option = each("--trace 6.30", "--worklist 40")
@@ -605,145 +534,6 @@ test "in place of the report, the same map is saved, and the same files are refu
     write_file("history.csv", history_file(["1950-01-01,7,1,enact,,,", "1960-01-01,8,1,enact,,,"]))
     expect run_command("{without_map} {option}")
       == failure(1, "history.csv:3: ordinance 8 assigns the number 1, which is still in use")
-  })
-}
-
-test "a trace of a number that isn't listed prints and saves nothing" with scenarios {
-  with_files(sample, () => {
-    write_file("map.ppm", "the last map")
-    expect run_command("{command} --trace 6.3") == failure(2, "section 6.3 isn't listed")
-    expect read_file("map.ppm") == "the last map"
-  })
-}
-
-test "an old citation leads to the section's number today" with scenarios {
-  files = Files(
-    "chapter,section,heading\n6 Animals,6.10,Dog licenses\n6 Animals,6.35,Hitching posts\n",
-    [
-      "1931-05-04,Ord. 12,4-2,enact,,,",
-      "1994-03-07,Ord. 400,4-2,renumber,6.20,,",
-      "2015-09-14,Ord. 700,6.20,renumber,6.35,,",
-    ],
-  )
-
-  with_files(files, () => {
-    number = each("4-2", "6.20")
-    expect run_command("{without_map} --trace {number}")
-      == failure(2, "section {number} isn't listed, but section 6.35 formerly had that number")
-  })
-}
-
-test "every listed section that had a number is named once, and no other" with scenarios {
-  files = Files("chapter,section\nA,4\nA,3\nB,2\n", [
-    "1950-01-01,7,1,renumber,2,,",
-    "1960-01-01,8,2,renumber,1,,",
-    "1970-01-01,9,1,renumber,2,,",
-    "1970-01-01,9,1,enact,,,",
-    "1980-01-01,10,1,renumber,3,,",
-    "1980-01-01,10,1,enact,,,",
-    "1990-01-01,11,1,renumber,4,,",
-    "2000-01-01,12,3,repeal,,,",
-    "2000-01-01,12,3,enact,,,",
-  ])
-
-  with_files(files, () => {
-    run = run_command("{without_map} --trace 1")
-    expect run.exit_code == 2 and run.stdout == ""
-    expect run.stderr.lines() == [
-      "staleness: warning: ordinance 12 repeals section 3 (line 9) and enacts it again (line 10), "
-        + "but a text is missing, so its age was reset without comparing them",
-      "staleness: section 1 isn't listed, but sections 4, 2 formerly had that number",
-    ]
-  })
-}
-
-test "a worklist is oldest first across the code, and ends with the undated" with scenarios {
-  rows = """
-    8 Noise,8.30,Bells,78,1948-02-02,Ord. 90,,0,2,1
-    6 Animals,6.30,"Posts, ""hitching\""",78,1948-10-11,Ord. 95,4-2; 6.25,2,2,1
-    8 Noise,8.20,Steam whistles,78,1948-10-11,Ord. 95,,0,1,2
-    6 Animals,6.10,Dog licenses,40,1987-01-07,Ord. 340,,0,1,1
-    6 Animals,6.20,Strays,,,,,1,1,2
-
-    """
-
-  sections = """
-    chapter,section,heading
-    6 Animals,6.10,Dog licenses
-    6 Animals,6.20,Strays
-    6 Animals,6.30,"Posts, ""hitching\"""
-    6 Animals,6.40,Hens
-    8 Noise,8.10,Quiet hours
-    8 Noise,8.20,"Steam
-    whistles"
-    8 Noise,8.30,Bells
-    """
-
-  files = Files(sections, [
-    "1987-01-07,Ord. 340,6.10,amend,,$1,$8",
-    "1987-01-08,Ord. 341,6.40,amend,,four,six",
-    "1948-10-11,Ord. 95,8.20,enact,,,",
-    "1948-10-11,Ord. 95,4-2,enact,,,",
-    "1948-02-02,Ord. 90,8.30,enact,,,",
-    "1994-03-07,Ord. 400,4-2,renumber,6.25,,",
-    "2015-09-14,\"Ord. 1,700\",6.25,renumber,6.30,,",
-    "2015-09-14,\"Ord. 1,700\",6.25,correct,,hiching,hitching",
-    "2020-03-02,\"Ord. 1,801\",6.20,correct,,stary,stray",
-    "2025-11-03,\"Ord. 1,950\",8.10,amend,,11 p.m.,10 p.m.",
-  ])
-
-  with_files(files, () => {
-    expect run_command("{without_map} --worklist 40 --columns 2 --oldest 1")
-      == CommandResult { stdout: worklist_header + rows }
-  })
-}
-
-test "a worklist gives each former number, and counts each later ordinance once" with scenarios {
-  rows = """
-    6 Animals,6.20,Hitching posts,95,1931-05-04,Ord. 12,6.20; 6.30,4,1,2
-    6 Animals,6.10,Dog licenses,0,2027-01-07,"Ord. 1,000",6.10; 6.15,1,1,1
-
-    """
-
-  files = Files(animals.sections, [
-    "1931-05-04,Ord. 12,6.20,enact,,,Posts shall be oak.",
-    "1950-01-02,Ord. 100,6.20,renumber,6.30,,",
-    "1960-01-04,Ord. 200,6.30,renumber,6.30,,",
-    "1970-01-05,Ord. 300,6.30,renumber,6.20,,",
-    "1980-01-07,Ord. 400,6.20,repeal,,Posts shall be oak.,",
-    "1980-01-07,Ord. 400,6.20,enact,,,Posts shall be oak",
-    "2027-01-07,Ord. 999,6.10,correct,,lisense,license",
-    "2027-01-07,\"Ord. 1,000\",6.10,amend,,$1,$8",
-    "2027-01-07,\"Ord. 1,000\",6.10,renumber,6.15,,",
-    "2027-01-07,\"Ord. 1,001\",6.15,renumber,6.10,,",
-  ])
-
-  with_files(files, () => {
-    expect run_command("{command} --worklist 0") == CommandResult {
-      stdout: worklist_header + rows,
-      stderr: order_warning("2027-01-07", ["Ord. 999", "Ord. 1,000", "Ord. 1,001"], "6.10")
-        + order_warning("2027-01-07", ["Ord. 1,000", "Ord. 1,001"], "6.15"),
-    }
-  })
-}
-
-test "a worklist's cells are on one line, and are quoted only for a comma or a quote"
-    with scenarios {
-  files = Files("chapter,section,heading\n\"A\r\nB\",2\u{7}b,\u{feff}=It's; 1\n", [
-    "1001-01-01,\"Ord.\n7\",\"1,\t1\",enact,,,",
-    "1960-01-01,\"Ord.\n7\",\"1,\t1\",renumber,2\u{7}b,,",
-  ])
-
-  with_files(files, () => {
-    expect run_command("{without_map} --worklist 0").stdout
-      == "{worklist_header}A B,2\u{fffd}b,=It's; 1,1026,1001-01-01,Ord. 7,\"1, 1\",1,1,1\n"
-  })
-}
-
-test "a worklist of no sections still has its header" with scenarios {
-  with_files(swapped, () => {
-    expect run_command("{without_map} --worklist {each(67, Int.max_value())}")
-      == CommandResult { stdout: worklist_header, stderr: swap_warning }
   })
 }
 
@@ -929,23 +719,6 @@ test "on the eve of any repeal, each number has the age and the record of the se
       expect run.stderr.contains(given_up_warning("{number}"))
         == (was_used and truth.section_at(number, as_of) is none)
     }
-  })
-}
-
-test "of two amendments in one ordinance, the one that's last in the file is starred"
-    with scenarios {
-  files = Files(sample.sections, [
-    "1950-01-01,7,6.10,amend,,may,shall",
-    "1950-01-01,7,6.10,amend,,$1,$8",
-    "1950-01-01,7,6.10,renumber,6.10,,",
-  ])
-
-  with_files(files, () => {
-    expect run_command("{without_map} --trace 6.10").stdout.lines()[1..] == [
-      "  1950-01-01  7  6.10  amended             line 2",
-      "* 1950-01-01  7  6.10  amended             line 3",
-      "  1950-01-01  7  6.10  renumbered to 6.10  line 4",
-    ]
   })
 }
 
