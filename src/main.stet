@@ -11,7 +11,7 @@ import ./picture
 import ./register { Register }
 import ./report
 import ./sheet { Mistake }
-import ./spellings
+import ./same_day
 import ./survey
 import ./tracing
 import ./warnings
@@ -111,8 +111,8 @@ fn run(options: Options) {
     found = warnings.pending_rows(entries, as_of)
       + warnings.changed_figures(entries)
       + warnings.doubtful_enactments(entries)
-      + spellings.check_names(entries)
-      + warnings.guessed_orders(entries)
+      + same_day.check_names(entries)
+      + same_day.guessed_orders(entries)
 
     (found, ordinances.replay(entries, as_of))
   })

@@ -1,6 +1,5 @@
 // Things in the input that are allowed, but may mean that an age is wrong.
 import time { Date }
-import ./chronology
 import ./code { Chapter }
 import ./history { Entry }
 import ./ordinances { Outcome }
@@ -108,45 +107,6 @@ fn uncompared(earlier: Passage, section: Passage) -> Text? {
   "ordinance {section.row.ordinance} repeals section {section.row.number} (line "
     + "{earlier.row.line}) and enacts it again (line {section.row.line}), but a text is missing, "
     + "so its age was reset without comparing them"
-}
-
-// Finds the ordinances of one day whose order may decide which section a number means. Numbers that
-// the same ordinances share get one warning.
-pub fn guessed_orders(entries: [Entry]) -> List<Text> {
-  var warnings = List<Text>(), warned = Set<(Date, List<Text>)>()
-  for (date, number), rows in rows_naming_unsettled_numbers(entries) {
-    if rows.all(at => entries[at].ordinance == entries[rows[0]].ordinance) { continue }
-    in_order = rows.sorted_by(at => chronology.order_of(entries[at]))
-    var names = in_order.map(at => entries[at].ordinance)
-    names.dedup()
-    if not warned.add((date, names)) { continue }
-    warnings.push(
-      "on {date}, section {number} is affected by {names.join(", then ")}, but that order is only "
-        + "a guess from their names"
-    )
-  }
-
-  warnings
-}
-
-// For each number that a repeal or a renumbering names, has the positions of all that day's rows
-// that name it. The numbers are in the order of their first such row.
-fn rows_naming_unsettled_numbers(entries: [Entry]) -> Map<(Date, Text), List<Int>> {
-  var unsettled = Set<(Date, Text)>()
-  for entry in entries {
-    if entry.action is not :repeal(_) | :renumber(_) { continue }
-    for number in entry.numbers_named() { unsettled.add((entry.date, number)) }
-  }
-
-  var rows = Map<(Date, Text), List<Int>>()
-  for at, entry in entries {
-    for number in entry.numbers_named() {
-      key = (entry.date, number)
-      if unsettled.has(key) { rows.get_or_insert(key, []).push(at) }
-    }
-  }
-
-  rows
 }
 
 // Finds where the two files disagree, as they do after a mistyped number or a missing renumbering.

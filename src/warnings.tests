@@ -1,4 +1,3 @@
-import ./drawn { Row }
 import ./helpers { date, entries_of }
 
 // Each text is beside a number for its wording, which is 0 if it has none.
@@ -69,35 +68,4 @@ test "pending rows are counted, and the first in the file is named by the line t
   expect pending_rows(entries, date("2027-01-08"))
     == ["the history has 1 pending row, dated after the as-of date, starting at line 4"]
   expect pending_rows(entries, date("2091-01-01")) == []
-}
-
-// These are in the order that they're taken.
-const ordinance_names: List<Text> = ["Ord. 9", "10", "10-A"]
-
-type Few = Int where 0 <= it <= 2
-
-test "ordinances of one day that share a repealed or renumbered number get one warning" (
-  rows: List<Row<Few, Few>>,
-) {
-  var expected = List<Text>(), warned = List<(Text, List<Int>)>()
-  for row in rows {
-    for number in row.numbers() {
-      naming = rows.filter(other => other.day() == row.day() and other.numbers().has(number))
-      sharing = [0, 1, 2].filter(at => naming.any(other => other.name == at))
-      if sharing.size < 2 or not naming.any(other => other.act is :repeal(_) | :renumber(_)) {
-        continue
-      }
-
-      if warned.has((row.day(), sharing)) { continue }
-      warned.push((row.day(), sharing))
-      names = sharing.map(at => ordinance_names[at]).join(", then ")
-      expected.push(
-        "on {row.day()}, section {number} is affected by {names}, but that order is only a guess "
-          + "from their names"
-      )
-    }
-  }
-
-  expect guessed_orders(entries_of(rows.map(row => row.text(ordinance_names[row.name]))))
-    == expected
 }

@@ -1,12 +1,13 @@
-// Finds ordinances of one day whose names have the same numbers, as when one is spelled in two
-// ways. Only spelling decides which goes first, and that matters if they affect the same section.
+// The checks on ordinances that share a date. Their order is only a guess from their names, and
+// two names may even be one ordinance that's spelled in two ways.
 import time { Date }
 import ./chronology
 import ./history { Entry }
 import ./sheet { Mistake }
 import ./wording
 
-// Refuses such names if they have the same wording, and otherwise returns warnings.
+// Finds the names of one day that have the same numbers and affect the same section. Refuses them
+// if they have the same wording, and otherwise returns warnings.
 pub fn check_names(entries: [Entry]) -> List<Text> {
   var groups = Map<(Date, List<chronology.Number>), List<Int>>()
   for at, entry in entries {
@@ -66,4 +67,43 @@ fn refuse_two_spellings(entries: [Entry], rows: [Int]) {
 
 fn both_names(a: Entry, b: Entry) -> Text {
   "{a.ordinance} (line {a.line}) and {b.ordinance} (line {b.line})"
+}
+
+// Finds the ordinances of one day whose order may decide which section a number means. Numbers that
+// the same ordinances share get one warning.
+pub fn guessed_orders(entries: [Entry]) -> List<Text> {
+  var warnings = List<Text>(), warned = Set<(Date, List<Text>)>()
+  for (date, number), rows in rows_naming_unsettled_numbers(entries) {
+    if rows.all(at => entries[at].ordinance == entries[rows[0]].ordinance) { continue }
+    in_order = rows.sorted_by(at => chronology.order_of(entries[at]))
+    var names = in_order.map(at => entries[at].ordinance)
+    names.dedup()
+    if not warned.add((date, names)) { continue }
+    warnings.push(
+      "on {date}, section {number} is affected by {names.join(", then ")}, but that order is only "
+        + "a guess from their names"
+    )
+  }
+
+  warnings
+}
+
+// For each number that a repeal or a renumbering names, has the positions of all that day's rows
+// that name it. The numbers are in the order of their first such row.
+fn rows_naming_unsettled_numbers(entries: [Entry]) -> Map<(Date, Text), List<Int>> {
+  var unsettled = Set<(Date, Text)>()
+  for entry in entries {
+    if entry.action is not :repeal(_) | :renumber(_) { continue }
+    for number in entry.numbers_named() { unsettled.add((entry.date, number)) }
+  }
+
+  var rows = Map<(Date, Text), List<Int>>()
+  for at, entry in entries {
+    for number in entry.numbers_named() {
+      key = (entry.date, number)
+      if unsettled.has(key) { rows.get_or_insert(key, []).push(at) }
+    }
+  }
+
+  rows
 }
