@@ -1,8 +1,10 @@
 import random
+import server/scenarios { CommandResult, run_command }
 import ./city { Bill, City }
 import ./drawn { Row }
 import ./helpers { date, entries_of, mistake_in }
 import ./history
+import ./main { Files, animals, animals_report, command, with_files }
 
 const last_day = "9999-12-31"
 
@@ -183,6 +185,34 @@ test "the replay finds what the city knows, in any order of rows" (
       some(known) => expect sections.record("{number}") == known.record
     }
   }
+}
+
+test "a section that's repealed and re-enacted in the same words keeps its age" with scenarios {
+  files = Files(animals.sections + "6 Animals,6.30,Hens\n6 Animals,6.40,Bees\n", [
+    "1931-05-04,Ord. 12,6.10,enact,,,",
+    "1931-05-04,Ord. 12,6.15,enact,,,",
+    "1931-05-04,Ord. 12,6.40,enact,,,",
+    "1960-02-01,Ord. 200,6.15,renumber,6.20,,",
+    "2020-03-02,Ord. 900,6.20,enact,,,NO HORSE shall be left un-hitched",
+    "2020-03-02,Ord. 900,6.20,repeal,,No horse shall be left unhitched.,",
+    "2020-03-02,Ord. 900,6.10,repeal,,The fee is $1.,",
+    "2020-03-02,Ord. 900,6.10,enact,,,The fee is $8.",
+    "2020-03-02,Ord. 900,6.30,repeal,,No person shall keep a rooster.,",
+    "2020-03-02,Ord. 900,6.30,enact,,,No person shall keep a rooster.",
+    "2020-03-02,Ord. 900,6.40,repeal,,Two hives are allowed.,",
+    "2020-03-02,Ord. 900,6.40,enact,,,Two hives are allowed.",
+    "2020-03-02,Ord. 900,6.40,amend,,Two hives,Four hives",
+  ])
+
+  with_files(files, () => {
+    stdout = animals_report(4, [
+      "6.20  95 years  1931-05-04  Ord. 12 (as 6.15)  Hitching posts",
+      "6.10   6 years  2020-03-02  Ord. 900           Dog licenses",
+      "6.40   6 years  2020-03-02  Ord. 900           Bees",
+      "undated: 6.30",
+    ])
+    expect run_command(command) == CommandResult { stdout }
+  })
 }
 
 // The first two have the same wording, and the last two have none.
