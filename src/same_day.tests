@@ -6,6 +6,10 @@ import ./main {
   three_ages, with_files, without_map, worklist_header,
 }
 
+// Section numbers, of which there are few so that rows often meet.
+type OneOfThree = Int where 1 <= it <= 3
+type OneOfFour = Int where 1 <= it <= 4
+
 // Each name is beside its numbers. No two have the same wording, so none is refused.
 const like_names: List<(Text, Int)> = [
   ("Ord. 12", 12),
@@ -17,7 +21,6 @@ const like_names: List<(Text, Int)> = [
 ]
 
 type LikeName = Int where 0 <= it <= 5
-type OneOfFour = Int where 1 <= it <= 4
 
 // Whether the rows have two names of one date and the same numbers, and both name the section.
 fn meet_at(a: Row<LikeName, OneOfFour>, b: Row<LikeName, OneOfFour>, number: OneOfFour) -> Bool {
@@ -39,8 +42,9 @@ test "each name that meets another with its numbers is in a warning, and each wa
         if not meet_at(a, b, number) { continue }
         both: List<(Bool, Int)> = [(a.is_later, a.name), (b.is_later, b.name)]
         meeting.extend(both)
-        warning = "{like_names[a.name].0} (line {i + 2}) and {like_names[b.name].0} (line {j + 2}) may be one "
-          + "ordinance, but are taken as two, and both affect section {number}"
+        (first, second) = (like_names[a.name].0, like_names[b.name].0)
+        warning = "{first} (line {i + 2}) and {second} (line {j + 2}) may be one ordinance, but "
+          + "are taken as two, and both affect section {number}"
         if not warnings.has(warning) { continue }
         warned.extend(both)
         pairs.push_unique((a.is_later, min(a.name, b.name), max(a.name, b.name)))
@@ -168,10 +172,9 @@ const spelled_names: List<(Text, Char)> = [
 ]
 
 type SpelledName = Int where 0 <= it <= 7
-type Few = Int where 1 <= it <= 3
 
 test "a history is refused for its spelling just if two spellings of a name meet at a section" (
-  rows: [Row<SpelledName, Few>; 6],
+  rows: [Row<SpelledName, OneOfThree>; 6],
 ) with scenarios {
   var refusals = List<CommandResult>()
   for j, row in rows {
@@ -236,10 +239,10 @@ test "how an ordinance's name is spelled never changes the map without a word" (
 // These are in the order that they're taken.
 const ordinance_names: List<Text> = ["Ord. 9", "10", "10-A"]
 
-type OneOfThree = Int where 0 <= it <= 2
+type OrdinanceName = Int where 0 <= it <= 2
 
 test "ordinances of one day that share a repealed or renumbered number get one warning" (
-  rows: List<Row<OneOfThree, OneOfThree>>,
+  rows: List<Row<OrdinanceName, OneOfThree>>,
 ) {
   var expected = List<Text>(), warned = List<(Text, List<Int>)>()
   for row in rows {
@@ -308,14 +311,14 @@ test "a repeal and an enactment by two parts of an ordinance are warned of, even
 
 // Number 3 is vacant until an ordinance fills it.
 type Measure =
-  | amend(Few)
-  | correct(Few)
-  | enact(Few)
-  | repeal(Few)
-  | replace(Few)
-  | reenact(Few)
-  | move(Few, Few)
-  | swap(Few, Few)
+  | amend(OneOfThree)
+  | correct(OneOfThree)
+  | enact(OneOfThree)
+  | repeal(OneOfThree)
+  | replace(OneOfThree)
+  | reenact(OneOfThree)
+  | move(OneOfThree, OneOfThree)
+  | swap(OneOfThree, OneOfThree)
 
 fn Measure.rows(self) -> List<Text> {
   match self {
