@@ -322,3 +322,55 @@ test "from the day of its repeal, a listed section is undated and warned of" wit
       == CommandResult { stdout, stderr: given_up_warning("6.20") + given_up_warning("6.30") }
   })
 }
+
+test "a section that awaits its repeal has nothing from the last one that had its number"
+    with scenarios {
+  stdout = """
+    6.20 Hitching posts: 95 years as of 2027-01-07
+    * 1931-05-04  Ord. 12   6.30  enacted             line 2
+      1994-03-07  Ord. 400  6.30  renumbered to 6.20  line 6
+      2015-09-14  Ord. 700  6.20  re-enacted          line 8
+      2027-07-01  Ord. 990  6.20  repealed (pending)  line 9
+
+    """
+
+  files = Files("chapter,section,heading\n6 Animals,6.20,Hitching posts\n", [
+    "1931-05-04,Ord. 12,6.30,enact,,,Posts shall be oak.",
+    "1948-10-11,Ord. 95,6.20,enact,,,No goats.",
+    "1974-07-01,Ord. 260,6.20,amend,,goats,goats or sheep",
+    "1988-01-08,Ord. 340,6.20,repeal,,No goats or sheep.,",
+    "1994-03-07,Ord. 400,6.30,renumber,6.20,,",
+    "2015-09-14,Ord. 700,6.20,repeal,,Posts shall be oak.,",
+    "2015-09-14,Ord. 700,6.20,enact,,,POSTS SHALL BE OAK",
+    "2027-07-01,Ord. 990,6.20,repeal,,POSTS SHALL BE OAK,",
+  ])
+
+  with_files(files, () => {
+    expect run_command("{without_map} --trace 6.20")
+      == CommandResult { stdout, stderr: pending_warning(1, 9) }
+  })
+}
+
+test "a pending re-enactment before a section's repeal leaves it undated" with scenarios {
+  files = animals.plus(sections: ["6 Animals,6.30,Strays", "6 Animals,6.45,Kennels"], history: [
+    "1948-10-11,Ord. 95,6.30,enact,,,Strays are held.",
+    "1974-07-01,Ord. 260,6.40,enact,,,Kennels need a permit.",
+    "2027-03-01,Ord. 985,6.20,repeal,,Posts shall be oak.,",
+    "2027-03-01,Ord. 985,6.20,enact,,,Posts shall be oak",
+    "2027-03-01,Ord. 985,6.40,renumber,6.45,,",
+    "2027-07-01,Ord. 990,6.20,repeal,,Posts shall be oak,",
+    "2027-07-01,Ord. 990,6.30,repeal,,Strays are held.,",
+  ])
+
+  with_files(files, () => {
+    expect run_command(command) == CommandResult {
+      stdout: animals_report(4, [
+        "6.10  95 years  1931-05-04  Ord. 12             Dog licenses",
+        "6.30  78 years  1948-10-11  Ord. 95             Strays",
+        "6.45  52 years  1974-07-01  Ord. 260 (as 6.40)  Kennels",
+        "undated: 6.20",
+      ]),
+      stderr: pending_warning(5, 6) + given_up_warning("6.20"),
+    }
+  })
+}

@@ -2,7 +2,9 @@
 import server/scenarios {
   CommandResult, check_all_or_nothing, read_file, read_file_bytes, run_command, write_file,
 }
-import ./main { Files, animals, animals_report, command, failure, sample, three_ages, with_files }
+import ./main {
+  Files, animals, animals_report, command, failure, sample, three_ages, with_files, without_map,
+}
 
 test "a refused input leaves the last map as it was" with scenarios {
   with_files(Files(sample.sections, ["soon,1,1,enact,,,"]), () => {
@@ -52,6 +54,23 @@ test "an amendment with only invisible texts is refused, and one with punctuatio
         "6.30  52 years  1974-07-01  Ord. 260  Strays",
       ]),
     }
+  })
+}
+
+test "a change to a repealed section is refused at its own row, wherever the repeal's is"
+    with scenarios {
+  files = Files(three_ages.sections, [
+    "1931-05-04,Ord. 12,6.20,enact,,,Posts shall be oak.",
+    "1988-01-08,Ord. 340,6.20,correct,,oake,oak",
+    "1974-07-01,Ord. 260,6.20,repeal,,Posts shall be oak.,",
+  ])
+
+  with_files(files, () => {
+    expect run_command("{without_map} --trace 6.20") == failure(
+      1,
+      "history.csv:3: ordinance Ord. 340 changes section 6.20, which has already been repealed or "
+        + "renumbered",
+    )
   })
 }
 

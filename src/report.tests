@@ -1,6 +1,6 @@
 import server/scenarios { CommandResult, read_file_bytes, run_command }
 import ./helpers { date }
-import ./main { Files, command, sample, with_files }
+import ./main { Files, command, sample, three_ages, with_files }
 import ./register { Amendment }
 import ./survey { Age }
 
@@ -85,6 +85,31 @@ test "ties are listed in code order, and those that don't fit are counted" with 
 
   with_files(files, () => {
     expect run_command("{command} --oldest 2") == CommandResult { stdout }
+  })
+}
+
+test "on February 28, a section from a leap day is a year younger than one from its eve"
+    with scenarios {
+  stdout = """
+    Oldest sections in each chapter, as of 2027-02-28
+
+    6 Animals (4 sections)
+      6.30  39 years  1988-02-28  Ord. 339  Strays
+      6.10  38 years  1988-02-29  Ord. 340  Dog licenses
+      and 2 more from 1988-02-29
+
+    """
+
+  files = Files(three_ages.sections + "6 Animals,6.40,Kennels\n", [
+    "1988-02-29,Ord. 340,6.40,enact,,,",
+    "1988-02-29,Ord. 340,6.10,enact,,,",
+    "1988-02-29,Ord. 340,6.20,enact,,,",
+    "1988-02-28,Ord. 339,6.30,enact,,,",
+  ])
+
+  with_files(files, () => {
+    expect run_command("sections.csv history.csv -o map.ppm --as-of 2027-02-28 --oldest 2")
+      == CommandResult { stdout }
   })
 }
 

@@ -1,5 +1,5 @@
 import server/scenarios { CommandResult, read_file_bytes, run_command, write_file }
-import ./main { Files, command, sample, with_files }
+import ./main { Files, command, sample, with_files, without_map, worklist_header }
 
 data Pet { name: Text, owner: Text, remarks: Text = "" }
 Pet is csv.Csv
@@ -65,5 +65,23 @@ test "nothing invisible around any cell changes the report or the map" with scen
     write_file(name, pad_cells(text, padding))
     expect usual.exit_code == 0 and run_command(command) == usual
     expect read_file_bytes("map.ppm") == map
+  })
+}
+
+test "a spreadsheet's exports are read with their own headers, columns and line ends"
+    with scenarios {
+  files = Files {
+    sections: "\u{feff}Section,Chapter,Remarks\r\n 6.10 ,6 Animals,check\r\n,,\r\n"
+      + "6.1,6 Animals,\r\n",
+    history: "\u{feff}Ordinance,Date,Action,Section,Old Text,New Text,Entered By\r\n"
+      + "Ord. 12,1931-05-04,ENACT,6.10,,,clerk\r\n"
+      + "Ord. 340,1988-01-08, Amend ,6.1,,Fees are due in May.,clerk\r\n",
+  }
+
+  stdout = worklist_header
+    + "6 Animals,6.10,,95,1931-05-04,Ord. 12,,0,1,1\n"
+    + "6 Animals,6.1,,38,1988-01-08,Ord. 340,,0,1,2\n"
+  with_files(files, () => {
+    expect run_command("{without_map} --worklist 38") == CommandResult { stdout }
   })
 }

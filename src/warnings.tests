@@ -2,6 +2,7 @@ import server/scenarios { CommandResult, run_command }
 import ./helpers { date, entries_of }
 import ./main {
   Files, animals, animals_report, command, given_up_warning, unlisted_warning, with_files,
+  without_map, worklist_header,
 }
 
 // Each text is beside a number for its wording, which is 0 if it has none.
@@ -49,6 +50,28 @@ test "a likely renumbering names a section that ends, rather than one that conti
       "ordinance 7 enacts section 3 (line 5) with the wording of section 2 (line 4), which it "
         + "repeals, so this may be a renumbering",
     ]
+}
+
+test "of two sections with one wording, only the one that keeps its number keeps its age"
+    with scenarios {
+  files = Files("chapter,section,heading\n6 Animals,6.10,Reserved\n6 Animals,6.30,Reserved\n", [
+    "1931-05-04,Ord. 12,6.10,enact,,,Reserved.",
+    "1948-10-11,Ord. 95,6.20,enact,,,Reserved.",
+    "2020-03-02,Ord. 801,6.10,repeal,,Reserved.,",
+    "2020-03-02,Ord. 801,6.10,enact,,,RESERVED",
+    "2020-03-02,Ord. 801,6.20,repeal,,Reserved.,",
+    "2020-03-02,Ord. 801,6.30,enact,,,Reserved.",
+  ])
+
+  with_files(files, () => {
+    expect run_command("{without_map} --worklist 0") == CommandResult {
+      stdout: worklist_header
+        + "6 Animals,6.10,Reserved,95,1931-05-04,Ord. 12,,1,1,1\n"
+        + "6 Animals,6.30,Reserved,6,2020-03-02,Ord. 801,,0,1,2\n",
+      stderr: "staleness: warning: ordinance Ord. 801 enacts section 6.30 (line 7) with the "
+        + "wording of section 6.20 (line 6), which it repeals, so this may be a renumbering\n",
+    }
+  })
 }
 
 test "no warning links the texts of two ordinances" {
