@@ -4,20 +4,19 @@ part proofs/ordinances, proofs/records
 
 import time { Date }
 import ./chronology { is_in_date_order, is_one_ordinance, ordinance_of }
-import ./events { Deed, Event }
+import ./contradictions
+import ./events { Event }
 import ./history { Entry }
 import ./lineage {
-  amendment_by, amendments_of, as_event, dated, enactment_in, enacts, events_in, former_number,
-  in_effect, is_latest, is_move_to, is_on_record, is_rewording, moves_away, moves_to, record_of,
-  reenacts, repeals, restates, rewords,
+  amendments_of, enactment_in, events_in, former_number, in_effect, is_latest, is_on_record,
+  moves_away, record_of, reenacts,
 }
 import ./numbering {
-  assigns, awaits_repeal, can_apply, can_follow, changes, changes_hands_after, is_repealed_after,
-  clash, gives_up, is_consistent, is_in_force, is_older, is_used,
+  assigns, awaits_repeal, can_follow, changes, changes_hands_after, clash, is_consistent,
+  is_in_force, is_older, is_repealed_after, is_used,
 }
-import ./register { Amendment, Conflict, Move, Register, is_blank, is_unchanged, keeps_date }
-import ./sheet { Mistake }
-import ./wording
+import ./register { Amendment, Register, is_blank }
+import ./steps
 
 // `register` has the sections that the last ordinance leaves in force, and the records of those
 // that only await their repeal. `numbers_used` also has the numbers given up.
@@ -244,7 +243,9 @@ fn replay_in_order(ordinances: [[Entry]]) -> Outcome {
         == (is_in_force(ordinances[..at], number) or is_older(ordinances[..at], ordinance, number))
     }
 
-    apply(edit sections, ordinance) catch conflict { fail explain(conflict, ordinance) }
+    steps.apply(edit sections, ordinance) catch conflict {
+      fail contradictions.explain(conflict, ordinance)
+    }
   }
 
   Outcome { register: sections, numbers_used: seen }
@@ -290,281 +291,5 @@ fn add_older_sections(edit sections: Register, edit seen: Set<Text>, ordinance: 
     }
 
     seen.add(if entry.action is :renumber(to) { to } else { entry.number })
-  }
-}
-
-// The order of these steps lets one ordinance amend a section and move it, and give a number that
-// it frees to another section, whatever the order of its rows.
-fn apply(edit sections: Register, ordinance: [Entry]) {
-  proved require is_one_ordinance(ordinance), sections.has_no_date_after(ordinance[0].date)
-
-  claim succeeds == can_apply(ordinance, number => (old sections).has(number))
-  claim if succeeds {
-    every number: Text {
-      sections.has(number)
-        == (assigns(ordinance, number)
-          or ((old sections).has(number) and not gives_up(ordinance, number)))
-    }
-  }
-
-  // A section takes its record with it, and adds the rows for the number that it had.
-  claim if succeeds {
-    every number: Text {
-      sections.record(number) == record_after(old sections, ordinance, number)
-    }
-  }
-
-  // From the ordinance's date on, a section has that date if it's new or reworded. Otherwise it
-  // keeps its own.
-  claim if succeeds {
-    every number: Text, as_of: Date {
-      sections.last_amendment(number, as_of)
-        == amendment_after(old sections, ordinance, number, as_of)
-    }
-  }
-
-  // An ordinance of only corrections, restylings and renumberings leaves every section's date as it
-  // was, whether the section moves or stays.
-  claim if succeeds and is_housekeeping(ordinance) {
-    every row in ordinance {
-      if row.action is :renumber(to) {
-        every as_of: Date {
-          sections.last_amendment(to, as_of) == (old sections).last_amendment(row.number, as_of)
-        }
-      }
-    }
-  }
-
-  claim if succeeds and is_housekeeping(ordinance) {
-    every number: Text {
-      if (old sections).has(number) and not moves_away(ordinance, number) {
-        keeps_date(old sections, sections, number)
-      }
-    }
-  }
-
-  // Before its date, an ordinance changes no section's age, whatever it does to the section.
-  claim if succeeds {
-    every number: Text, as_of: Date {
-      if as_of < ordinance[0].date and former_number(ordinance, number) is some(former) {
-        sections.last_amendment(number, as_of) == (old sections).last_amendment(former, as_of)
-      }
-    }
-  }
-
-  // A section that's repealed and re-enacted in the same words is exactly as old as if neither row
-  // were there.
-  claim if succeeds {
-    every number: Text, as_of: Date {
-      if reenacts(ordinance, number) {
-        sections.last_amendment(number, as_of)
-          == if rewords(ordinance, number) and ordinance[0].date <= as_of {
-            dated(ordinance[0], number)
-          } else {
-            (old sections).last_amendment(number, as_of)
-          }
-      }
-    }
-  }
-
-  reenacted = reenacted_numbers(ordinance)
-  record_changes(edit sections, ordinance, reenacted)
-  spec recorded = sections
-  repeal_sections(edit sections, ordinance)
-  spec repealed = sections
-  move_sections(edit sections, ordinance)
-  spec moved = sections
-  enact_sections(edit sections, ordinance, reenacted)
-
-  prove every number: Text, as_of: Date {
-    sections.last_amendment(number, as_of)
-        == amendment_after(old sections, ordinance, number, as_of)
-      and sections.record(number) == record_after(old sections, ordinance, number)
-  } by {
-    steps_add_up(old sections, recorded, repealed, moved, sections, reenacted, ordinance, number)
-    date_follows_record(old sections, recorded, sections, ordinance, number, as_of)
-  }
-}
-
-spec fn amendment_after(
-  before: Register,
-  ordinance: [Entry],
-  number: Text,
-  as_of: Date,
-) -> Amendment? {
-  if amendment_by(ordinance, number) is some(amendment) and amendment.date <= as_of {
-    return amendment
-  }
-
-  before.last_amendment(try former_number(ordinance, number), as_of)
-}
-
-spec fn record_after(before: Register, ordinance: [Entry], number: Text) -> [Event] {
-  former = former_number(ordinance, number) else return enactment_in(ordinance, number)
-  before.record(former) + events_in(ordinance, former, reenacts(ordinance, former))
-}
-
-spec fn is_housekeeping(ordinance: [Entry]) -> Bool {
-  every row in ordinance {
-    row.action is :correct | :renumber(_) or (row.action is :amend(_, _) and not is_rewording(row))
-  }
-}
-
-// Finds the sections that the ordinance repeals and enacts again in the same words.
-fn reenacted_numbers(ordinance: [Entry]) -> Set<Text> {
-  claim if repeals_none_twice(ordinance) {
-    every number: Text { result.has(number) == reenacts(ordinance, number) }
-  }
-
-  var repealed_texts = Map<Text, Str>()
-  for at, entry in ordinance {
-    invariant every number: Text {
-      repealed_texts.has(number) == repeals(ordinance[..at], number)
-    }
-
-    invariant if repeals_none_twice(ordinance) {
-      every i in 0..at {
-        if ordinance[i].action is :repeal(text) { repealed_texts.get(ordinance[i].number) == text }
-      }
-    }
-
-    if entry.action is :repeal(text) { repealed_texts[entry.number] = text }
-  }
-
-  var numbers = Set<Text>()
-  for at, entry in ordinance {
-    invariant if repeals_none_twice(ordinance) {
-      every number: Text {
-        numbers.has(number) == any row in ordinance[..at] {
-          row.number == number and any earlier in ordinance { restates(row, earlier) }
-        }
-      }
-    }
-
-    :enact(new_text) = entry.action else continue
-    old_text = repealed_texts.get(entry.number) else continue
-    if wording.is_restatement(old_text, new_text) { numbers.add(entry.number) }
-  }
-
-  numbers
-}
-
-// Notes each row, in file order, on the section that had its number before the ordinance.
-fn record_changes(edit sections: Register, ordinance: [Entry], reenacted: Set<Text>) {
-  proved require is_one_ordinance(ordinance), sections.has_no_date_after(ordinance[0].date)
-
-  claim succeeds == can_record(old sections, ordinance)
-  claim if succeeds { has_recorded(old sections, sections, ordinance) }
-  claim if succeeds { has_noted(old sections, sections, ordinance, reenacted) }
-
-  for at, entry in ordinance {
-    // The sections that the rows so far reword have the ordinance's date from then on, and no other
-    // date has changed.
-    invariant has_recorded(old sections, sections, ordinance[..at])
-    invariant has_noted(old sections, sections, ordinance[..at], reenacted)
-
-    // A later step refuses the other kinds of row, if their section isn't there.
-    if entry.action is not :amend(_, _) | :correct and not sections.has(entry.number) { continue }
-    if deed_of(entry, reenacted) is some(deed) { sections.note(event_of(entry, deed)) }
-  }
-}
-
-// What a row does to a section that's already there. A re-enactment's two rows share one event.
-fn deed_of(entry: Entry, reenacted: Set<Text>) -> Deed? {
-  match entry.action {
-    :amend(_, _) => if entry.action.is_substantive() { :amended } else { :restyled }
-    :correct => :corrected
-    :renumber(to) => :renumbered(to)
-    :enact(_) => if reenacted.has(entry.number) { :reenacted } else { none }
-    :repeal(_) => if reenacted.has(entry.number) { none } else { :repealed }
-  }
-}
-
-fn event_of(entry: Entry, deed: Deed) -> Event {
-  Event {
-    date: entry.date,
-    ordinance: entry.ordinance,
-    number: entry.number,
-    deed,
-    line: entry.line,
-  }
-}
-
-fn repeal_sections(edit sections: Register, ordinance: [Entry]) {
-  claim succeeds == can_repeal(old sections, ordinance)
-  claim if succeeds { has_repealed(old sections, sections, ordinance) }
-
-  for at, entry in ordinance {
-    invariant has_repealed(old sections, sections, ordinance[..at])
-
-    if entry.action is :repeal(_) { sections.repeal(entry.number) }
-  }
-}
-
-fn move_sections(edit sections: Register, ordinance: [Entry]) {
-  claim succeeds == can_move(old sections, ordinance)
-  claim if succeeds { has_moved(old sections, sections, ordinance) }
-
-  var moves = List<Move>()
-  for at, entry in ordinance {
-    invariant every i in 0..at {
-      if ordinance[i].action is :renumber(to) {
-        any move in moves { move.from == ordinance[i].number and move.to == to }
-      }
-    }
-
-    invariant every move in moves {
-      any i in 0..at {
-        ordinance[i].number == move.from and is_move_to(ordinance[i], move.to)
-      }
-    }
-
-    invariant are_distinct(moves) == every j in 0..at {
-      every i in 0..j { not moves_clash(ordinance[i], ordinance[j]) }
-    }
-
-    if entry.action is :renumber(to) { moves.push(Move { from: entry.number, to }) }
-  }
-
-  sections.renumber(moves)
-}
-
-fn enact_sections(edit sections: Register, ordinance: [Entry], reenacted: Set<Text>) {
-  claim succeeds == can_enact(old sections, ordinance)
-  claim if succeeds { has_enacted(old sections, sections, ordinance, reenacted) }
-
-  for at, entry in ordinance {
-    invariant has_enacted(old sections, sections, ordinance[..at], reenacted)
-
-    if entry.action is not :enact(_) { continue }
-    if reenacted.has(entry.number) {
-      sections.reenact(entry.number)
-    } else {
-      sections.add(entry.number, [event_of(entry, :enacted)])
-    }
-  }
-}
-
-fn explain(conflict: Conflict, ordinance: [Entry]) -> Mistake {
-  (culprit, problem) = match conflict {
-    :vacant(number) => (
-      ordinance.last_where(entry => entry.number == number and entry.action is not :enact(_)),
-      "changes section {number}, which has already been repealed or renumbered",
-    )
-    :taken(number) => (
-      ordinance.last_where(entry => assigned_number(entry) == number),
-      "assigns the number {number}, which is still in use",
-    )
-  }
-
-  entry = culprit else panic("a conflict comes from one of the ordinance's rows")
-  Mistake { line: entry.line, message: "ordinance {entry.ordinance} {problem}" }
-}
-
-fn assigned_number(entry: Entry) -> Str? {
-  match entry.action {
-    :enact(_) => entry.number
-    :renumber(to) => to
-    :amend(_, _) | :correct | :repeal(_) => none
   }
 }
