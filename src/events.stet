@@ -1,5 +1,6 @@
 // A section's record: what each of its history rows did to it.
 import time { Date }
+import ./pending { is_pending }
 
 pub type Deed =
   | enacted
@@ -15,8 +16,6 @@ pub data Event { date: Date, ordinance: Text, number: Text, deed: Deed, line: In
 
 pub fn Deed.starts_age(self) -> Bool { self is :enacted | :amended }
 
-pub fn Event.is_pending(self, as_of: Date) -> Bool { @date > as_of }
-
 // Finds the event that a section's age is measured from.
 pub fn find_dating(record: [Event], as_of: Date) -> Int? {
   claim (result is none) == every event in record { not can_date(event, as_of) }
@@ -26,7 +25,7 @@ pub fn find_dating(record: [Event], as_of: Date) -> Int? {
       and every later in at + 1..record.size { not can_date(record[later], as_of) }
   }
 
-  record.find_last_where(event => event.deed.starts_age() and not event.is_pending(as_of))
+  record.find_last_where(event => event.deed.starts_age() and not is_pending(event.date, as_of))
 }
 
 spec fn can_date(event: Event, as_of: Date) -> Bool {

@@ -13,8 +13,9 @@ import ./lineage {
 }
 import ./numbering {
   assigns, awaits_repeal, can_follow, changes, changes_hands_after, clash, is_consistent,
-  is_in_force, is_older, is_repealed_after, is_used,
+  is_in_force, is_older, is_used,
 }
+import ./pending
 import ./register { Amendment, Register, is_blank }
 import ./steps
 
@@ -101,7 +102,7 @@ pub fn replay(take entries: List<Entry>, as_of: Date) -> Outcome {
     }
   }
 
-  awaiting_repeal = numbers_awaiting_repeal(entries, as_of)
+  awaiting_repeal = pending.numbers_awaiting_repeal(entries, as_of)
   sorted = chronology.sort(entries)
   prove every ordinance in ordinances {
     every row in ordinance { (old entries).has(row) }
@@ -151,26 +152,6 @@ spec fn means_a_section(
   as_of: Date,
 ) -> Bool {
   is_in_force(ordinances, number) or awaits_repeal(rows, number, as_of)
-}
-
-// Finds the numbers that a pending row repeals, and that no other pending row frees or fills.
-fn numbers_awaiting_repeal(entries: [Entry], as_of: Date) -> Set<Text> {
-  claim every number: Text { result.has(number) == awaits_repeal(entries, number, as_of) }
-
-  var repealed = Set<Text>(), changing_hands = Set<Text>()
-  for at, entry in entries {
-    invariant every number: Text {
-      repealed.has(number) == is_repealed_after(entries[..at], number, as_of)
-        and changing_hands.has(number) == changes_hands_after(entries[..at], number, as_of)
-    }
-
-    if entry.date <= as_of { continue }
-    if entry.action is :repeal(_) { repealed.add(entry.number) }
-    if entry.action is :enact(_) | :renumber(_) { changing_hands.add(entry.number) }
-    if entry.action is :renumber(to) { changing_hands.add(to) }
-  }
-
-  repealed.difference(changing_hands)
 }
 
 spec fn share_nothing(record: [Event], other: [Event]) -> Bool {

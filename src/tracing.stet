@@ -2,6 +2,7 @@
 import time { Date }
 import unicode
 import ./events { Deed, Event }
+import ./pending { is_pending }
 import ./register { Register }
 import ./report { one_line }
 import ./survey { Chapter, Section }
@@ -22,7 +23,7 @@ fn lines_of(record: [Event], as_of: Date) -> Text {
       "{if at == starred { "*" } else { " " }} {event.date}",
       one_line(event.ordinance),
       one_line(event.number),
-      describe(event.deed) + if event.is_pending(as_of) { " (pending)" } else { "" },
+      describe(event.deed) + if is_pending(event.date, as_of) { " (pending)" } else { "" },
       "line {event.line}",
     ])
   }

@@ -3,12 +3,13 @@ import time { Date }
 import ./code { Chapter }
 import ./history { Entry }
 import ./ordinances { Outcome }
+import ./pending { is_pending }
 import ./wording
 
-// Gives one warning for all the rows that are dated after `as_of`, since a year may be mistyped.
+// Gives one warning for all the rows that are pending, since a year may be mistyped.
 pub fn pending_rows(entries: [Entry], as_of: Date) -> List<Text> {
-  first = entries.first_where(entry => entry.date > as_of) else return []
-  count = entries.count(entry => entry.date > as_of)
+  first = entries.first_where(entry => is_pending(entry.date, as_of)) else return []
+  count = entries.count(entry => is_pending(entry.date, as_of))
   rows = if count == 1 { "row" } else { "rows" }
   [
     "the history has {count} pending {rows}, dated after the as-of date, starting at line {first.line}",

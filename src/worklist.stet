@@ -4,6 +4,7 @@ part proofs/worklist
 import csv
 import time { Date }
 import ./events { Event }
+import ./pending { is_pending }
 import ./register { Register }
 import ./report { one_line }
 import ./survey { Chapter, Section }
@@ -118,7 +119,7 @@ fn former_numbers(record: [Event]) -> List<Text> {
 // Counts the ordinances after the one that dates the section, or all of them if none does, apart
 // from those that are pending.
 fn count_later_ordinances(record: [Event], as_of: Date) -> Int {
-  in_effect = record[..record.partition_point(event => not event.is_pending(as_of))]
+  in_effect = record[..record.partition_point(event => not is_pending(event.date, as_of))]
   match events.find_dating(in_effect, as_of) {
     some(at) => count_ordinances(in_effect[at..]) - 1
     none => count_ordinances(in_effect)
