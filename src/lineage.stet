@@ -95,14 +95,14 @@ pub spec fn in_effect(ordinances: [List<Entry>], as_of: Date) -> [List<Entry>] {
   if is_pending { in_effect(ordinances[..ordinances.size - 1], as_of) } else { ordinances }
 }
 
-// Whether `found` is the most recent of the amendments on or before `as_of`, or is none because
+// Whether `found` is the most recent of the amendments on or before `day`, or is none because
 // there aren't any.
-pub spec fn is_latest(found: Amendment?, amendments: [Amendment], as_of: Date) -> Bool {
+pub spec fn is_latest(found: Amendment?, amendments: [Amendment], day: Date) -> Bool {
   match found {
     some(latest) => amendments.has(latest)
-      and latest.date <= as_of
-      and every other in amendments { other.date <= latest.date or other.date > as_of }
-    none => every other in amendments { other.date > as_of }
+      and latest.date <= day
+      and every other in amendments { other.date <= latest.date or other.date > day }
+    none => every other in amendments { other.date > day }
   }
 }
 

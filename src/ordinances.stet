@@ -174,12 +174,8 @@ fn replay_in_order(ordinances: [[Entry]]) -> Outcome {
   }
 
   claim if succeeds {
-    every number: Text, as_of: Date {
-      is_latest(
-        result.register.last_amendment(number, as_of),
-        amendments_of(ordinances, number),
-        as_of,
-      )
+    every number: Text, day: Date {
+      is_latest(result.register.last_amendment(number, day), amendments_of(ordinances, number), day)
     }
   }
 
@@ -198,12 +194,8 @@ fn replay_in_order(ordinances: [[Entry]]) -> Outcome {
       sections.record(number) == record_of(ordinances[..at], number)
     }
 
-    invariant every number: Text, as_of: Date {
-      is_latest(
-        sections.last_amendment(number, as_of),
-        amendments_of(ordinances[..at], number),
-        as_of,
-      )
+    invariant every number: Text, day: Date {
+      is_latest(sections.last_amendment(number, day), amendments_of(ordinances[..at], number), day)
     }
 
     prove every number: Text {
@@ -237,8 +229,8 @@ fn add_older_sections(edit sections: Register, edit seen: Set<Text>, ordinance: 
   proved require every number: Text { seen.has(number) or is_blank(sections, number) }
 
   claim every number: Text { sections.record(number) == (old sections).record(number) }
-  claim every number: Text, as_of: Date {
-    sections.last_amendment(number, as_of) == (old sections).last_amendment(number, as_of)
+  claim every number: Text, day: Date {
+    sections.last_amendment(number, day) == (old sections).last_amendment(number, day)
   }
 
   claim every number: Text {

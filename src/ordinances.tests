@@ -176,8 +176,8 @@ test "the replay finds what the city knows, in any order of rows" (
   for number, section in truth.sections {
     known_dates = section?.dates else []
     eves = known_dates.map(day => day.plus_days(-1) else panic("the city starts in 1900"))
-    for as_of in known_dates + eves + [date(last_day)] {
-      expect sections.last_amendment("{number}", as_of)?.date == section?.date_on(as_of)
+    for day in known_dates + eves + [date(last_day)] {
+      expect sections.last_amendment("{number}", day)?.date == section?.date_on(day)
     }
 
     match section {

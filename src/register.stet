@@ -43,21 +43,21 @@ pub fn Register.record(self, number: Str) -> [Event] {
   @histories.at(id).record
 }
 
-// Returns none if the number's record has no enactment or substantive amendment by `as_of`.
-pub fn Register.last_amendment(self, number: Str, as_of: Date) -> Amendment? {
-  claim if result is some(amendment) { amendment.date <= as_of }
+// Returns none if the number's record has no enactment or substantive amendment by `day`.
+pub fn Register.last_amendment(self, number: Str, day: Date) -> Amendment? {
+  claim if result is some(amendment) { amendment.date <= day }
 
   record = @record(number)
-  amendment_of(record[try events.find_dating(record, as_of)])
+  amendment_of(record[try events.find_dating(record, day)])
 }
 
 fn amendment_of(event: Event) -> Amendment {
   Amendment { date: event.date, ordinance: event.ordinance, number: event.number }
 }
 
-pub spec fn Register.has_no_date_after(self, day: Date) -> Bool {
-  every number: Text, as_of: Date {
-    if @last_amendment(number, as_of) is some(amendment) { amendment.date <= day }
+pub spec fn Register.has_no_date_after(self, latest: Date) -> Bool {
+  every number: Text, day: Date {
+    if @last_amendment(number, day) is some(amendment) { amendment.date <= latest }
   }
 }
 
@@ -70,8 +70,8 @@ pub spec fn is_unchanged(before: Register, after: Register, number: Text) -> Boo
 }
 
 pub spec fn keeps_date(before: Register, after: Register, number: Text) -> Bool {
-  after.has(number) == before.has(number) and every as_of: Date {
-    after.last_amendment(number, as_of) == before.last_amendment(number, as_of)
+  after.has(number) == before.has(number) and every day: Date {
+    after.last_amendment(number, day) == before.last_amendment(number, day)
   }
 }
 
@@ -110,12 +110,12 @@ pub fn Register.note(edit self, take event: Event) {
   }
 
   claim if succeeds {
-    every as_of: Date {
-      @last_amendment(number, as_of)
-        == if (old event).deed.starts_age() and (old event).date <= as_of {
+    every day: Date {
+      @last_amendment(number, day)
+        == if (old event).deed.starts_age() and (old event).date <= day {
           amendment_of(old event)
         } else {
-          (old self).last_amendment(number, as_of)
+          (old self).last_amendment(number, day)
         }
     }
   }

@@ -37,9 +37,8 @@ pub fn apply(edit sections: Register, ordinance: [Entry]) {
   // From the ordinance's date on, a section has that date if it's new or reworded. Otherwise it
   // keeps its own.
   claim if succeeds {
-    every number: Text, as_of: Date {
-      sections.last_amendment(number, as_of)
-        == amendment_after(old sections, ordinance, number, as_of)
+    every number: Text, day: Date {
+      sections.last_amendment(number, day) == amendment_after(old sections, ordinance, number, day)
     }
   }
 
@@ -48,8 +47,8 @@ pub fn apply(edit sections: Register, ordinance: [Entry]) {
   claim if succeeds and is_housekeeping(ordinance) {
     every row in ordinance {
       if row.action is :renumber(to) {
-        every as_of: Date {
-          sections.last_amendment(to, as_of) == (old sections).last_amendment(row.number, as_of)
+        every day: Date {
+          sections.last_amendment(to, day) == (old sections).last_amendment(row.number, day)
         }
       }
     }
@@ -65,9 +64,9 @@ pub fn apply(edit sections: Register, ordinance: [Entry]) {
 
   // Before its date, an ordinance changes no section's age, whatever it does to the section.
   claim if succeeds {
-    every number: Text, as_of: Date {
-      if as_of < ordinance[0].date and former_number(ordinance, number) is some(former) {
-        sections.last_amendment(number, as_of) == (old sections).last_amendment(former, as_of)
+    every number: Text, day: Date {
+      if day < ordinance[0].date and former_number(ordinance, number) is some(former) {
+        sections.last_amendment(number, day) == (old sections).last_amendment(former, day)
       }
     }
   }
@@ -75,13 +74,13 @@ pub fn apply(edit sections: Register, ordinance: [Entry]) {
   // A section that's repealed and re-enacted in the same words is exactly as old as if neither row
   // were there.
   claim if succeeds {
-    every number: Text, as_of: Date {
+    every number: Text, day: Date {
       if reenacts(ordinance, number) {
-        sections.last_amendment(number, as_of)
-          == if rewords(ordinance, number) and ordinance[0].date <= as_of {
+        sections.last_amendment(number, day)
+          == if rewords(ordinance, number) and ordinance[0].date <= day {
             dated(ordinance[0], number)
           } else {
-            (old sections).last_amendment(number, as_of)
+            (old sections).last_amendment(number, day)
           }
       }
     }
@@ -96,13 +95,12 @@ pub fn apply(edit sections: Register, ordinance: [Entry]) {
   spec moved = sections
   enact_sections(edit sections, ordinance, reenacted)
 
-  prove every number: Text, as_of: Date {
-    sections.last_amendment(number, as_of)
-        == amendment_after(old sections, ordinance, number, as_of)
+  prove every number: Text, day: Date {
+    sections.last_amendment(number, day) == amendment_after(old sections, ordinance, number, day)
       and sections.record(number) == record_after(old sections, ordinance, number)
   } by {
     steps_add_up(old sections, recorded, repealed, moved, sections, reenacted, ordinance, number)
-    date_follows_record(old sections, recorded, sections, ordinance, number, as_of)
+    date_follows_record(old sections, recorded, sections, ordinance, number, day)
   }
 }
 
@@ -110,13 +108,13 @@ pub spec fn amendment_after(
   before: Register,
   ordinance: [Entry],
   number: Text,
-  as_of: Date,
+  day: Date,
 ) -> Amendment? {
-  if amendment_by(ordinance, number) is some(amendment) and amendment.date <= as_of {
+  if amendment_by(ordinance, number) is some(amendment) and amendment.date <= day {
     return amendment
   }
 
-  before.last_amendment(try former_number(ordinance, number), as_of)
+  before.last_amendment(try former_number(ordinance, number), day)
 }
 
 pub spec fn record_after(before: Register, ordinance: [Entry], number: Text) -> [Event] {

@@ -4,12 +4,12 @@ part of steps
 // join the steps into an ordinance.
 
 spec fn has_recorded(before: Register, after: Register, rows: [Entry]) -> Bool {
-  every number: Text, as_of: Date {
-    after.last_amendment(number, as_of)
-      == if rewords(rows, number) and rows[0].date <= as_of {
+  every number: Text, day: Date {
+    after.last_amendment(number, day)
+      == if rewords(rows, number) and rows[0].date <= day {
         dated(rows[0], number)
       } else {
-        before.last_amendment(number, as_of)
+        before.last_amendment(number, day)
       }
   }
 }
@@ -182,28 +182,27 @@ proof fn date_follows_record(
   after: Register,
   ordinance: [Entry],
   number: Text,
-  as_of: Date,
+  day: Date,
 ) {
   require is_one_ordinance(ordinance), has_recorded(before, recorded, ordinance)
   require is_carried(recorded, after, ordinance, number)
 
-  claim after.last_amendment(number, as_of) == amendment_after(before, ordinance, number, as_of)
+  claim after.last_amendment(number, day) == amendment_after(before, ordinance, number, day)
 
   if former_number(ordinance, number) is some(former) {
-    prove after.last_amendment(number, as_of) == recorded.last_amendment(former, as_of)
+    prove after.last_amendment(number, day) == recorded.last_amendment(former, day)
     if rewords(ordinance, former) {
       prove amendment_by(ordinance, number) == dated(ordinance[0], former)
     } else {
       prove amendment_by(ordinance, number) is none
     }
 
-    if rewords(ordinance, former) and ordinance[0].date <= as_of {
-      prove recorded.last_amendment(former, as_of) == dated(ordinance[0], former)
-      prove amendment_after(before, ordinance, number, as_of) == dated(ordinance[0], former)
+    if rewords(ordinance, former) and ordinance[0].date <= day {
+      prove recorded.last_amendment(former, day) == dated(ordinance[0], former)
+      prove amendment_after(before, ordinance, number, day) == dated(ordinance[0], former)
     } else {
-      prove recorded.last_amendment(former, as_of) == before.last_amendment(former, as_of)
-      prove amendment_after(before, ordinance, number, as_of)
-        == before.last_amendment(former, as_of)
+      prove recorded.last_amendment(former, day) == before.last_amendment(former, day)
+      prove amendment_after(before, ordinance, number, day) == before.last_amendment(former, day)
     }
   }
 }
