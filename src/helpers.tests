@@ -1,8 +1,8 @@
 // Helpers that several modules' tests share.
 import time { Date }
 import ./age { Years }
+import ./events { Amendment }
 import ./history { Entry }
-import ./register { Amendment }
 import ./sheet { Mistake }
 import ./survey { Age, Chapter, Section }
 

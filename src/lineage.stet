@@ -2,9 +2,8 @@
 // through a register, and these work backward through the rows, as a librarian would. Here, a
 // repealed section keeps its number until another section takes it.
 import time { Date }
-import ./events { Deed, Event }
+import ./events { Amendment, Deed, Event }
 import ./history { Entry }
-import ./register { Amendment }
 import ./wording
 
 pub spec fn enacts(ordinance: [Entry], number: Text) -> Bool {

@@ -7,8 +7,8 @@ import zone
 import ./code
 import ./history
 import ./ordinances
+import ./outcome { Outcome }
 import ./picture
-import ./register { Register }
 import ./report
 import ./sheet { Mistake }
 import ./same_day
@@ -80,19 +80,19 @@ fn refuse_to_overwrite(input: cli.File, out: cli.File) {
   }
 }
 
-fn printout(options: Options, chapters: [survey.Chapter], register: Register, as_of: Date) -> Text {
+fn printout(options: Options, chapters: [survey.Chapter], outcome: Outcome, as_of: Date) -> Text {
   if options.trace is some(given) {
     number = sheet.trim(given)
     section = survey.find(chapters, number) else fail Failure {
       exit_code: exit_cannot_start,
-      message: tracing.unlisted(number, chapters, register),
+      message: tracing.unlisted(number, chapters, outcome),
     }
 
-    return tracing.text(section, register.record(number), as_of)
+    return tracing.text(section, outcome.record(number), as_of)
   }
 
   if options.worklist is some(min_years) {
-    return worklist.text(chapters, register, as_of, min_years, options.columns)
+    return worklist.text(chapters, outcome, as_of, min_years, options.columns)
   }
 
   report.text(chapters, as_of, options.oldest)
@@ -121,10 +121,10 @@ fn run(options: Options) {
     Log.line("staleness: warning: {system.unquoted_line(warning)}")
   }
 
-  chapters = survey.measure(listed, outcome.register, as_of)
+  chapters = survey.measure(listed, outcome, as_of)
 
   // This comes before the map, so that a trace that's refused saves nothing.
-  printed = printout(options, chapters, outcome.register, as_of)
+  printed = printout(options, chapters, outcome, as_of)
   if options.out is some(out) {
     style = picture.Style { columns: options.columns, ancient: options.ancient }
     io.save_or_print(out.path(), add => picture.write(chapters, as_of, style, add)) catch e {

@@ -5,7 +5,7 @@ part proofs/ordinances, proofs/records
 import time { Date }
 import ./chronology { is_in_date_order, is_one_ordinance, ordinance_of }
 import ./contradictions
-import ./events { Event }
+import ./events { Amendment, Event }
 import ./history { Entry }
 import ./lineage {
   amendments_of, enactment_in, events_in, former_number, in_effect, is_latest, is_on_record,
@@ -15,13 +15,10 @@ import ./numbering {
   assigns, awaits_repeal, can_follow, changes, changes_hands_after, clash, is_consistent,
   is_in_force, is_older, is_used,
 }
+import ./outcome { Outcome }
 import ./pending
-import ./register { Amendment, Register, is_blank }
+import ./register { Register, is_blank }
 import ./steps
-
-// `register` has the sections that the last ordinance leaves in force, and the records of those
-// that only await their repeal. `numbers_used` also has the numbers given up.
-pub data Outcome { register: Register, numbers_used: Set<Text> }
 
 // Pending rows are replayed too, since the list of sections has the numbers that they give.
 pub fn replay(take entries: List<Entry>, as_of: Date) -> Outcome {
@@ -38,13 +35,9 @@ pub fn replay(take entries: List<Entry>, as_of: Date) -> Outcome {
   claim if succeeds {
     every number: Text, day: Date {
       if means_a_section(ordinances, old entries, number, as_of) {
-        is_latest(
-          result.register.last_amendment(number, day),
-          amendments_of(ordinances, number),
-          day,
-        )
+        is_latest(result.last_amendment(number, day), amendments_of(ordinances, number), day)
       } else {
-        result.register.last_amendment(number, day) is none
+        result.last_amendment(number, day) is none
       }
     }
   }
@@ -54,8 +47,7 @@ pub fn replay(take entries: List<Entry>, as_of: Date) -> Outcome {
     every number: Text, day: Date {
       every amendment in amendments_of(ordinances, number) {
         if means_a_section(ordinances, old entries, number, as_of) and amendment.date <= day {
-          result.register.last_amendment(number, day) is some(found)
-            and found.date >= amendment.date
+          result.last_amendment(number, day) is some(found) and found.date >= amendment.date
         }
       }
     }
@@ -66,7 +58,7 @@ pub fn replay(take entries: List<Entry>, as_of: Date) -> Outcome {
     every number: Text {
       if awaits_repeal(old entries, number, as_of) {
         is_latest(
-          result.register.last_amendment(number, as_of),
+          result.last_amendment(number, as_of),
           amendments_of(in_effect(ordinances, as_of), number),
           as_of,
         )
@@ -77,7 +69,7 @@ pub fn replay(take entries: List<Entry>, as_of: Date) -> Outcome {
   // Each section's record has all that was done to it, once and in order, and nothing else.
   claim if succeeds {
     every number: Text {
-      result.register.record(number)
+      result.record(number)
         == if means_a_section(ordinances, old entries, number, as_of) {
           record_of(ordinances, number)
         } else {
@@ -88,15 +80,13 @@ pub fn replay(take entries: List<Entry>, as_of: Date) -> Outcome {
 
   // However the numbers were moved and reused, no two sections are shown the same event.
   claim if succeeds {
-    every a: Text, b: Text {
-      a == b or share_nothing(result.register.record(a), result.register.record(b))
-    }
+    every a: Text, b: Text { a == b or share_nothing(result.record(a), result.record(b)) }
   }
 
   // No date comes from a correction, a restyling, a renumbering or a repeal.
   claim if succeeds {
     every number: Text, day: Date {
-      if result.register.last_amendment(number, day) is some(amendment) {
+      if result.last_amendment(number, day) is some(amendment) {
         is_on_record(amendment, old entries)
       }
     }

@@ -8,14 +8,14 @@ import ./main { Files, animals, animals_report, command, with_files }
 
 const last_day = "9999-12-31"
 
-fn replay_rows(rows: [Text], as_of: Str = last_day) -> Register {
-  replay(entries_of(rows), date(as_of)).register
+fn replay_rows(rows: [Text], as_of: Str = last_day) -> Outcome {
+  replay(entries_of(rows), date(as_of))
 }
 
 // The year of the last substantive amendment, for each of the numbers 1 to 3.
 fn years_after(rows: [Text], as_of: Str = last_day) -> List<Int?> {
-  sections = replay_rows(rows, as_of)
-  ["1", "2", "3"].map(number => sections.last_amendment(number, date(as_of))?.date.year)
+  outcome = replay_rows(rows, as_of)
+  ["1", "2", "3"].map(number => outcome.last_amendment(number, date(as_of))?.date.year)
 }
 
 test "only the latest substantive amendment counts, wherever its row is" {
@@ -134,7 +134,7 @@ test "re-enacting a section excuses no contradiction" {
 }
 
 test "a record has its own section's rows, by ordinance and then in file order" {
-  sections = replay_rows([
+  outcome = replay_rows([
     "1990-01-01,10,2,correct,,teh,the",
     "1990-01-01,9,1,renumber,2,,",
     "1990-01-01,9,1,enact,,,No bees.",
@@ -145,8 +145,8 @@ test "a record has its own section's rows, by ordinance and then in file order" 
     "2000-01-01,11,2,repeal,,No hens.,",
   ])
 
-  expect sections.record("1").map(event => (event.line, event.deed)) == [(4, :enacted)]
-  expect sections.record("2").map(event => (event.line, event.deed)) == [
+  expect outcome.record("1").map(event => (event.line, event.deed)) == [(4, :enacted)]
+  expect outcome.record("2").map(event => (event.line, event.deed)) == [
     (6, :enacted),
     (3, :renumbered("2")),
     (5, :restyled),
@@ -154,7 +154,7 @@ test "a record has its own section's rows, by ordinance and then in file order" 
     (7, :reenacted),
     (8, :amended),
   ]
-  expect sections.record("3").is_empty()
+  expect outcome.record("3").is_empty()
 }
 
 test "of several missing sections, an ordinance is refused first for one that it amends" {
@@ -172,17 +172,17 @@ test "the replay finds what the city knows, in any order of rows" (
   seed: u64,
 ) {
   truth = City(is_older, bills, seed)
-  sections = replay(history.parse(truth.history), date(last_day)).register
+  outcome = replay(history.parse(truth.history), date(last_day))
   for number, section in truth.sections {
     known_dates = section?.dates else []
     eves = known_dates.map(day => day.plus_days(-1) else panic("the city starts in 1900"))
     for day in known_dates + eves + [date(last_day)] {
-      expect sections.last_amendment("{number}", day)?.date == section?.date_on(day)
+      expect outcome.last_amendment("{number}", day)?.date == section?.date_on(day)
     }
 
     match section {
-      none => expect not sections.has("{number}") and sections.record("{number}").is_empty()
-      some(known) => expect sections.record("{number}") == known.record
+      none => expect not outcome.register.has("{number}") and outcome.record("{number}").is_empty()
+      some(known) => expect outcome.record("{number}") == known.record
     }
   }
 }

@@ -3,10 +3,7 @@
 // under its number, until another section takes that number or the record is dropped.
 import idmap { Id, IdMap }
 import time { Date }
-import ./events { Event }
-
-// A substantive amendment or an enactment. `number` is the one that the section had at the time.
-pub data Amendment { date: Date, ordinance: Text, number: Text }
+import ./events { Amendment, Event, amendment_of }
 
 pub data Move { from: Text, to: Text }
 
@@ -43,16 +40,8 @@ pub fn Register.record(self, number: Str) -> [Event] {
   @histories.at(id).record
 }
 
-// Returns none if the number's record has no enactment or substantive amendment by `day`.
-pub fn Register.last_amendment(self, number: Str, day: Date) -> Amendment? {
-  claim if result is some(amendment) { amendment.date <= day }
-
-  record = @record(number)
-  amendment_of(record[try events.find_dating(record, day)])
-}
-
-fn amendment_of(event: Event) -> Amendment {
-  Amendment { date: event.date, ordinance: event.ordinance, number: event.number }
+pub spec fn Register.last_amendment(self, number: Str, day: Date) -> Amendment? {
+  events.last_amendment(@record(number), day)
 }
 
 pub spec fn Register.has_no_date_after(self, latest: Date) -> Bool {

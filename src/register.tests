@@ -14,7 +14,9 @@ fn register_of(numbers: [Text]) -> Register {
   register
 }
 
-fn Register.ordinance_at(self, number: Str) -> Text? { @last_amendment(number, today)?.ordinance }
+fn Register.ordinance_at(self, number: Str) -> Text? {
+  events.last_amendment(@record(number), today)?.ordinance
+}
 
 fn move(from: Text, to: Text) -> Move { Move { from, to } }
 
@@ -25,7 +27,7 @@ test "a section takes its history to its new number, and leaves none behind" {
   expect not register.has("1")
 
   register.add("1")
-  expect register.last_amendment("1", today) is none
+  expect register.ordinance_at("1") is none
 }
 
 test "sections can swap numbers, or shift along by one" {
@@ -44,7 +46,7 @@ test "a repealed section's dates go with it" {
   register.repeal("1")
   expect not register.has("1") and register.record("1").map(event => event.ordinance) == ["of 1"]
   if each(true, false) { register.renumber([move("2", "1")]) } else { register.add("1") }
-  expect register.has("1") and register.last_amendment("1", today) is none
+  expect register.has("1") and register.ordinance_at("1") is none
 
   register.renumber([move("1", "3")])
   expect register.record("1").is_empty()

@@ -1,7 +1,7 @@
 import server/scenarios { CommandResult, read_file_bytes, run_command }
+import ./events { Amendment }
 import ./helpers { date }
 import ./main { Files, command, sample, three_ages, with_files }
-import ./register { Amendment }
 import ./survey { Age }
 
 // Few dates, so that there are many ties, and sections of one age that differ in date.

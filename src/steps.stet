@@ -3,14 +3,14 @@ part proofs/steps
 
 import time { Date }
 import ./chronology { is_one_ordinance }
-import ./events { Deed, Event }
+import ./events { Amendment, Deed, Event }
 import ./history { Entry }
 import ./lineage {
   amendment_by, as_event, dated, enactment_in, enacts, events_in, former_number, is_move_to,
   is_rewording, moves_away, moves_to, reenacts, repeals, restates, rewords,
 }
 import ./numbering { assigns, can_apply, changes, clash, gives_up }
-import ./register { Amendment, Move, Register, is_blank, is_unchanged, keeps_date }
+import ./register { Move, Register, is_blank, is_unchanged, keeps_date }
 import ./wording
 
 // The order of these steps lets one ordinance amend a section and move it, and give a number that

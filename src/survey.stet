@@ -2,21 +2,22 @@
 import time { Date }
 import ./age { Years }
 import ./code
-import ./register { Amendment, Register }
+import ./events { Amendment }
+import ./outcome { Outcome }
 
 // `age` is none if the section has had no enactment or substantive amendment by the as-of date.
 pub data Section { number: Text, heading: Text, age: Age? }
 pub data Age { years: Years, since: Amendment }
 pub data Chapter { name: Text, sections: List<Section> }
 
-pub fn measure(chapters: [code.Chapter], register: Register, as_of: Date) -> List<Chapter> {
+pub fn measure(chapters: [code.Chapter], outcome: Outcome, as_of: Date) -> List<Chapter> {
   // Every section keeps its place, and gets the age that goes with its own number.
   claim result.size == chapters.size
   claim every i, chapter in chapters {
     result[i].sections.size == chapter.sections.size and every j, section in result[i].sections {
       section.number == chapter.sections[j].number
         and section.heading == chapter.sections[j].heading
-        and section.age == age_of(section.number, register, as_of)
+        and section.age == age_of(section.number, outcome, as_of)
     }
   }
 
@@ -28,19 +29,19 @@ pub fn measure(chapters: [code.Chapter], register: Register, as_of: Date) -> Lis
     sections: chapter.sections.map(section => Section {
       number: section.number,
       heading: section.heading,
-      age: age_of(section.number, register, as_of),
+      age: age_of(section.number, outcome, as_of),
     }),
   })
 }
 
-fn age_of(number: Str, register: Register, as_of: Date) -> Age? {
-  claim result?.since == register.last_amendment(number, as_of)
+fn age_of(number: Str, outcome: Outcome, as_of: Date) -> Age? {
+  claim result?.since == outcome.last_amendment(number, as_of)
   claim if result is some(Age { years, since }) {
     age.has_reached_anniversary(since.date, years, as_of)
       and not age.has_reached_anniversary(since.date, years + 1, as_of)
   }
 
-  since = try register.last_amendment(number, as_of)
+  since = try outcome.last_amendment(number, as_of)
   Age { years: age.whole_years(since.date, as_of), since }
 }
 

@@ -2,8 +2,8 @@
 import time { Date }
 import unicode
 import ./events { Deed, Event }
+import ./outcome { Outcome }
 import ./pending { is_pending }
-import ./register { Register }
 import ./report { one_line }
 import ./survey { Chapter, Section }
 
@@ -44,10 +44,10 @@ fn describe(deed: Deed) -> Text {
 }
 
 // Says that no section has the number, and which had it before, since readers hold old citations.
-pub fn unlisted(number: Str, chapters: [Chapter], register: Register) -> Text {
+pub fn unlisted(number: Str, chapters: [Chapter], outcome: Outcome) -> Text {
   holders = chapters
     .flat_map(chapter => chapter.sections.map(section => section.number))
-    .filter(listed => register.record(listed).any(event => event.number == number))
+    .filter(listed => outcome.record(listed).any(event => event.number == number))
   message = "section {number} isn't listed"
   one_line(match holders {
     [] => message

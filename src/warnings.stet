@@ -2,7 +2,7 @@
 import time { Date }
 import ./code { Chapter }
 import ./history { Entry }
-import ./ordinances { Outcome }
+import ./outcome { Outcome }
 import ./pending { is_pending }
 import ./wording
 

@@ -4,8 +4,8 @@ part proofs/worklist
 import csv
 import time { Date }
 import ./events { Event }
+import ./outcome { Outcome }
 import ./pending { is_pending }
-import ./register { Register }
 import ./report { one_line }
 import ./survey { Chapter, Section }
 
@@ -17,7 +17,7 @@ data Item { chapter: Int, position: Int, date: Date? }
 // `columns` is the most cells in a row of the map.
 pub fn text(
   chapters: [Chapter],
-  register: Register,
+  outcome: Outcome,
   as_of: Date,
   min_years: Int,
   columns: Int,
@@ -26,7 +26,7 @@ pub fn text(
   for item in select(chapters, min_years) {
     chapter = chapters[item.chapter]
     section = chapter.sections[item.position]
-    record = register.record(section.number)
+    record = outcome.record(section.number)
     (years, date, ordinance) = match section.age {
       some(age) => ("{age.years}", "{age.since.date}", "{age.since.ordinance}")
       none => ("", "", "")
