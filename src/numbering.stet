@@ -28,6 +28,17 @@ pub spec fn is_in_force(ordinances: [List<Entry>], number: Text) -> Bool {
   assigns(last, number) or (was_there and not gives_up(last, number))
 }
 
+// Whether the last ordinance that frees or fills the number repeals it, and leaves it vacant.
+pub spec fn ends_in_repeal(ordinances: [List<Entry>], number: Text) -> Bool {
+  claim if result {
+    is_used(ordinances, number) and not is_in_force(ordinances, number)
+  }
+
+  last = ordinances.last() else return false
+  if assigns(last, number) or moves_away(last, number) { return false }
+  repeals(last, number) or ends_in_repeal(ordinances[..ordinances.size - 1], number)
+}
+
 // Whether a pending row repeals the number, and no other kind of pending row frees or fills it. A
 // second repeal would be a contradiction.
 pub spec fn awaits_repeal(rows: [Entry], number: Text, as_of: Date) -> Bool {

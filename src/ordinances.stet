@@ -9,16 +9,16 @@ import ./events { Amendment, Event }
 import ./history { Entry }
 import ./lineage {
   amendments_of, enactment_in, events_in, former_number, in_effect, is_latest, is_on_record,
-  moves_away, record_of, reenacts,
+  moves_away, record_of, reenacts, repeals,
 }
 import ./numbering {
-  assigns, awaits_repeal, can_follow, changes, changes_hands_after, clash, is_consistent,
-  is_in_force, is_older, is_used,
+  assigns, awaits_repeal, can_follow, changes, changes_hands_after, clash, ends_in_repeal,
+  is_consistent, is_in_force, is_older, is_used,
 }
 import ./outcome { Outcome }
 import ./pending
-import ./register { Register, is_blank }
-import ./steps
+import ./register { Register }
+import ./steps { Repealed, amendment_left, record_left }
 
 // Pending rows are replayed too, since the list of sections has the numbers that they give.
 pub fn replay(take entries: List<Entry>, as_of: Date) -> Outcome {
@@ -28,6 +28,12 @@ pub fn replay(take entries: List<Entry>, as_of: Date) -> Outcome {
   claim succeeds == is_consistent(ordinances)
   claim if succeeds {
     has_numbers_of(result.register, result.numbers_used, ordinances)
+  }
+
+  claim if succeeds {
+    every number: Text {
+      result.awaiting_repeal.has(number) == awaits_repeal(old entries, number, as_of)
+    }
   }
 
   // On any day, each section has the date of its own most recent substantive amendment by then, or
@@ -92,15 +98,25 @@ pub fn replay(take entries: List<Entry>, as_of: Date) -> Outcome {
     }
   }
 
-  awaiting_repeal = pending.numbers_awaiting_repeal(entries, as_of)
+  awaiting = pending.numbers_awaiting_repeal(entries, as_of)
   sorted = chronology.sort(entries)
   prove every ordinance in ordinances {
     every row in ordinance { (old entries).has(row) }
   }
 
-  var outcome = replay_in_order(sorted.chunks_by(ordinance_of))
+  prove every row in old entries {
+    any ordinance in ordinances { ordinance.has(row) }
+  }
+
+  prove every number: Text {
+    if awaits_repeal(old entries, number, as_of) { ends_in_repeal(ordinances, number) }
+  } by {
+    awaited_repeal_is_last(ordinances, old entries, number, as_of)
+  }
+
+  outcome = replay_in_order(sorted.chunks_by(ordinance_of), awaiting)
   prove every number: Text, day: Date {
-    if outcome.register.last_amendment(number, day) is some(amendment) {
+    if outcome.last_amendment(number, day) is some(amendment) {
       is_on_record(amendment, old entries)
     }
   } by {
@@ -108,7 +124,7 @@ pub fn replay(take entries: List<Entry>, as_of: Date) -> Outcome {
   }
 
   prove every a: Text, b: Text {
-    a == b or share_nothing(outcome.register.record(a), outcome.register.record(b))
+    a == b or share_nothing(outcome.record(a), outcome.record(b))
   } by {
     records_are_apart(ordinances, a, b)
   }
@@ -116,7 +132,7 @@ pub fn replay(take entries: List<Entry>, as_of: Date) -> Outcome {
   prove every number: Text {
     if awaits_repeal(old entries, number, as_of) {
       is_latest(
-        outcome.register.last_amendment(number, as_of),
+        outcome.last_amendment(number, as_of),
         amendments_of(in_effect(ordinances, as_of), number),
         as_of,
       )
@@ -127,11 +143,10 @@ pub fn replay(take entries: List<Entry>, as_of: Date) -> Outcome {
       old entries,
       number,
       as_of,
-      outcome.register.last_amendment(number, as_of),
+      outcome.last_amendment(number, as_of),
     )
   }
 
-  outcome.register.drop_repealed(except: awaiting_repeal)
   outcome
 }
 
@@ -155,8 +170,12 @@ spec fn has_numbers_of(sections: Register, used: Set<Text>, ordinances: [List<En
   }
 }
 
-fn replay_in_order(ordinances: [[Entry]]) -> Outcome {
+// A repealed section's record is kept only if its number is in `awaiting`.
+fn replay_in_order(ordinances: [[Entry]], awaiting: Set<Text>) -> Outcome {
   proved require is_in_date_order(ordinances)
+  proved require every number: Text {
+    if awaiting.has(number) { ends_in_repeal(ordinances, number) }
+  }
 
   claim succeeds == is_consistent(ordinances)
   claim if succeeds {
@@ -164,28 +183,52 @@ fn replay_in_order(ordinances: [[Entry]]) -> Outcome {
   }
 
   claim if succeeds {
+    every number: Text { result.awaiting_repeal.has(number) == awaiting.has(number) }
+  }
+
+  claim if succeeds {
     every number: Text, day: Date {
-      is_latest(result.register.last_amendment(number, day), amendments_of(ordinances, number), day)
+      if is_kept(ordinances, awaiting, number) {
+        is_latest(result.last_amendment(number, day), amendments_of(ordinances, number), day)
+      }
     }
   }
 
   claim if succeeds {
     every number: Text {
-      result.register.record(number) == record_of(ordinances, number)
+      if is_kept(ordinances, awaiting, number) {
+        result.record(number) == record_of(ordinances, number)
+      }
     }
   }
 
-  var sections = Register.new(), seen = Set<Text>()
+  var sections = Register.new(), awaiting_repeal: Repealed = Map(), seen = Set<Text>()
   for at, ordinance in ordinances {
     // The register agrees with the ordinances so far, and all of those were consistent.
     invariant every i in 0..at { can_follow(ordinances[..i], ordinances[i]) }
     invariant has_numbers_of(sections, seen, ordinances[..at])
     invariant every number: Text {
-      sections.record(number) == record_of(ordinances[..at], number)
+      if awaiting.has(number) {
+        if ends_in_repeal(ordinances[..at], number) { awaiting_repeal.has(number) }
+      } else {
+        not awaiting_repeal.has(number)
+      }
+    }
+
+    invariant every number: Text {
+      if is_kept(ordinances[..at], awaiting, number) {
+        record_left(sections, awaiting_repeal, number) == record_of(ordinances[..at], number)
+      }
     }
 
     invariant every number: Text, day: Date {
-      is_latest(sections.last_amendment(number, day), amendments_of(ordinances[..at], number), day)
+      if is_kept(ordinances[..at], awaiting, number) {
+        is_latest(
+          amendment_left(sections, awaiting_repeal, number, day),
+          amendments_of(ordinances[..at], number),
+          day,
+        )
+      }
     }
 
     prove every number: Text {
@@ -196,8 +239,8 @@ fn replay_in_order(ordinances: [[Entry]]) -> Outcome {
       none_is_after_the_last(ordinances[..at], number)
     }
 
-    prove every number: Text { seen.has(number) or is_blank(sections, number) } by {
-      unused_has_no_record(ordinances[..at], number)
+    prove every number: Text { seen.has(number) or is_unknown(ordinances[..at], number) } by {
+      unused_is_unknown(ordinances[..at], number)
     }
 
     add_older_sections(edit sections, edit seen, ordinance)
@@ -206,17 +249,39 @@ fn replay_in_order(ordinances: [[Entry]]) -> Outcome {
         == (is_in_force(ordinances[..at], number) or is_older(ordinances[..at], ordinance, number))
     }
 
-    steps.apply(edit sections, ordinance) catch conflict {
+    repealed = steps.apply(edit sections, ordinance) catch conflict {
       fail contradictions.explain(conflict, ordinance)
     }
+
+    keep_awaited(edit awaiting_repeal, repealed, awaiting)
   }
 
-  Outcome { register: sections, numbers_used: seen }
+  Outcome { register: sections, awaiting_repeal, numbers_used: seen }
+}
+
+spec fn is_kept(ordinances: [List<Entry>], awaiting: Set<Text>, number: Text) -> Bool {
+  is_in_force(ordinances, number) or (awaiting.has(number) and ends_in_repeal(ordinances, number))
+}
+
+// A number may be repealed more than once. The pending repeal is its last, so that record stays.
+fn keep_awaited(edit kept: Repealed, repealed: Repealed, awaiting: Set<Text>) {
+  claim every number: Text {
+    kept.get(number)
+      == if awaiting.has(number) and repealed.has(number) {
+        repealed.get(number)
+      } else {
+        (old kept).get(number)
+      }
+  }
+
+  for number, record in repealed {
+    if awaiting.has(number) { kept[number] = record }
+  }
 }
 
 // A number that's first seen being changed belongs to a section that's older than the history.
 fn add_older_sections(edit sections: Register, edit seen: Set<Text>, ordinance: [Entry]) {
-  proved require every number: Text { seen.has(number) or is_blank(sections, number) }
+  proved require every number: Text { seen.has(number) or not sections.has(number) }
 
   claim every number: Text { sections.record(number) == (old sections).record(number) }
   claim every number: Text, day: Date {

@@ -3,13 +3,21 @@ import time { Date }
 import ./events { Amendment, Event }
 import ./register { Register }
 
-// `register` has the sections that the last ordinance leaves in force, and the records of those
-// that only await their repeal. `numbers_used` also has the numbers given up.
-pub data Outcome { register: Register, numbers_used: Set<Text> }
+pub data Outcome {
+  // The sections that the last ordinance leaves in force, even if it's pending.
+  register: Register,
+  // The record of each section that only awaits its repeal, and so isn't in the register.
+  awaiting_repeal: Map<Text, List<Event>>,
+  // Every number that the history names, including those that it gives up.
+  numbers_used: Set<Text>,
+}
 
 // What has been done to the section that a listed number means, earliest first. It's empty if the
 // number means none.
-pub fn Outcome.record(self, number: Str) -> [Event] { @register.record(number) }
+pub fn Outcome.record(self, number: Str) -> [Event] {
+  if @register.has(number) { return @register.record(number) }
+  @awaiting_repeal.get(number) else []
+}
 
 pub fn Outcome.last_amendment(self, number: Str, as_of: Date) -> Amendment? {
   events.last_amendment(@record(number), as_of)

@@ -1,6 +1,5 @@
 // The sections in force at one point in the code's history. A section's history is kept under an
-// id that never changes, and its number only points to that id. A repealed section's record stays
-// under its number, until another section takes that number or the record is dropped.
+// id that never changes, and its number only points to that id.
 import idmap { Id, IdMap }
 import time { Date }
 import ./events { Amendment, Event, amendment_of }
@@ -14,7 +13,6 @@ type History { record: List<Event> }
 pub type Register {
   histories: IdMap<History> = IdMap.new(),
   holders: Map<Text, Id<History>> = Map(),
-  repealed: Map<Text, List<Event>> = Map(),
 }
   // Every number has a history, and no two numbers share one.
   claim every _, id in @holders { @histories.has(id) }
@@ -22,21 +20,17 @@ pub type Register {
     every other, other_id in @holders { number == other or id != other_id }
   }
 
-  // A section that takes a repealed one's number never gets its record.
-  claim every number, _ in @repealed { not @holders.has(number) }
-
 pub fn Register.new() -> Register {
-  claim every number: Text { is_blank(result, number) }
+  claim every number: Text { not result.has(number) }
 
   Register {}
 }
 
 pub fn Register.has(self, number: Str) -> Bool { @holders.has(number) }
 
-// What has been done to the section that has this number or was repealed under it, earliest first.
-// It's empty if there's no such section.
+// What has been done to the section that has this number, earliest first. It's empty if none has.
 pub fn Register.record(self, number: Str) -> [Event] {
-  id = @holders.get(number) else return @repealed.get(number) else []
+  id = @holders.get(number) else return []
   @histories.at(id).record
 }
 
@@ -50,10 +44,6 @@ pub spec fn Register.has_no_date_after(self, latest: Date) -> Bool {
   }
 }
 
-pub spec fn is_blank(register: Register, number: Text) -> Bool {
-  not register.has(number) and register.record(number).size == 0
-}
-
 pub spec fn is_unchanged(before: Register, after: Register, number: Text) -> Bool {
   after.has(number) == before.has(number) and after.record(number) == before.record(number)
 }
@@ -64,28 +54,15 @@ pub spec fn keeps_date(before: Register, after: Register, number: Text) -> Bool 
   }
 }
 
-// Starts a section, with nothing from any section that had its number before.
+// Starts a section, with nothing from any section that had its number before. One that's
+// re-enacted brings its own `record`.
 pub fn Register.add(edit self, number: Text, take record: List<Event> = []) {
   claim fails == (old self).has(number)
   claim if succeeds { @has(number) and @record(number) == old record }
   claim every other: Text { other == number or is_unchanged(old self, self, other) }
 
   if @has(number) { fail Conflict.taken(number) }
-  _ = @repealed.swap_remove(number)
   @holders[number] = @histories.add(History { record })
-}
-
-// Puts a repealed section back in force, with its own record.
-pub fn Register.reenact(edit self, number: Text) {
-  claim fails == (old self).has(number)
-  claim if succeeds {
-    @has(number) and @record(number) == (old self).record(number)
-  }
-
-  claim every other: Text { other == number or is_unchanged(old self, self, other) }
-
-  record = @repealed.swap_remove(number) else []
-  @add(number, record)
 }
 
 pub fn Register.note(edit self, take event: Event) {
@@ -115,26 +92,16 @@ pub fn Register.note(edit self, take event: Event) {
   @histories.at(id).record.push(event)
 }
 
-pub fn Register.repeal(edit self, number: Text) {
+// Ends a section, and hands over its record.
+pub fn Register.repeal(edit self, number: Text) -> List<Event> {
   claim succeeds == (old self).has(number)
-  claim not @has(number) and @record(number) == (old self).record(number)
+  claim if succeeds { result == (old self).record(number) }
+  claim not @has(number)
   claim every other: Text { other == number or is_unchanged(old self, self, other) }
 
   id = @holders.swap_remove(number) else fail Conflict.vacant(number)
   history = @histories.remove(id) else panic("every number has a history")
-  @repealed[number] = history.record
-}
-
-pub fn Register.drop_repealed(edit self, except: Set<Text>) {
-  claim every number: Text {
-    if (old self).has(number) or except.has(number) {
-      is_unchanged(old self, self, number)
-    } else {
-      is_blank(self, number)
-    }
-  }
-
-  @repealed.retain((number, _) => except.has(number))
+  history.record
 }
 
 spec fn leaves(moves: [Move], number: Text) -> Bool {
@@ -168,11 +135,7 @@ pub fn Register.renumber(edit self, moves: [Move]) {
   claim if succeeds {
     every number: Text {
       if not arrives(moves, number) {
-        if leaves(moves, number) {
-          is_blank(self, number)
-        } else {
-          is_unchanged(old self, self, number)
-        }
+        if leaves(moves, number) { not @has(number) } else { is_unchanged(old self, self, number) }
       }
     }
   }
@@ -204,16 +167,10 @@ pub fn Register.renumber(edit self, moves: [Move]) {
     }
 
     invariant every number: Text {
-      if arrives(moves[..at], number) {
-        not @repealed.has(number)
-      } else {
-        @holders.get(number) == staying.get(number)
-          and @repealed.get(number) == (old @repealed).get(number)
-      }
+      arrives(moves[..at], number) or @holders.get(number) == staying.get(number)
     }
 
     if @holders.has(move.to) { fail Conflict.taken(move.to) }
-    _ = @repealed.swap_remove(move.to)
     @holders[move.to] = moving[at]
   }
 }

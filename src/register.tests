@@ -40,11 +40,11 @@ test "sections can swap numbers, or shift along by one" {
   expect register.ordinance_at("5") == "of 4"
 }
 
-test "a repealed section's dates go with it" {
+test "a repeal hands over its section's record, and the number's next section gets none of it" {
   var register = register_of(["1"])
   register.add("2")
-  register.repeal("1")
-  expect not register.has("1") and register.record("1").map(event => event.ordinance) == ["of 1"]
+  expect register.repeal("1").map(event => event.ordinance) == ["of 1"]
+  expect not register.has("1") and register.record("1").is_empty()
   if each(true, false) { register.renumber([move("2", "1")]) } else { register.add("1") }
   expect register.has("1") and register.ordinance_at("1") is none
 

@@ -10,12 +10,17 @@ import ./lineage {
   is_rewording, moves_away, moves_to, reenacts, repeals, restates, rewords,
 }
 import ./numbering { assigns, can_apply, changes, clash, gives_up }
-import ./register { Move, Register, is_blank, is_unchanged, keeps_date }
+import ./register { Move, Register, is_unchanged, keeps_date }
 import ./wording
 
+// The records of repealed sections, by the numbers that they had.
+pub type Repealed = Map<Text, List<Event>>
+
+// Returns the records of the sections that the ordinance repeals and doesn't re-enact.
+//
 // The order of these steps lets one ordinance amend a section and move it, and give a number that
 // it frees to another section, whatever the order of its rows.
-pub fn apply(edit sections: Register, ordinance: [Entry]) {
+pub fn apply(edit sections: Register, ordinance: [Entry]) -> Repealed {
   proved require is_one_ordinance(ordinance), sections.has_no_date_after(ordinance[0].date)
 
   claim succeeds == can_apply(ordinance, number => (old sections).has(number))
@@ -27,10 +32,16 @@ pub fn apply(edit sections: Register, ordinance: [Entry]) {
     }
   }
 
+  claim if succeeds {
+    every number: Text {
+      result.has(number) == (repeals(ordinance, number) and not reenacts(ordinance, number))
+    }
+  }
+
   // A section takes its record with it, and adds the rows for the number that it had.
   claim if succeeds {
     every number: Text {
-      sections.record(number) == record_after(old sections, ordinance, number)
+      record_left(sections, result, number) == record_after(old sections, ordinance, number)
     }
   }
 
@@ -38,7 +49,8 @@ pub fn apply(edit sections: Register, ordinance: [Entry]) {
   // keeps its own.
   claim if succeeds {
     every number: Text, day: Date {
-      sections.last_amendment(number, day) == amendment_after(old sections, ordinance, number, day)
+      amendment_left(sections, result, number, day)
+        == amendment_after(old sections, ordinance, number, day)
     }
   }
 
@@ -66,7 +78,7 @@ pub fn apply(edit sections: Register, ordinance: [Entry]) {
   claim if succeeds {
     every number: Text, day: Date {
       if day < ordinance[0].date and former_number(ordinance, number) is some(former) {
-        sections.last_amendment(number, day) == (old sections).last_amendment(former, day)
+        amendment_left(sections, result, number, day) == (old sections).last_amendment(former, day)
       }
     }
   }
@@ -89,19 +101,50 @@ pub fn apply(edit sections: Register, ordinance: [Entry]) {
   reenacted = reenacted_numbers(ordinance)
   record_changes(edit sections, ordinance, reenacted)
   spec recorded = sections
-  repeal_sections(edit sections, ordinance)
-  spec repealed = sections
+  var repealed = repeal_sections(edit sections, ordinance)
+  spec remaining = sections
+  spec taken_out = repealed
   move_sections(edit sections, ordinance)
   spec moved = sections
-  enact_sections(edit sections, ordinance, reenacted)
+  enact_sections(edit sections, edit repealed, ordinance, reenacted)
 
   prove every number: Text, day: Date {
-    sections.last_amendment(number, day) == amendment_after(old sections, ordinance, number, day)
-      and sections.record(number) == record_after(old sections, ordinance, number)
+    amendment_left(sections, repealed, number, day)
+        == amendment_after(old sections, ordinance, number, day)
+      and record_left(sections, repealed, number) == record_after(old sections, ordinance, number)
   } by {
-    steps_add_up(old sections, recorded, repealed, moved, sections, reenacted, ordinance, number)
-    date_follows_record(old sections, recorded, sections, ordinance, number, day)
+    steps_add_up(
+      old sections,
+      recorded,
+      remaining,
+      moved,
+      sections,
+      taken_out,
+      repealed,
+      reenacted,
+      ordinance,
+      number,
+    )
+    date_follows_record(old sections, recorded, sections, repealed, ordinance, number, day)
   }
+
+  repealed
+}
+
+// The record of the section that has the number, or else of the one that was repealed under it.
+pub spec fn record_left(sections: Register, repealed: Repealed, number: Text) -> [Event] {
+  if sections.has(number) { return sections.record(number) }
+  repealed.get(number) else []
+}
+
+pub spec fn amendment_left(
+  sections: Register,
+  repealed: Repealed,
+  number: Text,
+  day: Date,
+) -> Amendment? {
+  if sections.has(number) { return sections.last_amendment(number, day) }
+  events.last_amendment(try repealed.get(number), day)
 }
 
 pub spec fn amendment_after(
@@ -208,15 +251,18 @@ fn event_of(entry: Entry, deed: Deed) -> Event {
   }
 }
 
-fn repeal_sections(edit sections: Register, ordinance: [Entry]) {
+fn repeal_sections(edit sections: Register, ordinance: [Entry]) -> Repealed {
   claim succeeds == can_repeal(old sections, ordinance)
-  claim if succeeds { has_repealed(old sections, sections, ordinance) }
+  claim if succeeds { has_repealed(old sections, sections, result, ordinance) }
 
+  var repealed: Repealed = Map()
   for at, entry in ordinance {
-    invariant has_repealed(old sections, sections, ordinance[..at])
+    invariant has_repealed(old sections, sections, repealed, ordinance[..at])
 
-    if entry.action is :repeal(_) { sections.repeal(entry.number) }
+    if entry.action is :repeal(_) { repealed[entry.number] = sections.repeal(entry.number) }
   }
+
+  repealed
 }
 
 fn move_sections(edit sections: Register, ordinance: [Entry]) {
@@ -247,16 +293,28 @@ fn move_sections(edit sections: Register, ordinance: [Entry]) {
   sections.renumber(moves)
 }
 
-fn enact_sections(edit sections: Register, ordinance: [Entry], reenacted: Set<Text>) {
+// A section that's re-enacted takes its record back out of `repealed`.
+fn enact_sections(
+  edit sections: Register,
+  edit repealed: Repealed,
+  ordinance: [Entry],
+  reenacted: Set<Text>,
+) {
   claim succeeds == can_enact(old sections, ordinance)
-  claim if succeeds { has_enacted(old sections, sections, ordinance, reenacted) }
+  claim if succeeds {
+    has_enacted(old sections, sections, old repealed, ordinance, reenacted)
+  }
+
+  claim if succeeds { has_taken_back(old repealed, repealed, ordinance, reenacted) }
 
   for at, entry in ordinance {
-    invariant has_enacted(old sections, sections, ordinance[..at], reenacted)
+    invariant has_enacted(old sections, sections, old repealed, ordinance[..at], reenacted)
+    invariant has_taken_back(old repealed, repealed, ordinance[..at], reenacted)
 
     if entry.action is not :enact(_) { continue }
     if reenacted.has(entry.number) {
-      sections.reenact(entry.number)
+      // The record is gone only if the number is enacted twice, which `add` refuses.
+      sections.add(entry.number, repealed.swap_remove(entry.number) else [])
     } else {
       sections.add(entry.number, [event_of(entry, :enacted)])
     }

@@ -115,10 +115,8 @@ pub fn unmatched_numbers(chapters: [Chapter], outcome: Outcome) -> List<Text> {
   listed = Set.of(chapters.flat_map(chapter => chapter.sections.map(section => section.number)))
   var warnings = List<Text>()
   for number in outcome.numbers_used {
+    if outcome.awaiting_repeal.has(number) { continue }  // It can be listed or left out.
     is_in_force = outcome.register.has(number)
-
-    // A section that awaits its repeal still has a record, and can be listed or not.
-    if not is_in_force and not outcome.register.record(number).is_empty() { continue }
     if is_in_force and not listed.has(number) {
       warnings.push("section {number} is in the history, but not in the list of sections")
     } else if listed.has(number) and not is_in_force {

@@ -2,14 +2,45 @@ part of ordinances
 
 // The lemmas that join the ordinances into a history.
 
-proof fn unused_has_no_record(ordinances: [List<Entry>], number: Text) {
-  claim if not is_used(ordinances, number) {
-    not is_in_force(ordinances, number) and record_of(ordinances, number).size == 0
-  }
+spec fn is_unknown(ordinances: [List<Entry>], number: Text) -> Bool {
+  not is_in_force(ordinances, number)
+    and record_of(ordinances, number).size == 0
+    and amendments_of(ordinances, number).size == 0
+}
+
+proof fn unused_is_unknown(ordinances: [List<Entry>], number: Text) {
+  claim if not is_used(ordinances, number) { is_unknown(ordinances, number) }
 
   if ordinances.last() is some(last) and not is_used(ordinances, number) {
-    unused_has_no_record(ordinances[..ordinances.size - 1], number)
+    unused_is_unknown(ordinances[..ordinances.size - 1], number)
     steps.unnamed_has_no_events(last, number)
+  }
+}
+
+// Nothing frees or fills a number after the repeal that its section awaits.
+proof fn awaited_repeal_is_last(
+  ordinances: [List<Entry>],
+  rows: [Entry],
+  number: Text,
+  as_of: Date,
+) {
+  require is_in_date_order(ordinances)
+  require every ordinance in ordinances {
+    every row in ordinance { rows.has(row) }
+  }
+
+  claim if not changes_hands_after(rows, number, as_of)
+      and (any ordinance in ordinances {
+        ordinance[0].date > as_of and repeals(ordinance, number)
+      }) {
+    ends_in_repeal(ordinances, number)
+  }
+
+  if ordinances.last() is some(last)
+      and last[0].date > as_of
+      and not changes_hands_after(rows, number, as_of) {
+    prove not assigns(last, number) and not moves_away(last, number)
+    awaited_repeal_is_last(ordinances[..ordinances.size - 1], rows, number, as_of)
   }
 }
 

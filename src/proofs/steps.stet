@@ -20,16 +20,19 @@ spec fn has_noted(before: Register, after: Register, rows: [Entry], reenacted: S
       and if before.has(number) {
         after.record(number)
           == before.record(number) + events_in(rows, number, reenacted.has(number))
-      } else {
-        after.record(number) == before.record(number)
       }
   }
 }
 
-spec fn has_repealed(before: Register, after: Register, rows: [Entry]) -> Bool {
+spec fn has_repealed(before: Register, after: Register, repealed: Repealed, rows: [Entry]) -> Bool {
   every number: Text {
-    after.has(number) == (before.has(number) and not repeals(rows, number))
-      and after.record(number) == before.record(number)
+    if repeals(rows, number) {
+      not after.has(number)
+        and repealed.get(number) is some(record)
+        and record == before.record(number)
+    } else {
+      is_unchanged(before, after, number) and not repealed.has(number)
+    }
   }
 }
 
@@ -45,7 +48,7 @@ spec fn has_moved(before: Register, after: Register, rows: [Entry]) -> Bool {
     and every number: Text {
       if not moves_to(rows, number) {
         if moves_away(rows, number) {
-          is_blank(after, number)
+          not after.has(number)
         } else {
           is_unchanged(before, after, number)
         }
@@ -56,6 +59,7 @@ spec fn has_moved(before: Register, after: Register, rows: [Entry]) -> Bool {
 spec fn has_enacted(
   before: Register,
   after: Register,
+  repealed: Repealed,
   rows: [Entry],
   reenacted: Set<Text>,
 ) -> Bool {
@@ -64,12 +68,24 @@ spec fn has_enacted(
       after.has(row.number)
         and after.record(row.number)
           == if reenacted.has(row.number) {
-            before.record(row.number)
+            repealed.get(row.number) else []
           } else {
             [as_event(row, :enacted)]
           }
     }
   }) and every number: Text { enacts(rows, number) or is_unchanged(before, after, number) }
+}
+
+spec fn has_taken_back(
+  before: Repealed,
+  after: Repealed,
+  rows: [Entry],
+  reenacted: Set<Text>,
+) -> Bool {
+  every number: Text {
+    after.get(number)
+      == if enacts(rows, number) and reenacted.has(number) { none } else { before.get(number) }
+  }
 }
 
 spec fn can_record(before: Register, rows: [Entry]) -> Bool {
@@ -132,21 +148,25 @@ spec fn can_enact(before: Register, rows: [Entry]) -> Bool {
 proof fn steps_add_up(
   before: Register,
   recorded: Register,
-  repealed: Register,
+  remaining: Register,
   moved: Register,
   after: Register,
+  taken_out: Repealed,
+  repealed: Repealed,
   reenacted: Set<Text>,
   ordinance: [Entry],
   number: Text,
 ) {
-  require is_one_ordinance(ordinance), has_repealed(recorded, repealed, ordinance)
-  require has_moved(repealed, moved, ordinance), has_enacted(moved, after, ordinance, reenacted)
+  require is_one_ordinance(ordinance), has_repealed(recorded, remaining, taken_out, ordinance)
+  require has_moved(remaining, moved, ordinance)
+  require has_enacted(moved, after, taken_out, ordinance, reenacted)
+  require has_taken_back(taken_out, repealed, ordinance, reenacted)
   require has_noted(before, recorded, ordinance, reenacted), can_record(before, ordinance)
   require can_repeal(recorded, ordinance), can_enact(moved, ordinance)
   require every other: Text { reenacted.has(other) == reenacts(ordinance, other) }
 
-  claim is_carried(recorded, after, ordinance, number)
-  claim after.record(number) == record_after(before, ordinance, number)
+  claim is_carried(recorded, after, repealed, ordinance, number)
+  claim record_left(after, repealed, number) == record_after(before, ordinance, number)
 
   if reenacts(ordinance, number) {
     prove before.has(number)
@@ -169,10 +189,16 @@ proof fn steps_add_up(
 }
 
 // Once an ordinance's rows are noted, its other steps only move, end or start a record.
-spec fn is_carried(recorded: Register, after: Register, ordinance: [Entry], number: Text) -> Bool {
+spec fn is_carried(
+  recorded: Register,
+  after: Register,
+  repealed: Repealed,
+  ordinance: [Entry],
+  number: Text,
+) -> Bool {
   match former_number(ordinance, number) {
-    some(former) => after.record(number) == recorded.record(former)
-    none => after.record(number) == enactment_in(ordinance, number)
+    some(former) => record_left(after, repealed, number) == recorded.record(former)
+    none => record_left(after, repealed, number) == enactment_in(ordinance, number)
   }
 }
 
@@ -180,17 +206,19 @@ proof fn date_follows_record(
   before: Register,
   recorded: Register,
   after: Register,
+  repealed: Repealed,
   ordinance: [Entry],
   number: Text,
   day: Date,
 ) {
   require is_one_ordinance(ordinance), has_recorded(before, recorded, ordinance)
-  require is_carried(recorded, after, ordinance, number)
+  require is_carried(recorded, after, repealed, ordinance, number)
 
-  claim after.last_amendment(number, day) == amendment_after(before, ordinance, number, day)
+  claim amendment_left(after, repealed, number, day)
+    == amendment_after(before, ordinance, number, day)
 
   if former_number(ordinance, number) is some(former) {
-    prove after.last_amendment(number, day) == recorded.last_amendment(former, day)
+    prove amendment_left(after, repealed, number, day) == recorded.last_amendment(former, day)
     if rewords(ordinance, former) {
       prove amendment_by(ordinance, number) == dated(ordinance[0], former)
     } else {
