@@ -4,17 +4,15 @@ import io
 import system
 import time { Date }
 import zone
+import ./checks { Checked }
 import ./code
 import ./history
-import ./ordinances
 import ./outcome { Outcome }
 import ./picture
 import ./report
 import ./sheet { Mistake }
-import ./same_day
 import ./survey
 import ./tracing
-import ./warnings
 import ./worklist
 
 // Maps the years since each section of a municipal code was substantively amended.
@@ -106,18 +104,9 @@ fn run(options: Options) {
 
   as_of = options.as_of else today()
   listed = load(options.sections, text => code.parse(text))
-  (doubts, outcome) = load(options.history, text => {
-    entries = history.parse(text)
-    found = warnings.pending_rows(entries, as_of)
-      + warnings.changed_figures(entries)
-      + warnings.doubtful_enactments(entries)
-      + same_day.check_names(entries)
-      + same_day.guessed_orders(entries)
-
-    (found, ordinances.replay(entries, as_of))
-  })
-
-  for warning in doubts + warnings.unmatched_numbers(listed, outcome) {
+  Checked { outcome, warnings } =
+    load(options.history, text => checks.check_and_replay(history.parse(text), listed, as_of))
+  for warning in warnings {
     Log.line("staleness: warning: {system.unquoted_line(warning)}")
   }
 

@@ -6,63 +6,68 @@ import ./history { Entry }
 import ./sheet { Mistake }
 import ./wording
 
-// Finds the names of one day that have the same numbers and affect the same section. Refuses them
-// if they have the same wording, and otherwise returns warnings.
-pub fn check_names(entries: [Entry]) -> List<Text> {
-  var groups = Map<(Date, List<chronology.Number>), List<Int>>()
-  for at, entry in entries {
-    groups.get_or_insert((entry.date, chronology.numbers_in(entry.ordinance)), []).push(at)
+// The rows of one day whose ordinances' names have the same numbers, such as `Ord. 12` and
+// `Ord. 12-A`, and where two of those names meet.
+pub data LikeNames { rows: List<read Entry>, meetings: List<Meeting> }
+
+// Two rows with different names, which both affect the section that has `number`.
+pub data Meeting { first: read Entry, second: read Entry, number: Text }
+
+// Leaves out the names that never meet, since their order doesn't matter.
+pub fn find_like_names(entries: [Entry]) -> List<LikeNames> {
+  var groups = Map<(Date, List<chronology.Number>), List<read Entry>>()
+  for entry in entries {
+    groups.get_or_insert((entry.date, chronology.numbers_in(entry.ordinance)), []).push(entry)
   }
 
-  var warnings = List<Text>()
-  for _, rows in groups {
-    found = overlaps(entries, rows)
-    if found.is_empty() { continue }
-    refuse_two_spellings(entries, rows)
-    warnings.append(found)
+  var found = List<LikeNames>()
+  for _, rows in take groups {
+    meetings = meetings_in(rows)
+    if not meetings.is_empty() { found.push(LikeNames { rows, meetings }) }
   }
 
-  warnings
+  found
 }
 
-// Pairs each name with the first that affects the same section, and warns of each pair once. `rows`
-// has positions in `entries`.
-fn overlaps(entries: [Entry], rows: [Int]) -> List<Text> {
-  var warnings = List<Text>(), first_rows = Map<Text, Int>(), pairs = Set<List<Text>>()
-  for at in rows {
-    entry = entries[at]
-    for number in entry.numbers_named() {
-      first = entries[first_rows.get_or_insert(number, at)]
-      if first.ordinance != entry.ordinance
-          and pairs.add([first.ordinance, entry.ordinance].sorted()) {
-        warnings.push(
-          "{both_names(first, entry)} may be one ordinance, but are taken as two, and both affect "
-            + "section {number}"
-        )
+// Pairs each name with the first that affects the same section, and gives each pair once.
+fn meetings_in(rows: [read Entry]) -> List<Meeting> {
+  var meetings = List<Meeting>(), first_rows = Map<Text, Int>(), pairs = Set<List<Text>>()
+  for at, row in rows {
+    for number in row.numbers_named() {
+      first = rows[first_rows.get_or_insert(number, at)]
+      if first.ordinance != row.ordinance and pairs.add([first.ordinance, row.ordinance].sorted()) {
+        meetings.push(Meeting { first, second: row, number })
       }
     }
   }
 
-  warnings
+  meetings
 }
 
-fn refuse_two_spellings(entries: [Entry], rows: [Int]) {
+// Fails if two names that affect one section differ only in whitespace, letter case or punctuation.
+pub fn LikeNames.refuse_two_spellings(self) {
   var first_rows = Map<(wording.Key, Text), Int>()
-  for at in rows {
-    entry = entries[at]
-    for key in wording.keys(entry.ordinance) {
-      for number in entry.numbers_named() {
-        first = entries[first_rows.get_or_insert((key, number), at)]
-        if first.ordinance != entry.ordinance {
+  for at, row in @rows {
+    for key in wording.keys(row.ordinance) {
+      for number in row.numbers_named() {
+        first = @rows[first_rows.get_or_insert((key, number), at)]
+        if first.ordinance != row.ordinance {
           fail Mistake {
-            line: entry.line,
-            message: "{both_names(first, entry)} look like one ordinance spelled in two ways, and "
+            line: row.line,
+            message: "{both_names(first, row)} look like one ordinance spelled in two ways, and "
               + "both affect section {number}",
           }
         }
       }
     }
   }
+}
+
+pub fn LikeNames.warnings(self) -> List<Text> {
+  @meetings.map(meeting => {
+    "{both_names(meeting.first, meeting.second)} may be one ordinance, but are taken as two, and "
+      + "both affect section {meeting.number}"
+  })
 }
 
 fn both_names(a: Entry, b: Entry) -> Text {

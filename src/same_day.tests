@@ -33,7 +33,10 @@ fn meet_at(a: Row<LikeName, OneOfFour>, b: Row<LikeName, OneOfFour>, number: One
 test "each name that meets another with its numbers is in a warning, and each warning is true" (
   rows: [Row<LikeName, OneOfFour>; 8],
 ) {
-  warnings = check_names(entries_of(rows.map(row => row.text(like_names[row.name].0))))
+  entries = entries_of(rows.map(row => row.text(like_names[row.name].0)))
+  groups = find_like_names(entries)
+  for group in groups { expect group.refuse_two_spellings() succeeds }
+  warnings = groups.flat_map(group => group.warnings())
 
   var meeting = Set<(Bool, Int)>(), warned = Set<(Bool, Int)>(), pairs = List<(Bool, Int, Int)>()
   for j, b in rows {
