@@ -1,6 +1,7 @@
 // Checks and replays the history. The order here is the order that a user sees: only the first
 // refusal is reported, and the warnings are printed as they're listed.
 import time { Date }
+import ./chronology { Timeline }
 import ./code { Chapter }
 import ./history { Entry }
 import ./ordinances
@@ -16,13 +17,14 @@ pub fn check_and_replay(take entries: List<Entry>, listed: [Chapter], as_of: Dat
   like_names = same_day.find_like_names(entries)
   for group in like_names { group.refuse_two_spellings() }
 
-  about_rows = warnings.pending_rows(entries, as_of)
-    + warnings.changed_figures(entries)
-    + warnings.doubtful_enactments(entries)
+  // These go through the rows in file order, so they're found before the rows are sorted.
+  about_rows = warnings.pending_rows(entries, as_of) + warnings.changed_figures(entries)
   about_days = like_names.flat_map(group => group.warnings()) + same_day.guessed_orders(entries)
 
-  outcome = ordinances.replay(entries, as_of)
+  timeline = Timeline(entries)
+  outcome = ordinances.replay(timeline, as_of)
+  about_enactments = warnings.doubtful_enactments(timeline)
   about_list = warnings.unmatched_numbers(listed, outcome)
 
-  Checked { outcome, warnings: about_rows + about_days + about_list }
+  Checked { outcome, warnings: about_rows + about_enactments + about_days + about_list }
 }

@@ -4,14 +4,24 @@ part proofs/chronology
 import time { Date }
 import ./history { Entry }
 
-pub fn sort(take entries: List<Entry>) -> List<Entry> {
-  claim are_ordinances_of(result.chunks_by(ordinance_of), old entries)
+// The history's rows, in the order that they took effect. One ordinance's stay in file order.
+pub type Timeline { pub readonly rows: List<Entry> }
+  claim are_ordinances_of(@rows.chunks_by(ordinance_of), @rows)
+
+pub fn Timeline.new(take entries: List<Entry>) -> Timeline {
+  claim are_ordinances_of(result.rows.chunks_by(ordinance_of), old entries)
 
   prove is_strict_weak_order(entries, (a, b) => order_of(a) < order_of(b))
   entries.sort_by(entry => order_of(entry))
   proof sorted_rows_are_grouped(entries)
   proof runs_are_ordinances(entries)
-  entries
+  Timeline { rows: entries }
+}
+
+pub fn Timeline.ordinances(self) -> List<[Entry]> {
+  claim identical(result, @rows.chunks_by(ordinance_of))
+
+  @rows.chunks_by(ordinance_of)
 }
 
 // Names the ordinance that a row belongs to.

@@ -9,7 +9,7 @@ fn names_in_order(names: [Text]) -> List<Text> {
     action: :correct,
   })
 
-  sort(entries).map(entry => entry.ordinance)
+  Timeline(entries).rows.map(entry => entry.ordinance)
 }
 
 test "one day's ordinances go by their numbers, however those are padded" (

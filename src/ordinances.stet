@@ -3,7 +3,7 @@
 part proofs/ordinances, proofs/records
 
 import time { Date }
-import ./chronology { is_in_date_order, is_one_ordinance, ordinance_of }
+import ./chronology { Timeline, is_in_date_order, is_one_ordinance, ordinance_of }
 import ./contradictions
 import ./events { Amendment, Event }
 import ./history { Entry }
@@ -21,8 +21,8 @@ import ./register { Register }
 import ./steps { Repealed, amendment_left, record_left }
 
 // Pending rows are replayed too, since the list of sections has the numbers that they give.
-pub fn replay(take entries: List<Entry>, as_of: Date) -> Outcome {
-  spec ordinances = chronology.sort(old entries).chunks_by(ordinance_of)
+pub fn replay(timeline: Timeline, as_of: Date) -> Outcome {
+  spec ordinances = timeline.rows.chunks_by(ordinance_of)
 
   // A history is refused just if it contradicts itself.
   claim succeeds == is_consistent(ordinances)
@@ -32,7 +32,7 @@ pub fn replay(take entries: List<Entry>, as_of: Date) -> Outcome {
 
   claim if succeeds {
     every number: Text {
-      result.awaiting_repeal.has(number) == awaits_repeal(old entries, number, as_of)
+      result.awaiting_repeal.has(number) == awaits_repeal(timeline.rows, number, as_of)
     }
   }
 
@@ -40,7 +40,7 @@ pub fn replay(take entries: List<Entry>, as_of: Date) -> Outcome {
   // else of its enactment, and is undated only if it has had neither.
   claim if succeeds {
     every number: Text, day: Date {
-      if means_a_section(ordinances, old entries, number, as_of) {
+      if means_a_section(ordinances, timeline.rows, number, as_of) {
         is_latest(result.last_amendment(number, day), amendments_of(ordinances, number), day)
       } else {
         result.last_amendment(number, day) is none
@@ -52,7 +52,7 @@ pub fn replay(take entries: List<Entry>, as_of: Date) -> Outcome {
   claim if succeeds {
     every number: Text, day: Date {
       every amendment in amendments_of(ordinances, number) {
-        if means_a_section(ordinances, old entries, number, as_of) and amendment.date <= day {
+        if means_a_section(ordinances, timeline.rows, number, as_of) and amendment.date <= day {
           result.last_amendment(number, day) is some(found) and found.date >= amendment.date
         }
       }
@@ -62,7 +62,7 @@ pub fn replay(take entries: List<Entry>, as_of: Date) -> Outcome {
   // A section that only awaits its repeal is exactly as old as if no pending row were there.
   claim if succeeds {
     every number: Text {
-      if awaits_repeal(old entries, number, as_of) {
+      if awaits_repeal(timeline.rows, number, as_of) {
         is_latest(
           result.last_amendment(number, as_of),
           amendments_of(in_effect(ordinances, as_of), number),
@@ -76,7 +76,7 @@ pub fn replay(take entries: List<Entry>, as_of: Date) -> Outcome {
   claim if succeeds {
     every number: Text {
       result.record(number)
-        == if means_a_section(ordinances, old entries, number, as_of) {
+        == if means_a_section(ordinances, timeline.rows, number, as_of) {
           record_of(ordinances, number)
         } else {
           []
@@ -93,34 +93,33 @@ pub fn replay(take entries: List<Entry>, as_of: Date) -> Outcome {
   claim if succeeds {
     every number: Text, day: Date {
       if result.last_amendment(number, day) is some(amendment) {
-        is_on_record(amendment, old entries)
+        is_on_record(amendment, timeline.rows)
       }
     }
   }
 
-  awaiting = pending.numbers_awaiting_repeal(entries, as_of)
-  sorted = chronology.sort(entries)
+  awaiting = pending.numbers_awaiting_repeal(timeline.rows, as_of)
   prove every ordinance in ordinances {
-    every row in ordinance { (old entries).has(row) }
+    every row in ordinance { timeline.rows.has(row) }
   }
 
-  prove every row in old entries {
+  prove every row in timeline.rows {
     any ordinance in ordinances { ordinance.has(row) }
   }
 
   prove every number: Text {
-    if awaits_repeal(old entries, number, as_of) { ends_in_repeal(ordinances, number) }
+    if awaits_repeal(timeline.rows, number, as_of) { ends_in_repeal(ordinances, number) }
   } by {
-    awaited_repeal_is_last(ordinances, old entries, number, as_of)
+    awaited_repeal_is_last(ordinances, timeline.rows, number, as_of)
   }
 
-  outcome = replay_in_order(sorted.chunks_by(ordinance_of), awaiting)
+  outcome = replay_in_order(timeline.ordinances(), awaiting)
   prove every number: Text, day: Date {
     if outcome.last_amendment(number, day) is some(amendment) {
-      is_on_record(amendment, old entries)
+      is_on_record(amendment, timeline.rows)
     }
   } by {
-    amendments_are_on_record(ordinances, old entries, number)
+    amendments_are_on_record(ordinances, timeline.rows, number)
   }
 
   prove every a: Text, b: Text {
@@ -130,7 +129,7 @@ pub fn replay(take entries: List<Entry>, as_of: Date) -> Outcome {
   }
 
   prove every number: Text {
-    if awaits_repeal(old entries, number, as_of) {
+    if awaits_repeal(timeline.rows, number, as_of) {
       is_latest(
         outcome.last_amendment(number, as_of),
         amendments_of(in_effect(ordinances, as_of), number),
@@ -140,7 +139,7 @@ pub fn replay(take entries: List<Entry>, as_of: Date) -> Outcome {
   } by {
     pending_rows_keep_the_date(
       ordinances,
-      old entries,
+      timeline.rows,
       number,
       as_of,
       outcome.last_amendment(number, as_of),

@@ -9,7 +9,7 @@ import ./main { Files, animals, animals_report, command, with_files }
 const last_day = "9999-12-31"
 
 fn replay_rows(rows: [Text], as_of: Str = last_day) -> Outcome {
-  replay(entries_of(rows), date(as_of))
+  replay(Timeline(entries_of(rows)), date(as_of))
 }
 
 // The year of the last substantive amendment, for each of the numbers 1 to 3.
@@ -172,7 +172,7 @@ test "the replay finds what the city knows, in any order of rows" (
   seed: u64,
 ) {
   truth = City(is_older, bills, seed)
-  outcome = replay(history.parse(truth.history), date(last_day))
+  outcome = replay(Timeline(history.parse(truth.history)), date(last_day))
   for number, section in truth.sections {
     known_dates = section?.dates else []
     eves = known_dates.map(day => day.plus_days(-1) else panic("the city starts in 1900"))

@@ -172,7 +172,7 @@ spec fn is_housekeeping(ordinance: [Entry]) -> Bool {
 }
 
 // Finds the sections that the ordinance repeals and enacts again in the same words.
-fn reenacted_numbers(ordinance: [Entry]) -> Set<Text> {
+pub fn reenacted_numbers(ordinance: [Entry]) -> Set<Text> {
   claim if repeals_none_twice(ordinance) {
     every number: Text { result.has(number) == reenacts(ordinance, number) }
   }

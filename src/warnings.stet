@@ -1,9 +1,11 @@
 // Things in the input that are allowed, but may mean that an age is wrong.
 import time { Date }
+import ./chronology { Timeline }
 import ./code { Chapter }
 import ./history { Entry }
 import ./outcome { Outcome }
 import ./pending { is_pending }
+import ./steps
 import ./wording
 
 // Gives one warning for all the rows that are pending, since a year may be mistyped.
@@ -37,30 +39,34 @@ fn changed_figure(entry: Entry, old_text: Str, new_text: Str) -> Text? {
 // A `repeal` or an `enact` row, and its text.
 data Passage { row: read Entry, text: Str }
 
-// What one ordinance repeals, by number, and what it enacts.
-data Turnover { repealed: Map<Text, Passage> = Map(), enacted: List<Passage> = [] }
-
 // Finds the enactments that may be wrong to reset an age, or to keep one. Each gets one warning.
-pub fn doubtful_enactments(entries: [Entry]) -> List<Text> {
-  var ordinances = Map<(Date, Text), Turnover>()
-  for row in entries {
-    if row.action is not :enact(_) | :repeal(_) { continue }
-    edit turnover = ordinances.get_or_insert((row.date, row.ordinance), Turnover {})
-    if row.action is :enact(text) { turnover.enacted.push(Passage { row, text }) }
-    if row.action is :repeal(text) { turnover.repealed[row.number] = Passage { row, text } }
+// The ordinances go by their first repeal or enactment in the file.
+pub fn doubtful_enactments(timeline: Timeline) -> List<Text> {
+  var found = List<(Int, List<Text>)>()
+  for ordinance in timeline.ordinances() {
+    first = ordinance.first_where(row => row.action is :enact(_) | :repeal(_)) else continue
+    found.push((first.line, doubts_about(ordinance)))
   }
 
-  var warnings = List<Text>()
-  for _, turnover in ordinances { warnings.append(turnover.doubts()) }
-  warnings
+  found.sort_by(((line, _)) => line)
+  found.flat_map(((_, warnings)) => warnings)
 }
 
-fn Turnover.doubts(self) -> List<Text> {
-  var warnings = List<Text>(), continuing = Set<Text>(), new_sections = List<Passage>()
-  for section in @enacted {
-    if @repealed.get(section.row.number) is some(earlier)
-        and wording.is_restatement(earlier.text, section.text) {
-      continuing.add(section.row.number)
+// The warnings about sections that are re-enacted come before those about new ones.
+fn doubts_about(ordinance: [Entry]) -> List<Text> {
+  var repealed = Map<Text, Passage>(), enacted = List<Passage>()
+  for row in ordinance {
+    if row.action is :repeal(text) { repealed[row.number] = Passage { row, text } }
+    if row.action is :enact(text) { enacted.push(Passage { row, text }) }
+  }
+
+  if repealed.is_empty() or enacted.is_empty() { return [] }
+
+  reenacted = steps.reenacted_numbers(ordinance)
+  var warnings = List<Text>(), new_sections = List<Passage>()
+  for section in enacted {
+    if reenacted.has(section.row.number) {
+      earlier = repealed.get(section.row.number) else panic("a re-enacted section is repealed")
       if changed_figure(section.row, earlier.text, section.text) is some(warning) {
         warnings.push(warning)
       }
@@ -69,12 +75,12 @@ fn Turnover.doubts(self) -> List<Text> {
     }
   }
 
-  if new_sections.is_empty() or @repealed.is_empty() { return warnings }
+  if new_sections.is_empty() { return warnings }
 
-  by_wording = @repealed_by_wording(continuing)
+  by_wording = index_by_wording(repealed.values(), reenacted)
   for section in new_sections {
     var doubts = List<Text>()
-    if @repealed.get(section.row.number) is some(earlier) {
+    if repealed.get(section.row.number) is some(earlier) {
       if uncompared(earlier, section) is some(doubt) { doubts.push(doubt) }
     }
 
@@ -86,9 +92,9 @@ fn Turnover.doubts(self) -> List<Text> {
 }
 
 // Of several with one wording, a section that ends is likelier to have moved than one that stays.
-fn Turnover.repealed_by_wording(self, continuing: Set<Text>) -> Map<wording.Key, Passage> {
+fn index_by_wording(repealed: [Passage], reenacted: Set<Text>) -> Map<wording.Key, Passage> {
   var by_wording = Map<wording.Key, Passage>()
-  for earlier in @repealed.values().sorted_by(earlier => continuing.has(earlier.row.number)) {
+  for earlier in repealed.sorted_by(earlier => reenacted.has(earlier.row.number)) {
     if not wording.has_wording(earlier.text) { continue }
     for key in wording.keys(earlier.text) { _ = by_wording.get_or_insert(key, earlier) }
   }

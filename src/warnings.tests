@@ -5,6 +5,10 @@ import ./main {
   without_map, worklist_header,
 }
 
+fn enactment_warnings(rows: [Text]) -> List<Text> {
+  doubtful_enactments(Timeline(entries_of(rows)))
+}
+
 // Each text is beside a number for its wording, which is 0 if it has none.
 const texts: List<(Text, Int)> = [
   ("", 0),
@@ -30,7 +34,7 @@ test "each doubtful enactment gets one warning, which has all of its doubts" (
   after = texts[enacted].1
   is_uncompared = before[0] is some(own) and (own == 0 or after == 0)
   twin = if after == 0 or before[0] == after { none } else { before.find(after) }
-  warnings = doubtful_enactments(entries_of(rows))
+  warnings = enactment_warnings(rows)
   expect warnings.size == if is_uncompared or twin is not none { 1 } else { 0 }
   for warning in warnings {
     expect warning.contains("without comparing") == is_uncompared
@@ -40,12 +44,12 @@ test "each doubtful enactment gets one warning, which has all of its doubts" (
 }
 
 test "a likely renumbering names a section that ends, rather than one that continues" {
-  expect doubtful_enactments(entries_of([
+  expect enactment_warnings([
     "2020-01-01,7,1,repeal,,Reserved.,",
     "2020-01-01,7,1,enact,,,Reserved.",
     "2020-01-01,7,2,repeal,,Reserved.,",
     "2020-01-01,7,3,enact,,,Reserved.",
-  ]))
+  ])
     == [
       "ordinance 7 enacts section 3 (line 5) with the wording of section 2 (line 4), which it "
         + "repeals, so this may be a renumbering",
@@ -78,7 +82,7 @@ test "no warning links the texts of two ordinances" {
   (ordinance, number) = (each("2020-01-01,8", "2020-01-02,7"), each(1, 2))
   text = each("", "No hens.")
   rows = ["2020-01-01,7,1,repeal,,{text},", "{ordinance},{number},enact,,,{text}"]
-  expect doubtful_enactments(entries_of(rows)) == []
+  expect enactment_warnings(rows) == []
 }
 
 test "text links no two numbers or ordinances, but a likely renumbering is warned of"
