@@ -3,7 +3,9 @@
 part proofs/ordinances, proofs/records
 
 import time { Date }
-import ./chronology { Timeline, is_in_date_order, is_one_ordinance, ordinance_of }
+import ./chronology {
+  Timeline, are_ordinances_of, is_in_date_order, is_one_ordinance, ordinance_of,
+}
 import ./contradictions
 import ./events { Amendment, Event }
 import ./history { Entry }
@@ -49,6 +51,8 @@ pub fn replay(timeline: Timeline, as_of: Date) -> Outcome {
   }
 
   // From an amendment's own day on, its section is never undated, or older than that amendment.
+  // This follows from the claim above. It stays because it doesn't use `is_latest`, and so would
+  // catch a slip there.
   claim if succeeds {
     every number: Text, day: Date {
       every amendment in amendments_of(ordinances, number) {
@@ -98,55 +102,8 @@ pub fn replay(timeline: Timeline, as_of: Date) -> Outcome {
     }
   }
 
-  awaiting = pending.numbers_awaiting_repeal(timeline.rows, as_of)
-  prove every ordinance in ordinances {
-    every row in ordinance { timeline.rows.has(row) }
-  }
-
-  prove every row in timeline.rows {
-    any ordinance in ordinances { ordinance.has(row) }
-  }
-
-  prove every number: Text {
-    if awaits_repeal(timeline.rows, number, as_of) { ends_in_repeal(ordinances, number) }
-  } by {
-    awaited_repeal_is_last(ordinances, timeline.rows, number, as_of)
-  }
-
-  outcome = replay_in_order(timeline.ordinances(), awaiting)
-  prove every number: Text, day: Date {
-    if outcome.last_amendment(number, day) is some(amendment) {
-      is_on_record(amendment, timeline.rows)
-    }
-  } by {
-    amendments_are_on_record(ordinances, timeline.rows, number)
-  }
-
-  prove every a: Text, b: Text {
-    a == b or share_nothing(outcome.record(a), outcome.record(b))
-  } by {
-    records_are_apart(ordinances, a, b)
-  }
-
-  prove every number: Text {
-    if awaits_repeal(timeline.rows, number, as_of) {
-      is_latest(
-        outcome.last_amendment(number, as_of),
-        amendments_of(in_effect(ordinances, as_of), number),
-        as_of,
-      )
-    }
-  } by {
-    pending_rows_keep_the_date(
-      ordinances,
-      timeline.rows,
-      number,
-      as_of,
-      outcome.last_amendment(number, as_of),
-    )
-  }
-
-  outcome
+  proof facts_of_any_history(ordinances, timeline.rows, as_of)
+  replay_in_order(timeline.ordinances(), pending.numbers_awaiting_repeal(timeline.rows, as_of))
 }
 
 spec fn means_a_section(

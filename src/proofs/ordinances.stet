@@ -2,6 +2,48 @@ part of ordinances
 
 // The lemmas that join the ordinances into a history.
 
+// What takes the claims of `replay_in_order` to those of `replay`.
+proof fn facts_of_any_history(ordinances: [List<Entry>], rows: [Entry], as_of: Date) {
+  require are_ordinances_of(ordinances, rows)
+
+  claim every number: Text {
+    if awaits_repeal(rows, number, as_of) { ends_in_repeal(ordinances, number) }
+  } by {
+    awaited_repeal_is_last(ordinances, rows, number, as_of)
+  }
+
+  claim every number: Text, found: Amendment? {
+    if awaits_repeal(rows, number, as_of)
+        and is_latest(found, amendments_of(ordinances, number), as_of) {
+      is_latest(found, amendments_of(in_effect(ordinances, as_of), number), as_of)
+    }
+  } by {
+    pending_rows_keep_the_date(ordinances, rows, number, as_of, found)
+  }
+
+  claim every a: Text, b: Text {
+    if is_consistent(ordinances) and a != b {
+      share_nothing(record_of(ordinances, a), record_of(ordinances, b))
+    }
+  } by {
+    records_are_apart(ordinances, a, b)
+  }
+
+  claim every number: Text {
+    every amendment in amendments_of(ordinances, number) { is_on_record(amendment, rows) }
+  } by {
+    amendments_are_on_record(ordinances, rows, number)
+  }
+
+  prove every ordinance in ordinances {
+    every row in ordinance { rows.has(row) }
+  }
+
+  prove every row in rows {
+    any ordinance in ordinances { ordinance.has(row) }
+  }
+}
+
 spec fn is_unknown(ordinances: [List<Entry>], number: Text) -> Bool {
   not is_in_force(ordinances, number)
     and record_of(ordinances, number).size == 0
