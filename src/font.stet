@@ -6,18 +6,20 @@ pub const height = 7
 
 // Returns one character for each that a reader sees, in capitals and without accents.
 pub fn letters(text: Str) -> List<Char> {
-  var drawn = List<Char>(), previous = ' '
+  var drawn = List<Char>(), previous: Sign? = none
   for char in unicode.words(text).join(" ").chars {
-    spelled = spell(char)
-    first = spelled.first() else continue
-    do_digits_meet = first.is_digit() and drawn.last() is some(last) and last.is_digit()
-    if needs_gap(previous, char, do_digits_meet) { drawn.push(' ') }
-    drawn.extend(spelled)
-    previous = char
+    sign = Sign { typed: char, spelled: spell(char) }
+    if sign.spelled.is_empty() { continue }
+    if previous is some(left) and needs_gap(left, sign) { drawn.push(' ') }
+    drawn.extend(sign.spelled)
+    previous = sign
   }
 
   drawn
 }
+
+// One character of a text, and the letters that are drawn for it.
+data Sign { typed: Char, spelled: List<Char> }
 
 fn spell(char: Char) -> List<Char> {
   // Capitals come last, since a sign such as № is spelled out with a small letter.
@@ -29,11 +31,13 @@ fn spell(char: Char) -> List<Char> {
 }
 
 // Keeps the digits that spell out a sign, such as ½ or ⒈, from joining a number beside it.
-fn needs_gap(left: Char, right: Char, do_digits_meet: Bool) -> Bool {
-  if unicode.is_digit(left) and unicode.is_digit(right) { return false }
+fn needs_gap(left: Sign, right: Sign) -> Bool {
+  if unicode.is_digit(left.typed) and unicode.is_digit(right.typed) { return false }
+  do_digits_meet =
+    left.spelled.last() is some('0'..='9') and right.spelled.first() is some('0'..='9')
   do_digits_meet
-    or (is_fraction(left) and is_number(right))
-    or (is_number(left) and is_fraction(right))
+    or (is_fraction(left.typed) and is_number(right.typed))
+    or (is_number(left.typed) and is_fraction(right.typed))
 }
 
 fn is_fraction(char: Char) -> Bool { char is '¼'..='¾' | '⅐'..='⅟' | '↉' }

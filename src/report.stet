@@ -1,7 +1,7 @@
 // The printed list of each chapter's oldest sections.
-import printf
 import time { Date }
 import unicode
+import ./display { one_line }
 import ./survey { Chapter, Section }
 
 pub fn text(chapters: [Chapter], as_of: Date, count: Int) -> Text {
@@ -50,6 +50,3 @@ fn cells_of(section: Section) -> List<Text> {
 
   cells.map(cell => one_line(cell))
 }
-
-// A spreadsheet's cell may hold line breaks, or anything else that would upset a terminal.
-pub fn one_line(cell: Str) -> Text { printf.replace_control_chars(unicode.words(cell).join(" ")) }

@@ -1,10 +1,10 @@
 // The printed record of one section.
 import time { Date }
 import unicode
+import ./display { one_line }
 import ./events { Deed, Event }
 import ./outcome { Outcome }
 import ./pending { is_pending }
-import ./report { one_line }
 import ./survey { Chapter, Section }
 
 pub fn text(section: Section, record: [Event], as_of: Date) -> Text {

@@ -3,10 +3,10 @@ part proofs/worklist
 
 import csv
 import time { Date }
+import ./display { one_line }
 import ./events { Event }
 import ./outcome { Outcome }
 import ./pending { is_pending }
-import ./report { one_line }
 import ./survey { Chapter, Section }
 
 const header = "chapter,section,heading,years,date,ordinance,formerly,later_ordinances,row,column\n"
