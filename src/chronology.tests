@@ -21,7 +21,9 @@ test "one day's ordinances go by their numbers, however those are padded" (
     == numbers.sorted().map(((year, serial)) => "Ord. {year}-{serial.zero_pad(width)}")
 }
 
-test "and whether or not each is written with thousands commas" (serials: List<(u32, Bool)>) {
+test "one day's ordinances go by their numbers, with or without thousands commas" (
+  serials: List<(u32, Bool)>,
+) {
   names = serials.sorted().map(((serial, has_commas)) => {
     if has_commas { "Ord. {Int(serial).with_commas()}" } else { "Ord. {serial}" }
   })
@@ -30,7 +32,7 @@ test "and whether or not each is written with thousands commas" (serials: List<(
     == names.map(name => name.replace(",", ""))
 }
 
-test "any other comma separates two numbers" {
+test "a comma that doesn't mark thousands separates two numbers" {
   names: List<Text> = [",001", "2,30", "2, 300", "2,3000", "3", "No.,004"]
   expect names_in_order(names.reversed()) == names
 }

@@ -1,4 +1,6 @@
-// The code as it stands today: its chapters and their sections, in code order.
+// The list of sections: the code's chapters and their sections, in code order. Its numbers are
+// those after the last ordinance, even a pending one, but a section that only awaits its repeal
+// can stay.
 import csv
 import ./sheet { Mistake }
 

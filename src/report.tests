@@ -126,13 +126,14 @@ test "by default, a row has 30 cells and a chapter lists 3 sections" with scenar
   })
 }
 
-test "a cell can't break the report's lines, or send escapes to the terminal" with scenarios {
+test "a chapter's name can't break the report's lines, or send escapes to the terminal"
+    with scenarios {
   with_files(Files("chapter,section\n\"A\r\nB\u{1b}[2J\",1\n", []), () => {
     expect run_command(command).stdout.ends_with("\nA B\u{fffd}[2J (1 section)\n  undated: 1\n")
   })
 }
 
-test "nor can a section's number, its heading or an ordinance's name" with scenarios {
+test "numbers, headings and ordinances' names can't break a line or send an escape" with scenarios {
   files = Files("chapter,section,heading\nA,1\u{7}a,\"Dogs,\ncats\u{7}a\"\nA,2\u{7}a,\n", [
     "1950-01-01,\"Ord.\n7\u{7}a\",1\u{7}a,enact,,,",
     "1950-01-01,8,3\u{7}a,enact,,,",

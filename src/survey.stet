@@ -1,4 +1,4 @@
-// The age of every section in the code, which both the map and the report show.
+// The age of every section in the code, which the map, the report, a trace and the worklist show.
 import time { Date }
 import ./age { Years }
 import ./code

@@ -91,7 +91,7 @@ test "an accent after an iota subscript doesn't keep a text apart from its capit
   expect not is_same_wording("άι", "αί")
 }
 
-test "nor from those capitals with the accent and the iota as one character" {
+test "an accented iota subscript matches capitals whose accent and iota are one character" {
   expect is_same_wording("ᾳ\u{301}", "Α\u{38a}")
 }
 
