@@ -22,8 +22,8 @@ pub fn check_and_replay(take entries: List<Entry>, listed: [Chapter], as_of: Dat
   about_days = like_names.flat_map(group => group.warnings()) + same_day.guessed_orders(entries)
 
   timeline = Timeline(entries)
-  outcome = ordinances.replay(timeline, as_of)
   about_enactments = warnings.doubtful_enactments(timeline)
+  outcome = ordinances.replay(timeline, as_of)
   about_list = warnings.unmatched_numbers(listed, outcome)
 
   Checked { outcome, warnings: about_rows + about_enactments + about_days + about_list }

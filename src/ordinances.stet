@@ -220,18 +220,28 @@ spec fn is_kept(ordinances: [List<Entry>], awaiting: Set<Text>, number: Text) ->
 }
 
 // A number may be repealed more than once. The pending repeal is its last, so that record stays.
-fn keep_awaited(edit kept: Repealed, repealed: Repealed, awaiting: Set<Text>) {
+fn keep_awaited(edit kept: Repealed, take repealed: Repealed, awaiting: Set<Text>) {
+  spec given = old repealed
   claim every number: Text {
     kept.get(number)
-      == if awaiting.has(number) and repealed.has(number) {
-        repealed.get(number)
+      == if awaiting.has(number) and given.has(number) {
+        given.get(number)
       } else {
         (old kept).get(number)
       }
   }
 
-  for number, record in repealed {
-    if awaiting.has(number) { kept[number] = record }
+  numbers = repealed.keys().filter(number => awaiting.has(number))
+  for at, number in numbers {
+    invariant every other: Text {
+      if numbers[..at].has(other) {
+        kept.get(other) == given.get(other)
+      } else {
+        kept.get(other) == (old kept).get(other) and repealed.get(other) == given.get(other)
+      }
+    }
+
+    kept[number] = repealed.swap_remove(number) else panic("these are the map's own keys")
   }
 }
 

@@ -22,6 +22,7 @@ pub fn find_like_names(entries: [Entry]) -> List<LikeNames> {
 
   var found = List<LikeNames>()
   for _, rows in take groups {
+    if rows.all(row => row.ordinance == rows[0].ordinance) { continue }
     meetings = meetings_in(rows)
     if not meetings.is_empty() { found.push(LikeNames { rows, meetings }) }
   }

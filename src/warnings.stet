@@ -45,7 +45,8 @@ pub fn doubtful_enactments(timeline: Timeline) -> List<Text> {
   var found = List<(Int, List<Text>)>()
   for ordinance in timeline.ordinances() {
     first = ordinance.first_where(row => row.action is :enact(_) | :repeal(_)) else continue
-    found.push((first.line, doubts_about(ordinance)))
+    warnings = doubts_about(ordinance)
+    if not warnings.is_empty() { found.push((first.line, warnings)) }
   }
 
   found.sort_by(((line, _)) => line)
