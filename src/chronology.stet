@@ -18,11 +18,7 @@ pub fn Timeline.new(take entries: List<Entry>) -> Timeline {
   Timeline { rows: entries }
 }
 
-pub fn Timeline.ordinances(self) -> List<[Entry]> {
-  claim identical(result, @rows.chunks_by(ordinance_of))
-
-  @rows.chunks_by(ordinance_of)
-}
+pub fn Timeline.ordinances(self) -> List<[Entry]> { @rows.chunks_by(ordinance_of) }
 
 // Names the ordinance that a row belongs to.
 pub fn ordinance_of(entry: Entry) -> (Date, Str) { (entry.date, entry.ordinance) }

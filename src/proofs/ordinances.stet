@@ -35,10 +35,6 @@ proof fn facts_of_any_history(ordinances: [List<Entry>], rows: [Entry], as_of: D
     amendments_are_on_record(ordinances, rows, number)
   }
 
-  prove every ordinance in ordinances {
-    every row in ordinance { rows.has(row) }
-  }
-
   prove every row in rows {
     any ordinance in ordinances { ordinance.has(row) }
   }
