@@ -15,9 +15,8 @@ pub data Row<Name, Number: Plain + Shown> {
   act: Act<Number>,
 }
 
-// The two days are in different years, so that a year tells which one dates a section.
 pub fn Row.day(self) -> Str {
-  if @is_later { "2020-01-01" } else { "2019-12-31" }
+  if @is_later { "2020-01-02" } else { "2020-01-01" }
 }
 
 // The row's `section`, and then its `new_section` if it has one.

@@ -236,9 +236,9 @@ test "a repeal and an enactment keep a date just if they have one ordinance, num
 // With so few numbers and ordinances, most of these histories contradict themselves.
 type Few = Int where 1 <= it <= 3
 
-// Returns the years that a history leaves, or the ordinance that it's refused at.
+// Returns the dates that a history leaves, or the ordinance that it's refused at.
 fn verdict_on(rows: [Text]) -> Text {
-  years = years_after(rows) catch e {
+  outcome = replay_rows(rows) catch e {
     [_, ordinance, number, _, new_number, ..] =
       rows[e.line - 2].split(',').list() else panic("a row has seven cells")
     expect e.message.starts_with("ordinance {ordinance} ")
@@ -248,7 +248,8 @@ fn verdict_on(rows: [Text]) -> Text {
     return "refused at {ordinance}"
   }
 
-  "{years.map(year => year else 0)}"
+  amendments = ["1", "2", "3"].map(number => outcome.last_amendment(number, date(last_day)))
+  amendments.map(found => if found is some(last) { "{last.date}" } else { "undated" }).join(", ")
 }
 
 test "any rows get one verdict in any order, and a refusal names a row that's at fault" (
